@@ -1,0 +1,21 @@
+# Notes
+
+## Open questions about the spec
+- **Is a seek and the step after it one lookup?** I took each call as one. A shortest separator
+  doesn't say where the block on its left ends, so the first record after a *missing* key can be in
+  the next block. A cursor therefore rests between two records. A seek reads at most one block, and
+  so does each step. Finding a key and reading its value takes one block in all.
+- **May a key be written twice?** No. If a block ended between two equal keys, no separator could
+  sort after the left one and no later than the right one.
+- **Which bytes are "between two keys"?** The file's own, after trimming, and not the sizes of the
+  keys and values that were written.
+
+## Rules that must always hold
+1. I read back exactly what I wrote: each key finds its value, and no other key finds anything.
+2. A lookup reads at most one data block.
+3. Each separator sorts after everything to its left and no later than anything to its right, and
+   no shorter one would do.
+4. Stepping backward gives the forward records in reverse, wherever I seek or turn around.
+5. A damaged file gives me an error, and never a wrong record or a crash.
+6. A key that's out of order is refused, and leaves my table as it was.
+7. The bytes between two keys are always within the bounds that the estimate gives.
