@@ -1,0 +1,42 @@
+// Each section of a file (a data block, the directory or the footer) ends with a checksum.
+import crc
+
+pub const checksum_size = 4
+
+// Why a table's bytes were refused.
+// - `not_a_table`: they don't end as a table does. That includes a table that was cut short.
+// - `damaged`: the section that starts at this offset isn't what a Writer wrote there.
+pub type ReadError = not_a_table | damaged(Size)
+
+ReadError is Shown {
+  fn text(self) -> LogLine {
+    match self {
+      :not_a_table => "this isn't a sorted block table, or its end is missing"
+      :damaged(offset) => "the table is damaged in the section that starts at byte {offset}"
+    }
+  }
+}
+
+// Appends the checksum of `out[start..]`, a section that will be at `offset` in the file.
+pub fn seal(edit out: List<u8>, start: Size, offset: Size) {
+  require start <= out.size
+
+  claim out.size == old out.size + checksum_size
+
+  out.put_le32(checksum(out[start..], offset))
+}
+
+// Returns a section without its checksum, or fails if that doesn't match.
+pub fn unseal(section: [u8], offset: Size) -> [u8] fails ReadError {
+  claim if succeeds { result.size == section.size - checksum_size }
+
+  size = section.size - checksum_size
+  if size < 0 or section.load_le32(size) != checksum(section[..size], offset) {
+    fail :damaged(offset)
+  }
+
+  section[..size]
+}
+
+// The offset seeds the checksum, so that a sound block in the wrong place is refused too.
+fn checksum(contents: [u8], offset: Size) -> u32 { crc.crc32c(u32.wrap(offset), contents) }

@@ -1,0 +1,25 @@
+fn sealed(contents: [u8], offset: Size) -> List<u8> {
+  var section = copy contents
+  seal(edit section, 0, offset)
+  section
+}
+
+test "the checksum is CRC-32C, lowest byte first" {
+  expect sealed("123456789", 0)[9..] == [0x83, 0x92, 0x06, 0xe3]
+}
+
+test "a section is accepted only at its own offset" (contents: List<u8>, offset: u32) {
+  section = sealed(contents, offset)
+  expect unseal(section, offset) == contents
+  expect unseal(section, Int(offset) + 4096) fails :damaged(_)
+}
+
+test "a section with a flipped bit is refused" {
+  var section = sealed("contents", 7)
+  section[each(0..12)] ^= u8(1) << each(0..8)
+  expect unseal(section, 7) fails :damaged(7)
+}
+
+test "a section of zeros is refused, even one that's too short for a checksum" {
+  expect unseal(List.filled(each(0, 3, 4, 100), u8(0)), 4096) fails :damaged(4096)
+}
