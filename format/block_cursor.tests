@@ -1,0 +1,72 @@
+import ./block_builder { BlockBuilder }
+import ./checksum { seal }
+
+const words: List<Text> = ["", "c", "car", "card", "cardinal", "care", "cart", "cat", "do", "dog"]
+
+// Each word's value is the word in capitals.
+fn cursor_on_words(restart_interval: Int) -> BlockCursor {
+  var builder = BlockBuilder(4096, restart_interval), before = "", section = List<u8>()
+  for word in words {
+    _ = builder.add(word, word.common_prefix(before).size, word.upper_ascii())
+    before = word
+  }
+
+  builder.finish(edit section, 0)
+  var cursor = BlockCursor()
+  cursor.load(edit section, 0)
+  cursor
+}
+
+// A block that no builder would write, with a checksum that matches.
+fn cursor_on_forged(records: [u8], restarts: [u32]) -> BlockCursor {
+  var section = copy records, cursor = BlockCursor()
+  for restart in restarts { section.put_le32(restart) }
+  section.put_le32(u32(restarts.size))
+  seal(edit section, 0, 0)
+  cursor.load(edit section, 0)
+  cursor
+}
+
+fn BlockCursor.holds(self, word: Str) -> Bool {
+  @key == word.bytes and @value() == word.upper_ascii().bytes
+}
+
+test "it steps through every record and back again" {
+  var cursor = cursor_on_words(each(1, 2, 3, 16))
+  for word in words { expect cursor.next() and cursor.holds(word) }
+  expect not cursor.next()
+  for word in reverse words { expect cursor.previous() and cursor.holds(word) }
+  expect not cursor.previous()
+}
+
+test "it can turn around at any record" {
+  var cursor = cursor_on_words(each(1, 3, 16))
+  turn = each(0..words.size)
+  cursor.seek_to_end()
+  for word in reverse words[turn..] { expect cursor.previous() and cursor.holds(word) }
+  for word in words[turn..] { expect cursor.next() and cursor.holds(word) }
+}
+
+test "a block needs a record, and a restart at its start" {
+  expect cursor_on_forged([], [0]) fails :damaged(0)
+  expect cursor_on_forged([0, 0, 0], []) fails :damaged(0)
+  expect cursor_on_forged([0, 0, 0, 0, 0, 0], [3]) fails :damaged(0)
+}
+
+test "a record that overruns its block is refused" {
+  records: List<List<u8>> = [[0], [0, 0x80], [0, 2, 0, 'a'], [0, 1, 1, 'a'], [1, 0, 0]]
+  var cursor = cursor_on_forged(each(records), [0])
+  expect cursor.next() fails :damaged(0)
+  cursor.seek_to_end()
+  expect cursor.previous() fails :damaged(0)
+}
+
+test "a key can't share more bytes than the key before it has" {
+  var cursor = cursor_on_forged([0, 1, 0, 'a', 2, 1, 0, 'b'], [0])
+  expect cursor.next()
+  expect cursor.next() fails :damaged(0)
+
+  // A second try mustn't use what the first had parsed.
+  cursor.seek_to_end()
+  for _ in 0..2 { expect cursor.previous() fails :damaged(0) }
+}
