@@ -63,6 +63,59 @@ pub inline fn Block.entry_at(self, start: Size) -> Entry fails ReadError {
   Entry { start, shared: Int(shared), suffix_start: at, value_start, end }
 }
 
+// Where a key belongs among a block's records.
+// - `position`: the start of the first record that sorts at or after it, or the end of the records.
+// - `shared`: how many bytes that record leaves out. The key begins with the same ones.
+pub data Place { position: Size, shared: Size, is_exact: Bool }
+
+// Finds a key's place, without putting any of the block's keys together.
+pub fn Block.find(self, key: [u8]) -> Place fails ReadError {
+  claim if succeeds { result.shared <= key.size }
+
+  // Each record that has been passed sorts before the key. The last has `matched` bytes of it.
+  var at = @restart_for(key), matched: Size = 0
+  while at < @records_size {
+    invariant matched <= key.size
+
+    entry = @entry_at(at)
+    at = entry.end
+
+    // It repeats the byte that made the record before it too small.
+    if entry.shared > matched { continue }
+
+    suffix = @suffix(entry)
+    rest = key[entry.shared..]
+    common = suffix.common_prefix(rest).size
+    if common == rest.size or (common < suffix.size and suffix[common] > rest[common]) {
+      return Place { position: entry.start, shared: entry.shared, is_exact: common == suffix.size }
+    }
+
+    matched = entry.shared + common
+  }
+
+  Place { position: @records_size, shared: 0, is_exact: false }
+}
+
+// The bytes of a key that its record holds.
+pub inline fn Block.suffix(self, entry: Entry) -> [u8] {
+  require entry.end <= @records_size
+
+  @bytes[entry.suffix_start..entry.value_start]
+}
+
+// Returns the last restart whose key is no later than `key`, or else the first.
+fn Block.restart_for(self, key: [u8]) -> Size fails ReadError {
+  var low = 1, high: Int = @restart_count, found: Size = 0
+  while low < high {
+    middle = (low + high) / 2
+    entry = @entry_at(@restart(middle))
+    if entry.shared != 0 { fail :damaged(@offset) }
+    if @suffix(entry) <= key { (low, found) = (middle + 1, entry.start) } else { high = middle }
+  }
+
+  found
+}
+
 // Returns the last restart before `position`.
 pub fn Block.restart_before(self, position: Size) -> Size {
   require position > 0

@@ -36,6 +36,13 @@ pub fn BlockCursor.load(edit self, edit section: List<u8>, offset: Size) fails R
 pub fn BlockCursor.seek_to_start(edit self) { @rest_at(0, []) }
 pub fn BlockCursor.seek_to_end(edit self) { @rest_at(@block.records_size, []) }
 
+// Moves to just before the first record at or after `key`, and returns whether that has the key.
+pub fn BlockCursor.seek(edit self, key: [u8]) -> Bool fails ReadError {
+  place = @block.find(key)
+  @rest_at(place.position, key[..place.shared])
+  place.is_exact
+}
+
 // The value of the record that it last stepped over.
 pub fn BlockCursor.value(self) -> [u8] { @block.bytes[@passed.value_start..@passed.end] }
 
@@ -46,7 +53,7 @@ pub fn BlockCursor.next(edit self) -> Bool fails ReadError {
   if entry.shared > @key.size { fail :damaged(@block.offset) }
 
   @key.truncate(entry.shared)
-  @key.extend(@block.bytes[entry.suffix_start..entry.value_start])
+  @key.extend(@block.suffix(entry))
   @position = entry.end
   @passed = entry
   @trail.clear()
@@ -65,7 +72,7 @@ pub fn BlockCursor.previous(edit self) -> Bool fails ReadError {
   @key.truncate(min(known, entry.shared))
   @key.grow_to(entry.shared, 0)
   restore_prefix(@block.bytes, @trail, known, edit @key)
-  @key.extend(@block.bytes[entry.suffix_start..entry.value_start])
+  @key.extend(@block.suffix(entry))
   @position = entry.start
   @passed = entry
   true

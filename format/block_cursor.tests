@@ -47,6 +47,25 @@ test "it can turn around at any record" {
   for word in words[turn..] { expect cursor.next() and cursor.holds(word) }
 }
 
+test "a seek lands between the smaller keys and the rest" {
+  var cursor = cursor_on_words(each(1, 2, 3, 16))
+  key = each(words + ["a", "ca", "cara", "cardi", "cardinals", "cas", "cz", "d", "dogs", "z"])
+  smaller = words.count(word => word < key)
+
+  expect cursor.seek(key) == words.has(key)
+  for word in words[smaller..] { expect cursor.next() and cursor.holds(word) }
+  expect not cursor.next()
+
+  _ = cursor.seek(key)
+  for word in reverse words[..smaller] { expect cursor.previous() and cursor.holds(word) }
+  expect not cursor.previous()
+}
+
+test "a restart has to be a record with a whole key" {
+  var cursor = cursor_on_forged([0, 1, 0, 'a', 1, 1, 0, 'b'], [0, each(4, 8, 0xffff_ffff)])
+  expect cursor.seek("b") fails :damaged(0)
+}
+
 test "a block needs a record, and a restart at its start" {
   expect cursor_on_forged([], [0]) fails :damaged(0)
   expect cursor_on_forged([0, 0, 0], []) fails :damaged(0)
