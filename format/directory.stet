@@ -1,0 +1,93 @@
+// The directory says where each data block is, and which keys it may hold:
+//
+//     directory = entry…  checksum: u32
+//     entry     = block_size: varint  separator_size: varint  separator
+//
+// Blocks follow each other from the start of the file. An entry's separator is the one on its
+// block's left, so a block holds the keys from its own separator up to the next. The first block
+// has no neighbor there, and its separator is empty.
+must only panic explicitly
+
+import leb128
+import ./checksum { ReadError, unseal }
+
+// Appends a block's entry. The directory is finished by sealing it.
+pub fn put_entry(edit out: List<u8>, separator: [u8], block_size: Size) {
+  leb128.put(edit out, u64(block_size))
+  leb128.put(edit out, u64(separator.size))
+  out.extend(separator)
+}
+
+// Block n is the file's bytes from `offsets[n]` to `offsets[n + 1]`, and its separator is the same
+// part of `separators` by `bounds`.
+pub type Directory { offsets: List<Size>, bounds: List<Size>, separators: List<u8> }
+  claim @offsets.size >= 1 and @bounds.size == @offsets.size
+  claim every n in 1..@offsets.size { @offsets[n - 1] <= @offsets[n] }
+  claim every n in 1..@bounds.size { @bounds[n - 1] <= @bounds[n] <= @separators.size }
+
+// Reads the directory at `offset` in the file, which is where the blocks end.
+pub fn Directory.decode(section: [u8], offset: Size) -> Directory fails ReadError {
+  contents = unseal(section, offset)
+  var offsets: List<Size> = [0], bounds: List<Size> = [0], separators = List<u8>()
+  var at = 0, blocks_end: Size = 0, before = contents[..0]
+  while at < contents.size {
+    block_size = leb128.read(contents, edit at) else fail :damaged(offset)
+    separator_size = leb128.read(contents, edit at) else fail :damaged(offset)
+    if block_size > u64(offset - blocks_end) or separator_size > u64(contents.size - at) {
+      fail :damaged(offset)
+    }
+
+    separator = contents[at..at + Int(separator_size)]
+    is_in_order = if offsets.size == 1 { separator.is_empty() } else { before < separator }
+    if not is_in_order { fail :damaged(offset) }
+
+    at += separator.size
+    blocks_end += Int(block_size)
+    before = separator
+    offsets.push(blocks_end)
+    separators.extend(separator)
+    bounds.push(separators.size)
+  }
+
+  if blocks_end != offset { fail :damaged(offset) }
+  Directory { offsets, bounds, separators }
+}
+
+pub fn Directory.block_count(self) -> Size { @offsets.size - 1 }
+
+// Where a block starts in the file. For `block_count`, it's where the last one ends.
+pub fn Directory.offset(self, block: Size) -> Size {
+  require block <= @block_count()
+
+  @offsets[block]
+}
+
+pub fn Directory.separator(self, block: Size) -> [u8] {
+  require block < @block_count()
+
+  @separators[@bounds[block]..@bounds[block + 1]]
+}
+
+// Returns the only block that can hold `key`, or none if there are no blocks.
+pub fn Directory.block_for(self, key: [u8]) -> Size? {
+  claim (result is none) == (@block_count() == 0)
+  claim if result is some(block) {
+    block < @block_count()
+      and (block == 0 or @separator(block) <= key)
+      and (block == @block_count() - 1 or key < @separator(block + 1))
+  }
+
+  if @block_count() == 0 { return none }
+
+  var low: Size = 0, high = @block_count()
+  while high - low > 1 {
+    invariant low < high <= @block_count()
+    invariant low == 0 or @separator(low) <= key
+    invariant high == @block_count() or key < @separator(high)
+
+    middle = (low + high) / 2
+    if @separator(middle) <= key { low = middle } else { high = middle }
+  }
+
+  low
+}
