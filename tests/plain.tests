@@ -1,0 +1,62 @@
+// A slow and obvious reader, written from the format's description. It shares no code with the
+// package, so that tests can hold the two against each other.
+import crc
+
+pub data Record { key: List<u8>, value: List<u8> }
+pub data StoredRecord { record: Record, shared: Int, offset: Int, is_restart: Bool }
+pub data StoredBlock { separator: List<u8>, offset: Int, size: Int, records: List<StoredRecord> }
+
+pub fn decode(file: [u8]) -> List<StoredBlock> {
+  expect file.ends_with("SBTABLE1")
+  footer_offset = file.size - 20
+  directory_offset = Int(section(file, footer_offset, file.size - 8).load_le64(0))
+  entries = section(file, directory_offset, footer_offset)
+
+  var blocks = List<StoredBlock>(), at = 0, offset = 0
+  while at < entries.size {
+    size = varint(entries, edit at)
+    separator = next_bytes(entries, varint(entries, edit at), edit at)
+    records = decode_block(section(file, offset, offset + size))
+    blocks.push(StoredBlock { separator, offset, size, records })
+    offset += size
+  }
+
+  expect offset == directory_offset
+  blocks
+}
+
+fn decode_block(block: [u8]) -> List<StoredRecord> {
+  restart_count = Int(block.load_le32(block.size - 4))
+  records_end = block.size - 4 - 4 * restart_count
+  restarts = List.filled_by(restart_count, n => Int(block.load_le32(records_end + 4 * n)))
+
+  var records = List<StoredRecord>(), at = 0, key = List<u8>()
+  while at < records_end {
+    offset = at
+    shared = varint(block, edit at)
+    suffix_size = varint(block, edit at)
+    value_size = varint(block, edit at)
+    key = key[..shared] + next_bytes(block, suffix_size, edit at)
+    record = Record { key, value: next_bytes(block, value_size, edit at) }
+    records.push(StoredRecord { record, shared, offset, is_restart: restarts.has(offset) })
+  }
+
+  expect at == records_end and records.count(stored => stored.is_restart) == restart_count
+  records
+}
+
+fn section(file: [u8], start: Int, end: Int) -> [u8] {
+  expect file.load_le32(end - 4) == crc.crc32c(u32(start), file[start..end - 4])
+  file[start..end - 4]
+}
+
+fn varint(bytes: [u8], edit at: Int) -> Int {
+  byte = Int(bytes[at])
+  at += 1
+  if byte < 128 { byte } else { byte - 128 + 128 * varint(bytes, edit at) }
+}
+
+fn next_bytes(bytes: [u8], size: Int, edit at: Int) -> List<u8> {
+  at += size
+  copy bytes[at - size..at]
+}

@@ -1,0 +1,78 @@
+import codec
+import sstable { OutOfOrder, Writer }
+import ./plain
+import ./samples { Sample }
+
+test "a file holds the records that were added" (sample: Sample) {
+  records =
+    plain.decode(sample.file()).flat_map(block => block.records.map(stored => stored.record))
+  expect records == sample.records()
+}
+
+test "each separator separates, and no shorter one would" (sample: Sample) {
+  blocks = plain.decode(sample.file())
+  for n in 1..blocks.size {
+    separator = blocks[n].separator
+    left = blocks[..n].flat_map(block => block.records.map(stored => stored.record.key))
+    right = blocks[n..].flat_map(block => block.records.map(stored => stored.record.key))
+    expect left.all(key => key < separator) and right.all(key => separator <= key)
+
+    // Of the strings of at most some size that are no later than a key, its prefix is the latest.
+    expect right[0][..separator.size - 1] <= left[left.size - 1]
+  }
+}
+
+test "a key leaves out all that it shares, except at a restart" (sample: Sample) {
+  for block in plain.decode(sample.file()) {
+    expect block.size <= sample.max_block_size() or block.records.size == 1
+    for n, stored in block.records {
+      expect stored.is_restart == (n % sample.interval() == 0)
+      before = if stored.is_restart { [] } else { block.records[n - 1].record.key[..] }
+      expect stored.shared == before.common_prefix(stored.record.key).size
+    }
+  }
+}
+
+test "draining gives the same bytes, even if a write fails" (sample: Sample, refusals: u64) {
+  var writer = Writer(sample.max_block_size(), sample.interval()), file = List<u8>()
+  for n, record in sample.records() {
+    writer.add(record.key, record.value)
+    writer.drain(bytes => {
+      if ((refusals >> (n % 64)) & 1) == 1 { fail Full {} }
+      file.extend(bytes)
+    }) catch _ {}
+  }
+
+  expect file + writer.finish() == sample.file()
+}
+
+data Full {}
+
+test "a key that's out of order is refused, and changes nothing" {
+  var writer = Writer(each(1, 4096))
+  writer.add("", "first")
+  expect writer.add("", "again") fails OutOfOrder {}
+  writer.add("cat", "second")
+  expect writer.add(each("", "ca", "cas", "cat", "bzzz"), "late") fails OutOfOrder {}
+  writer.add("cats", "third")
+
+  records = plain.decode(writer.finish()).flat_map(block => block.records)
+  expect records.map(stored => stored.record.value.utf8_lossy()) == ["first", "second", "third"]
+}
+
+// Files outlive the code that wrote them, so these bytes must never change.
+test "a whole file, byte for byte" {
+  var writer = Writer(block_size: 24)
+  writer.add("car", "1")
+  writer.add("cart", "2")
+  writer.add("cattle", "3")
+
+  sections = [
+    "0003016361723103010174320000000001000000c2f1b0fa",  // car, cart
+    "000601636174746c65330000000001000000ce6bebda",      // cattle
+    "18001603636174e8c38cfb",                            // the directory, with the separator "cat"
+    "2e000000000000003abe07f253425441424c4531",          // the footer
+  ]
+
+  expect codec.hex(writer.finish()) == sections.join("")
+}
