@@ -2,4 +2,4 @@
 
 pub module
 
-part writer
+part writer, source, reader

@@ -103,6 +103,12 @@ pub inline fn Block.suffix(self, entry: Entry) -> [u8] {
   @bytes[entry.suffix_start..entry.value_start]
 }
 
+pub inline fn Block.value(self, entry: Entry) -> [u8] {
+  require entry.end <= @records_size
+
+  @bytes[entry.value_start..entry.end]
+}
+
 // Returns the last restart whose key is no later than `key`, or else the first.
 fn Block.restart_for(self, key: [u8]) -> Size fails ReadError {
   var low = 1, high: Int = @restart_count, found: Size = 0

@@ -44,7 +44,7 @@ pub fn BlockCursor.seek(edit self, key: [u8]) -> Bool fails ReadError {
 }
 
 // The value of the record that it last stepped over.
-pub fn BlockCursor.value(self) -> [u8] { @block.bytes[@passed.value_start..@passed.end] }
+pub fn BlockCursor.value(self) -> [u8] { @block.value(@passed) }
 
 // Steps over the record after the cursor, or returns false at the end of the block.
 pub fn BlockCursor.next(edit self) -> Bool fails ReadError {

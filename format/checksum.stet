@@ -1,4 +1,6 @@
 // Each section of a file (a data block, the directory or the footer) ends with a checksum.
+must only panic explicitly
+
 import crc
 
 pub const checksum_size = 4

@@ -1,0 +1,44 @@
+part of sstable
+
+import ./format/block { Block }
+import ./format/directory { Directory }
+import ./format/footer { footer_size, read_footer }
+
+// Why a table's bytes were refused: `:not_a_table` if they don't end as a table does, as when one
+// was cut short, or `:damaged(offset)` with the start of the section that's wrong.
+pub type ReadError = checksum.ReadError
+
+// An open table. It holds only the directory in memory, and reading it never changes it.
+pub type Table<S: Source + Owned> { source: S, directory: Directory }
+
+// Reads the footer and the directory. A damaged data block is only noticed when it's read.
+pub fn Table.open(take source: S) -> Table<S> fails ReadError | S.Failure {
+  size = source.size()
+  footer_offset = Size.of(size - footer_size) else fail ReadError.not_a_table
+
+  var section = List<u8>()
+  read_section(source, footer_offset, size, edit section)
+  directory_offset = read_footer(section, footer_offset)
+  read_section(source, directory_offset, footer_offset, edit section)
+  Table { source, directory: Directory.decode(section, directory_offset) }
+}
+
+// Returns a key's value, or none if the table doesn't have the key. It reads at most one block.
+pub fn Table.get(self, key: [u8]) -> List<u8>? fails ReadError | S.Failure {
+  claim read_section.calls.size <= 1
+
+  number = try @directory.block_for(key)
+  var section = List<u8>(), block = Block()
+  @read_block(number, edit section)
+  block.load(edit section, @directory.offset(number))
+
+  place = block.find(key)
+  if not place.is_exact { return none }
+  copy block.value(block.entry_at(place.position))
+}
+
+fn Table.read_block(self, number: Size, edit section: List<u8>) {
+  require number < @directory.block_count()
+
+  read_section(@source, @directory.offset(number), @directory.offset(number + 1), edit section)
+}

@@ -1,0 +1,46 @@
+part of sstable
+
+import io
+
+// Where a table's bytes are. An `io.File` and an `InMemory` are sources, and a type of your own can
+// be one. The bytes mustn't change while the table is open.
+pub trait Source {
+  type Failure
+
+  size(self) -> Size fails Self.Failure
+
+  // Fills `into` from offset `at`, and returns how many bytes it read. That's fewer than
+  // `into.size` only if the source ends first.
+  read_at(self, at: Size, edit into: [u8]) -> Size fails Self.Failure
+}
+
+pub io.File is Source {
+  fn size(self) -> Size fails io.Error uses files.read { @size() }
+  fn read_at(self, at: Size, edit into: [u8]) -> Size fails io.Error uses files.read {
+    @read_at(at, edit into)
+  }
+}
+
+pub data InMemory { bytes: List<u8> }
+
+pub InMemory is Source {
+  fn size(self) -> Size { @bytes.size }
+
+  fn read_at(self, at: Size, edit into: [u8]) -> Size {
+    if at > @bytes.size { return 0 }
+    part = @bytes[at..].first_items(into.size)
+    into[..part.size].copy_from(part)
+    part.size
+  }
+}
+
+// Makes `section` the bytes from `start` to `end`. Every read of a source goes through here.
+fn read_section<S: Source>(source: S, start: Size, end: Size, edit section: List<u8>) {
+  require start <= end
+
+  claim section.size == end - start
+
+  section.truncate(end - start)
+  section.grow_to(end - start, 0)
+  if source.read_at(start, edit section) != section.size { fail ReadError.damaged(start) }
+}
