@@ -2,4 +2,4 @@
 
 pub module
 
-part writer, source, reader
+part writer, source, reader, cursor

@@ -33,6 +33,9 @@ pub fn BlockCursor.load(edit self, edit section: List<u8>, offset: Size) fails R
   @trail.clear()
 }
 
+pub fn BlockCursor.is_at_start(self) -> Bool { @position == 0 }
+pub fn BlockCursor.is_at_end(self) -> Bool { @position >= @block.records_size }
+
 pub fn BlockCursor.seek_to_start(edit self) { @rest_at(0, []) }
 pub fn BlockCursor.seek_to_end(edit self) { @rest_at(@block.records_size, []) }
 
@@ -48,7 +51,7 @@ pub fn BlockCursor.value(self) -> [u8] { @block.value(@passed) }
 
 // Steps over the record after the cursor, or returns false at the end of the block.
 pub fn BlockCursor.next(edit self) -> Bool fails ReadError {
-  if @position >= @block.records_size { return false }
+  if @is_at_end() { return false }
   entry = @block.entry_at(@position)
   if entry.shared > @key.size { fail :damaged(@block.offset) }
 
@@ -62,7 +65,7 @@ pub fn BlockCursor.next(edit self) -> Bool fails ReadError {
 
 // Steps back over the record before the cursor, or returns false at the start of the block.
 pub fn BlockCursor.previous(edit self) -> Bool fails ReadError {
-  if @position == 0 { return false }
+  if @is_at_start() { return false }
 
   // After a step back, the key's shared bytes are those of the record before it too.
   known = if @trail.is_empty() { 0 } else { @passed.shared }

@@ -8,7 +8,7 @@ pub port Drive {
   allow(at: Size, size: Size) -> Bool
 }
 
-pub type FakeDrive { pub reads: List<(Size, Size)> = [], pub is_unplugged: Bool = false }
+pub type FakeDrive { pub reads: List<(Int, Int)> = [], pub is_unplugged: Bool = false }
 
 pub FakeDrive is Drive {
   fn allow(edit self, at: Size, size: Size) -> Bool {
