@@ -6,6 +6,7 @@ import ./sstable { Cursor, InMemory, Source, Table }
 
 pub type Call =
   | get(List<u8>)
+  | bytes_between(List<u8>, List<u8>)
   | seek(List<u8>)
   | seek_after(List<u8>)
   | seek_to_start
@@ -42,6 +43,7 @@ fn read_every_way<S: Source + Owned>(take source: S, calls: [Call]) {
 fn make_call<S: Source + Owned>(opened: Table<S>, edit cursor: Cursor<S>, call: Call) {
   match call {
     :get(key) => _ = opened.get(key)
+    :bytes_between(low, high) => _ = opened.bytes_between(low, high).midpoint()
     :seek(key) => cursor.seek(key)
     :seek_after(key) => cursor.seek_after(key)
     :seek_to_start => cursor.seek_to_start()

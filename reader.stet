@@ -42,3 +42,23 @@ fn Table.read_block(self, number: Size, edit section: List<u8>) {
 
   read_section(@source, @directory.offset(number), @directory.offset(number + 1), edit section)
 }
+
+// Bounds on a number of bytes.
+pub data Estimate { at_least: Size, at_most: Size }
+
+// A single figure, which is wrong by at most half the distance between the bounds.
+pub fn Estimate.midpoint(self) -> Size { (@at_least + @at_most) / 2 }
+
+// Estimates how many of the file's bytes hold the keys from `low` up to, but not including, `high`.
+// It reads nothing, so the bounds differ by the blocks that the two keys fall in.
+pub fn Table.bytes_between(self, low: [u8], high: [u8]) -> Estimate {
+  none_between = Estimate { at_least: 0, at_most: 0 }
+  if high <= low { return none_between }
+  first = @directory.block_for(low) else return none_between
+  last = @directory.block_for(high) else return none_between
+
+  Estimate {
+    at_least: @directory.size_of_blocks(first + 1, last),
+    at_most: @directory.size_of_blocks(first, last + 1),
+  }
+}

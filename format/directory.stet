@@ -22,7 +22,9 @@ pub fn put_entry(edit out: List<u8>, separator: [u8], block_size: Size) {
 // part of `separators` by `bounds`.
 pub type Directory { offsets: List<Size>, bounds: List<Size>, separators: List<u8> }
   claim @offsets.size >= 1 and @bounds.size == @offsets.size
-  claim every n in 1..@offsets.size { @offsets[n - 1] <= @offsets[n] }
+  claim every n in 0..@offsets.size {
+    every earlier in 0..n { @offsets[earlier] <= @offsets[n] }
+  }
   claim every n in 1..@bounds.size { @bounds[n - 1] <= @bounds[n] <= @separators.size }
 
 // Reads the directory at `offset` in the file, which is where the blocks end.
@@ -60,6 +62,13 @@ pub fn Directory.offset(self, block: Size) -> Size {
   require block <= @block_count()
 
   @offsets[block]
+}
+
+// The bytes in the blocks `first..end`, which is an empty range unless `end` is the greater.
+pub fn Directory.size_of_blocks(self, first: Size, end: Size) -> Size {
+  require end <= @block_count()
+
+  if first < end { @offsets[end] - @offsets[first] } else { 0 }
 }
 
 pub fn Directory.separator(self, block: Size) -> [u8] {
