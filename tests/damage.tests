@@ -1,0 +1,137 @@
+import crc
+import io
+import sstable { InMemory, Source, Table, Writer }
+import system { FakeDisk }
+import tasks
+import ./plain { Record }
+import ./samples { Sample }
+
+with Fs, Disk, FileInfo, FileControl = FakeDisk.new()
+
+// Several blocks, each with more than one restart.
+fn small_sample() -> Sample {
+  picks = List.filled_by(24, n => (u16(n * 5), u8(n % 3)))
+  Sample { picks, block_size: 25, restart_interval: 2, long_keys: false }
+}
+
+// Reads a table in every way. Whatever it gets before a failure has to be right.
+fn check_all<S: Source + Owned>(opened: Table<S>, records: [Record]) {
+  for record in records {
+    value = opened.get(record.key)
+    expect value == record.value
+  }
+
+  var cursor = opened.cursor(), gap = 0
+  while cursor.next() {
+    expect cursor.key() == records[gap].key and cursor.value() == records[gap].value
+    gap += 1
+  }
+
+  expect gap == records.size
+  while cursor.previous() {
+    gap -= 1
+    expect cursor.key() == records[gap].key and cursor.value() == records[gap].value
+  }
+
+  expect gap == 0
+}
+
+fn open_and_check(bytes: [u8], records: [Record]) {
+  check_all(Table.open(InMemory { bytes }), records)
+}
+
+test "every flipped bit is noticed, and blamed on its own section" {
+  sample = small_sample()
+  file = sample.file()
+  records = sample.records()
+  blocks = plain.decode(file)
+  starts = blocks.map(block => block.offset) + [blocks.sum(block => block.size), file.size - 20]
+
+  for at in 0..file.size {
+    for bit in 0..8 {
+      var bytes = copy file
+      bytes[at] ^= u8(1) << bit
+      if at >= file.size - 8 {
+        expect Table.open(InMemory { bytes }) fails :not_a_table
+      } else {
+        start = starts.last_where(start => start <= at) else never
+        expect open_and_check(bytes, records) fails :damaged(start)
+      }
+    }
+  }
+}
+
+test "a table that's cut short at either end doesn't open" {
+  file = small_sample().file()
+  for size in 0..file.size {
+    expect Table.open(InMemory { bytes: file[..size] }) fails :not_a_table
+    expect Table.open(InMemory { bytes: file.last_items(size) }) fails
+  }
+}
+
+test "two blocks that changed places are refused, and the others can still be read" {
+  var writer = Writer(block_size: 1)
+  for key in ["a", "b", "c"] { writer.add(key, key) }
+  file = writer.finish()
+  opened =
+    Table.open(InMemory { bytes: concat([file[..17], file[34..51], file[17..34], file[51..]]) })
+  expect opened.get("b") fails :damaged(17)
+  expect opened.get("c") fails :damaged(34)
+
+  var cursor = opened.cursor()
+  expect cursor.next()
+  for _ in 0..2 { expect cursor.next() fails :damaged(17) }
+  expect cursor.previous() and cursor.key() == "a".bytes
+}
+
+test "a file that shrinks once it's open is damaged" {
+  io.save("t.sbt", small_sample().file())
+  opened = Table.open(io.open("t.sbt"))
+  io.open_to_write("t.sbt").resize(10)
+  expect opened.get("") fails :damaged(0)
+}
+
+// Someone who forges a table can make its checksums match. Then it may give any records.
+test "a forged table can't crash a reader or keep it going forever" (
+  edits: List<(u16, u8)>,
+  moves: List<u8>,
+) {
+  sample = small_sample()
+  var bytes = sample.file()
+  blocks = plain.decode(bytes)
+  size = bytes.size
+  starts =
+    blocks.map(block => block.offset) + [blocks.sum(block => block.size), size - 20, size - 8]
+  for (at, byte) in edits.first_items(4) { bytes[Int(at) * 7 % (size - 8)] = byte }
+  for n in 1..starts.size {
+    (start, end) = (starts[n - 1], starts[n] - 4)
+    bytes.store_le32(end, crc.crc32c(u32(start), bytes[start..end]))
+  }
+
+  opened = Table.open(InMemory { bytes }) catch _ { return }
+  var cursor = opened.cursor()
+  for move in moves {
+    key = sample.key(move / 2)
+    _ = opened.get(key) catch _ { none }
+    _ = cursor.seek(key) catch _ { false }
+
+    var steps = 0
+    while (if move % 2 == 0 { cursor.next() } else { cursor.previous() }) catch _ { false } {
+      steps += 1
+      expect steps < size and cursor.key().size + cursor.value().size < size
+    }
+  }
+}
+
+test "tasks share a table, on a disk that fails now and then" {
+  sample = small_sample()
+  io.save("t.sbt", sample.file())
+  opened = Table.open(io.open("t.sbt"))
+
+  // Only the disk's own failures are let off, so none may be reported as damage.
+  simulate(() => {
+    _ = tasks.map([1, 2, 3], _ => check_all(opened, sample.records()) catch io.Error(_) {})
+  })
+
+  _ = tasks.map([1, 2, 3], _ => check_all(opened, sample.records()))
+}
