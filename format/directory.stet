@@ -10,6 +10,7 @@ must only panic explicitly
 
 import leb128
 import ./checksum { ReadError, unseal }
+import ./rank { lower_rank_sorts_first, rank, rank_of }
 
 // Appends a block's entry. The directory is finished by sealing it.
 pub fn put_entry(edit out: List<u8>, separator: [u8], block_size: Size) {
@@ -19,13 +20,24 @@ pub fn put_entry(edit out: List<u8>, separator: [u8], block_size: Size) {
 }
 
 // Block n is the file's bytes from `offsets[n]` to `offsets[n + 1]`, and its separator is the same
-// part of `separators` by `bounds`.
-pub type Directory { offsets: List<Size>, bounds: List<Size>, separators: List<u8> }
+// part of `separators` by `bounds`. A search compares `ranks`, and only looks at a separator to
+// break a tie.
+pub type Directory {
+  offsets: List<Size>,
+  bounds: List<Size>,
+  separators: List<u8>,
+  prefix: List<u8>,  // what all the separators begin with, apart from the first block's
+  ranks: List<u64>,
+}
   claim @offsets.size >= 1 and @bounds.size == @offsets.size
   claim every n in 0..@offsets.size {
     every earlier in 0..n { @offsets[earlier] <= @offsets[n] }
   }
   claim every n in 1..@bounds.size { @bounds[n - 1] <= @bounds[n] <= @separators.size }
+  claim @ranks.size == @offsets.size - 1
+  claim every n in 0..@ranks.size {
+    @ranks[n] == rank_of(@separators[@bounds[n]..@bounds[n + 1]], @prefix)
+  }
 
 // Reads the directory at `offset` in the file, which is where the blocks end.
 pub fn Directory.decode(section: [u8], offset: Size) -> Directory fails ReadError {
@@ -33,6 +45,8 @@ pub fn Directory.decode(section: [u8], offset: Size) -> Directory fails ReadErro
   var offsets: List<Size> = [0], bounds: List<Size> = [0], separators = List<u8>()
   var at = 0, blocks_end: Size = 0, before = contents[..0]
   while at < contents.size {
+    invariant every n in 1..bounds.size { bounds[n - 1] <= bounds[n] <= separators.size }
+
     block_size = leb128.read(contents, edit at) else fail :damaged(offset)
     separator_size = leb128.read(contents, edit at) else fail :damaged(offset)
     if block_size > u64(offset - blocks_end) or separator_size > u64(contents.size - at) {
@@ -52,7 +66,11 @@ pub fn Directory.decode(section: [u8], offset: Size) -> Directory fails ReadErro
   }
 
   if blocks_end != offset { fail :damaged(offset) }
-  Directory { offsets, bounds, separators }
+
+  // They're sorted, so what the first and the last begin with, they all do.
+  prefix = if bounds.size > 2 { before.common_prefix(separators[bounds[1]..bounds[2]]) } else { [] }
+  ranks = List.filled_by(bounds.size - 1, n => rank(separators[bounds[n]..bounds[n + 1]], prefix))
+  Directory { offsets, bounds, separators, prefix, ranks }
 }
 
 pub fn Directory.block_count(self) -> Size { @offsets.size - 1 }
@@ -88,14 +106,27 @@ pub fn Directory.block_for(self, key: [u8]) -> Size? {
 
   if @block_count() == 0 { return none }
 
-  var low: Size = 0, high = @block_count()
-  while high - low > 1 {
-    invariant low < high <= @block_count()
+  // The block is one of the `count` that begin at `low`.
+  key_rank = rank(key, @prefix)
+  var low: Size = 0, count = @block_count()
+  while count > 1 {
+    invariant count >= 1 and low + count <= @block_count()
     invariant low == 0 or @separator(low) <= key
-    invariant high == @block_count() or key < @separator(high)
+    invariant low + count == @block_count() or key < @separator(low + count)
 
-    middle = (low + high) / 2
-    if @separator(middle) <= key { low = middle } else { high = middle }
+    half = count / 2
+    middle = low + half
+    @ranks.prefetch(low + half / 2)
+    @ranks.prefetch(middle + half / 2)
+
+    proof lower_rank_sorts_first(@separator(middle), key, @prefix)
+    proof lower_rank_sorts_first(key, @separator(middle), @prefix)
+    var is_later = @ranks[middle] < key_rank
+    if @ranks[middle] == key_rank { is_later = @separator(middle) <= key }
+
+    // This is arithmetic, since a branch here would be mispredicted half the time.
+    low += half * Int(is_later)
+    count = half + (count & Int(is_later))
   }
 
   low

@@ -69,3 +69,23 @@ test "other files aren't taken for tables" {
   text = each("", "SBTABLE1", "This is long enough to end in a footer, but doesn't.")
   expect Table.open(InMemory { bytes: text.bytes }) fails :not_a_table
 }
+
+// The directory is searched by eight bytes of each separator. These keys make those bytes decide,
+// tie for a few blocks, and tie for thousands.
+test "a large table finds every key, and none between them" {
+  (first_group, second_group) =
+    each(("id/", "id/z"), ("a/1234", "b/1234"), ("orders/by-date/", "z"))
+  keys = List.filled_by(20_000, n => {
+    "{if n < 15_000 { first_group } else { second_group }}{(n * 3).zero_pad(6)}"
+  })
+
+  var writer = Writer(block_size: 100, restart_interval: 4)
+  for n, key in keys { writer.add(key, "{n}") }
+  opened = Table.open(InMemory { bytes: writer.finish() })
+
+  for n, key in keys {
+    expect opened.get(key)?.to_int() == n and opened.get("{key}!") is none
+  }
+
+  expect opened.get("") is none and opened.get([0xff]) is none
+}
