@@ -45,6 +45,15 @@ pub fn Writer.add(edit self, key: [u8], value: [u8]) fails OutOfOrder {
   claim fails == (not (old self).is_empty() and key <= old @last_key)
   claim if succeeds { not @is_empty() and @last_key == key } else { identical(self, old self) }
 
+  // A record that starts a block gives it the shortest separator from the block before.
+  claim if @block_offset == old @block_offset {
+    @separator == old @separator
+  } else {
+    old @last_key < @separator and @separator <= key and every other: List<u8> {
+      if old @last_key < other and other <= key { other.size >= @separator.size }
+    }
+  }
+
   shared = @last_key.common_prefix(key).size
   proof less_past(@last_key, key, shared)
   is_later = shared < key.size and (shared == @last_key.size or @last_key[shared] < key[shared])
