@@ -3,7 +3,7 @@
 // Returns the shortest string that sorts after `left` and no later than `right`.
 pub fn shortest_separator(left: [u8], right: [u8]) -> [u8] {
   from right
-  proved require left < right
+  require left < right
 
   claim left < result and result <= right
   claim every other: List<u8> {
