@@ -43,7 +43,6 @@ pub fn Cursor.value(self) -> [u8] {
 
 // Steps over the record after the cursor, or returns false if there's none.
 pub fn Cursor.next(edit self) -> Bool fails ReadError | S.Failure {
-  claim read_section.calls.size <= 1
   claim if succeeds { @has_record == result } else { not @has_record }
 
   @has_record = false
@@ -59,7 +58,6 @@ pub fn Cursor.next(edit self) -> Bool fails ReadError | S.Failure {
 
 // Steps back over the record before the cursor, or returns false if there's none.
 pub fn Cursor.previous(edit self) -> Bool fails ReadError | S.Failure {
-  claim read_section.calls.size <= 1
   claim if succeeds { @has_record == result } else { not @has_record }
 
   @has_record = false
@@ -76,8 +74,6 @@ pub fn Cursor.previous(edit self) -> Bool fails ReadError | S.Failure {
 // Moves to just before the first record at or after `key`, and returns whether the table has that
 // key. If it does, `next` steps over its record without another read.
 pub fn Cursor.seek(edit self, key: [u8]) -> ignorable Bool fails ReadError | S.Failure {
-  claim read_section.calls.size <= 1
-
   @has_record = false
   number = @of_table.directory.block_for(key) else return false
   @enter(number)
@@ -87,8 +83,6 @@ pub fn Cursor.seek(edit self, key: [u8]) -> ignorable Bool fails ReadError | S.F
 // Moves to just after the last record at or before `key`, and returns whether the table has that
 // key. If it does, `previous` steps over its record without another read.
 pub fn Cursor.seek_after(edit self, key: [u8]) -> ignorable Bool fails ReadError | S.Failure {
-  claim read_section.calls.size <= 1
-
   @seek(key) and @records.next()
 }
 

@@ -1,5 +1,5 @@
-// A claim on generic code is proved for the types that the package gives it, so this file gives it
-// both kinds of source. The package's users can't import it.
+// Claims about all of the reader's calls, for the two kinds of source that come with the package.
+// The package's users can't import this file.
 import io
 import ./format/block_cursor
 import ./sstable { Cursor, InMemory, Source, Table }
@@ -19,25 +19,20 @@ pub type Call =
 pub fn read_memory(bytes: List<u8>, calls: [Call]) {
   claim never panics except [block_cursor.restore_prefix]
 
-  read_every_way(InMemory { bytes }, calls)
-}
-
-pub fn read_file(take file: io.File, calls: [Call]) { read_every_way(file, calls) }
-
-// This counts the file's own reads, so it would notice one that went around `read_section`.
-pub fn call_on_file(opened: Table<io.File>, edit cursor: Cursor<io.File>, call: Call) {
-  claim io.File.read_at.calls.size <= 1
-
-  make_call(opened, edit cursor, call)
-}
-
-fn read_every_way<S: Source + Owned>(take source: S, calls: [Call]) {
-  opened = Table.open(source)
+  opened = Table.open(InMemory { bytes })
   var cursor = opened.cursor()
   for call in calls {
     // A caller may carry on after a failure.
     make_call(opened, edit cursor, call) catch _ {}
   }
+}
+
+// No call reads the file more than once. This can't be claimed on the generic methods themselves:
+// a proof can't see into an unknown source, so a program that added the package would be refused.
+pub fn call_on_file(opened: Table<io.File>, edit cursor: Cursor<io.File>, call: Call) {
+  claim io.File.read_at.calls.size <= 1
+
+  make_call(opened, edit cursor, call)
 }
 
 fn make_call<S: Source + Owned>(opened: Table<S>, edit cursor: Cursor<S>, call: Call) {

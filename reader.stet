@@ -25,8 +25,6 @@ pub fn Table.open(take source: S) -> Table<S> fails ReadError | S.Failure {
 
 // Returns a key's value, or none if the table doesn't have the key. It reads at most one block.
 pub fn Table.get(self, key: [u8]) -> List<u8>? fails ReadError | S.Failure {
-  claim read_section.calls.size <= 1
-
   number = try @directory.block_for(key)
   var section = List<u8>(), block = Block()
   @read_block(number, edit section)
