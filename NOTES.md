@@ -19,3 +19,17 @@
 5. A damaged file gives me an error, and never a wrong record or a crash.
 6. A key that's out of order is refused, and leaves my table as it was.
 7. The bytes between two keys are always within the bounds that the estimate gives.
+
+## Other rules that a user would notice
+- Keys sort byte by byte, and a prefix sorts before a longer key. A key, a value and a whole table
+  may each be empty.
+- Keys and values have no size limit. A block is never larger than `block_size`, unless it holds a
+  single record that doesn't fit in one.
+- Opening a table reads no data block, so damage in one is only reported when it's read. The other
+  blocks can still be used.
+- A table whose end is missing is `:not_a_table`. One that shrinks while it's open is `:damaged`.
+- A cursor keeps the last block that it read, and doesn't read that one again while it stays there.
+  `get` keeps nothing.
+- If `drain`'s `write` fails, the same bytes are offered again by the next `drain` or `finish`. A
+  caller whose write may have been partly done has to undo that part, or start the file again.
+- The estimate for a range whose `high` isn't after its `low` is 0.
