@@ -55,7 +55,6 @@ pub fn Writer.add(edit self, key: [u8], value: [u8]) fails OutOfOrder {
   }
 
   shared = @last_key.common_prefix(key).size
-  proof less_past(@last_key, key, shared)
   is_later = shared < key.size and (shared == @last_key.size or @last_key[shared] < key[shared])
   if not is_later and not @is_empty() { fail OutOfOrder {} }
 

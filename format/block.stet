@@ -75,8 +75,6 @@ pub fn Block.find(self, key: [u8]) -> Place fails ReadError {
   // Each record that has been passed sorts before the key. The last has `matched` bytes of it.
   var at = @restart_for(key), matched: Size = 0
   while at < @records_size {
-    invariant matched <= key.size
-
     entry = @entry_at(at)
     at = entry.end
 

@@ -111,6 +111,8 @@ pub fn Directory.block_for(self, key: [u8]) -> Size? {
   var low: Size = 0, count = @block_count()
   while count > 1 {
     invariant count >= 1 and low + count <= @block_count()
+
+    // The separators on either side of those blocks enclose the key.
     invariant low == 0 or @separator(low) <= key
     invariant low + count == @block_count() or key < @separator(low + count)
 

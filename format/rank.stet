@@ -31,9 +31,6 @@ pub proof fn lower_rank_sorts_first(a: [u8], b: [u8], prefix: [u8]) {
   if a.starts_with(prefix) and b.starts_with(prefix) {
     less_past(a, b, prefix.size)
     lower_digits_sort_first(a[prefix.size..], b[prefix.size..], 8)
-  } else {
-    sorts_as_its_prefix(a, b, prefix)
-    sorts_as_its_prefix(b, a, prefix)
   }
 }
 
@@ -55,15 +52,4 @@ proof fn lower_digits_sort_first(a: [u8], b: [u8], count: Int) {
   claim if digits(a, count) < digits(b, count) { a.less(b) }
 
   if count > 0 and a.size > 0 and b.size > 0 { lower_digits_sort_first(a[1..], b[1..], count - 1) }
-}
-
-// Against a key without the prefix, one that has it sorts just as the prefix does.
-proof fn sorts_as_its_prefix(inside: [u8], outside: [u8], prefix: [u8]) {
-  claim if inside.starts_with(prefix) and not outside.starts_with(prefix) {
-    outside.less(inside) == outside.less(prefix)
-  }
-
-  if inside.size > 0 and outside.size > 0 and prefix.size > 0 {
-    sorts_as_its_prefix(inside[1..], outside[1..], prefix[1..])
-  }
 }

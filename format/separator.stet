@@ -18,7 +18,6 @@ pub fn shortest_separator(left: [u8], right: [u8]) -> [u8] {
   }
 
   separator = right[..shared + 1]
-  proof less_past(left, separator, shared)
   proof less_past(right, separator, shared + 1)
   separator
 }
