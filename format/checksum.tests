@@ -8,6 +8,16 @@ test "the checksum is CRC-32C, lowest byte first" {
   expect sealed("123456789", 0)[9..] == [0x83, 0x92, 0x06, 0xe3]
 }
 
+// Files outlive the code that wrote them. This was worked out bit by bit, by another program.
+test "the seed is the low 32 bits of the offset" {
+  offset = each(0xfedc_ba98, 0x1_fedc_ba98, 0x00ff_ffff_fedc_ba98)
+  expect sealed("123456789", offset)[9..] == [0x72, 0x7c, 0xe6, 0x43]
+}
+
+test "each of those bits changes the checksum" {
+  expect unseal(sealed("contents", 0), 1 << each(0..32)) fails :damaged(_)
+}
+
 test "a section is accepted only at its own offset" (contents: List<u8>, offset: u32) {
   section = sealed(contents, offset)
   expect unseal(section, offset) == contents

@@ -34,3 +34,12 @@ test "an entry that's cut short is refused" {
   seal(edit section, 0, 100)
   expect Directory.decode(section, 100) fails :damaged(100)
 }
+
+test "blocks may be larger than 4 GiB, and start beyond it" {
+  var section = List<u8>()
+  put_entry(edit section, "", 5 << 30)
+  put_entry(edit section, "m", 1 << 50)
+  seal(edit section, 0, (5 << 30) + (1 << 50))
+  directory = Directory.decode(section, (5 << 30) + (1 << 50))
+  expect directory.offset(1) == 5 << 30 and directory.size_of_blocks(1, 2) == 1 << 50
+}

@@ -1,0 +1,67 @@
+// Streams a table of more than 4 GiB through a Writer, and reads it back. To stay quick and small,
+// it keeps only the parts of the file that it will read.
+import crc
+import sstable { Source, Table, Writer }
+
+const value_size = 1 << 20
+const record_count = 4200
+
+// Each record fills a block, so the blocks from this one on straddle 4 GiB.
+const first_kept = 4090
+
+// The end of a file, from `start` on.
+type Tail { start: Size, bytes: List<u8> }
+
+Tail is Source {
+  fn size(self) -> Size { @start + @bytes.size }
+
+  fn read_at(self, at: Size, edit into: [u8]) -> Size {
+    into.copy_from(@bytes[at - @start..][..into.size])
+    into.size
+  }
+}
+
+fn key_of(n: Int) -> Text { n.zero_pad(4) }
+
+fn check(is_right: Bool, rule: Str) {
+  if not is_right { panic("this is false: {rule}") }
+}
+
+fn write_table() -> Tail {
+  var writer = Writer(), value = List.filled(value_size, u8('v'))
+  var tail = Tail { start: 0, bytes: [] }
+  for n in 0..record_count {
+    value.store_le64(0, u64(n))
+    writer.add(key_of(n), value)
+
+    // Adding a record finishes the block before it.
+    writer.drain(block => {
+      end = block.size - 4
+      seed = u32.wrap(tail.size())
+      check(block.load_le32(end) == crc.crc32c(seed, block[..end]), "the offset is the seed")
+      if n <= first_kept { tail.start += block.size } else { tail.bytes.extend(block) }
+    })
+
+    check(tail.size() >= n * value_size, "each finished block is handed over at once")
+  }
+
+  tail.bytes.extend(writer.finish())
+  check(tail.start < 1 << 32 < tail.size(), "what's kept straddles 4 GiB")
+  tail
+}
+
+fn main() {
+  opened = Table.open(write_table())
+  for n in first_kept..record_count {
+    check(opened.get(key_of(n))?.load_le64(0) == u64(n), "a key finds its value")
+  }
+
+  var cursor = opened.cursor()
+  cursor.seek_to_end()
+  for n in reverse first_kept..record_count {
+    check(cursor.previous() and cursor.key() == key_of(n).bytes, "a cursor steps back")
+  }
+
+  whole = opened.bytes_between("", "9999")
+  check(1 << 32 < whole.at_least <= whole.midpoint() <= whole.at_most, "an estimate passes 4 GiB")
+}
