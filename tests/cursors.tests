@@ -69,10 +69,12 @@ fn check_move(
     }
     :to_start => {
       cursor.seek_to_start()
+      expect not cursor.has_record
       gap = 0
     }
     :to_end => {
       cursor.seek_to_end()
+      expect not cursor.has_record
       gap = records.size
     }
   }
@@ -126,6 +128,34 @@ test "a seek past a block's last key leaves the next block for the step" {
   expect not cursor.seek("cherry") and Drive.reads.size == 1
   expect cursor.next() and cursor.key() == "melon".bytes and Drive.reads.size == 2
   expect cursor.seek("melon") and Drive.reads.size == 2
+}
+
+test "any move but a step takes the record away" {
+  sample = Sample { picks: [(1, 1), (2, 2)], block_size: 99, restart_interval: 9, long_keys: false }
+  opened = open_watched(sample.file())
+  var cursor = opened.cursor(), gap = 0
+  check_move(edit cursor, :next, sample, sample.records(), edit gap)
+
+  move = each(Move.to_start, :to_end, :seek(:stored(1)), :seek_after(:stored(1)), :seek(:other(9)))
+  check_move(edit cursor, move, sample, sample.records(), edit gap)
+  expect not cursor.has_record
+}
+
+test "one block may have restarts past 64 KiB and past 16 MiB" {
+  (count, value_size) = each((70_000, 0), (300, 60_000))
+  value = List.filled(value_size, u8('v'))
+  var writer = Writer(block_size: 0xffff_ffff, restart_interval: each(1, 3))
+  for n in 0..count { writer.add(n.zero_pad(5), value) }
+  opened = open_watched(writer.finish())
+
+  Drive.reads.clear()
+  var cursor = opened.cursor()
+  for n in reverse 0..count by 7 {
+    expect cursor.seek_after(n.zero_pad(5)) and cursor.previous()
+    expect cursor.key().to_int() == n and cursor.value().size == value_size
+  }
+
+  expect Drive.reads.size == 1
 }
 
 test "an empty table has nothing in either direction" {

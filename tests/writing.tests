@@ -48,6 +48,46 @@ test "draining gives the same bytes, even if a write fails" (sample: Sample, ref
 
 data Full {}
 
+test "draining hands over each block as soon as the next one begins" (sample: Sample) {
+  var writer = Writer(sample.max_block_size(), sample.interval()), handed_over = 0
+  for block in plain.decode(sample.file()) {
+    for stored in block.records {
+      writer.add(stored.record.key, stored.record.value)
+      writer.drain(bytes => {
+        expect not bytes.is_empty()
+        handed_over += bytes.size
+      })
+
+      expect handed_over == block.offset
+    }
+  }
+
+  expect handed_over + writer.finish().size == sample.file().size
+}
+
+test "bytes that couldn't be written are offered again" {
+  var writer = Writer(block_size: 1), offers = List<List<u8>>()
+  for key in ["a", "b"] { writer.add(key, key) }
+  writer.drain(bytes => {
+    offers.push(bytes)
+    fail Full {}
+  }) catch _ {}
+
+  for _ in 0..2 { writer.drain(bytes => offers.push(bytes)) }
+  expect offers.size == 2 and offers[0].size == 17 and offers[1] == offers[0]
+}
+
+test "by default a block is filled to 4096 bytes, with a restart at every 16th key" {
+  var by_default = Writer(), spelled_out = Writer(block_size: 4096, restart_interval: 16)
+  for n in 0..3000 {
+    by_default.add(n.zero_pad(4), "")
+    spelled_out.add(n.zero_pad(4), "")
+  }
+
+  file = by_default.finish()
+  expect file == spelled_out.finish() and 4080 < plain.decode(file)[0].size <= 4096
+}
+
 test "a key that's out of order is refused, and changes nothing" {
   var writer = Writer(each(1, 4096))
   writer.add("", "first")
