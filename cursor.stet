@@ -27,6 +27,8 @@ pub type Cursor<S: Source + Owned> {
 // Returns a cursor before the first record. A table can have any number of them.
 pub fn Table.cursor(self) -> Cursor<S> { Cursor { of_table: self } }
 
+internal spec fn Cursor.table(self) -> Table<S> { @of_table }
+
 // The key of the record that the cursor has just stepped over.
 pub fn Cursor.key(self) -> [u8] {
   require @has_record

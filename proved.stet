@@ -1,7 +1,6 @@
 // Claims about all of the reader's calls, for the two kinds of source that come with the package.
 // The package's users can't import this file.
 import io
-import ./format/block_cursor
 import ./sstable { Cursor, InMemory, Source, Table }
 
 pub type Call =
@@ -15,9 +14,9 @@ pub type Call =
   | previous
   | record
 
-// No bytes and no order of calls can make a reader panic, but for one assumption that's tested.
+// No bytes and no order of calls can make a reader panic.
 pub fn read_memory(bytes: List<u8>, calls: [Call]) {
-  claim never panics except [block_cursor.restore_prefix]
+  claim never panics
 
   opened = Table.open(InMemory { bytes })
   var cursor = opened.cursor()
@@ -27,10 +26,16 @@ pub fn read_memory(bytes: List<u8>, calls: [Call]) {
   }
 }
 
-// No call reads the file more than once. This can't be claimed on the generic methods themselves:
-// a proof can't see into an unknown source, so a program that added the package would be refused.
+// No call reads more of the file than one whole block. This can't be claimed on the generic
+// methods: a proof can't see into an unknown source, so a program that added the package would be
+// refused.
 pub fn call_on_file(opened: Table<io.File>, edit cursor: Cursor<io.File>, call: Call) {
   claim io.File.read_at.calls.size <= 1
+  claim before io.File.read_at(_, at, into) {
+    opened.is_block(at, into.size) or (old cursor).table().is_block(at, into.size)
+  }
+
+  claim never uses files except [io.File.read_at]
 
   make_call(opened, edit cursor, call)
 }

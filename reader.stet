@@ -35,6 +35,13 @@ pub fn Table.get(self, key: [u8]) -> List<u8>? fails ReadError | S.Failure {
   copy block.value(block.entry_at(place.position))
 }
 
+// Whether these are the offset and the size of one of the directory's blocks.
+internal spec fn Table.is_block(self, at: Int, size: Int) -> Bool {
+  any n in 0..@directory.block_count() {
+    at == @directory.offset(n) and at + size == @directory.offset(n + 1)
+  }
+}
+
 fn Table.read_block(self, number: Size, edit section: List<u8>) {
   require number < @directory.block_count()
 

@@ -18,6 +18,18 @@ pub type BlockCursor {
 }
   claim @passed.end <= @block.records_size
   claim every entry in @trail { entry.end <= @block.records_size }
+  claim is_chain(@trail)
+
+// The size of the last key in a trail, which is the most that the record after it can leave out.
+spec fn last_key_size(trail: [Entry]) -> Int {
+  entry = trail.last() else return 0
+  entry.shared + entry.value_start - entry.suffix_start
+}
+
+// Each record only leaves out bytes that the key before it has.
+spec fn is_chain(trail: [Entry]) -> Bool {
+  every n in 0..trail.size { trail[n].shared <= last_key_size(trail[..n]) }
+}
 
 pub fn BlockCursor.new() -> BlockCursor { BlockCursor {} }
 
@@ -92,11 +104,14 @@ fn BlockCursor.rest_at(edit self, position: Size, next_key_prefix: [u8]) {
 fn BlockCursor.retrace(edit self) fails ReadError {
   require @position > 0
 
+  proved require @trail.is_empty()
   claim if succeeds { not @trail.is_empty() }
 
   // The trail is only put back once it's whole, since a step would trust a part of one.
   var trail = @trail.take(), at = @block.restart_before(@position), key_size = 0
   while at < @position {
+    invariant is_chain(trail) and key_size == last_key_size(trail)
+
     entry = @block.entry_at(at)
     if entry.shared > key_size or entry.end > @position { fail :damaged(@block.offset) }
     key_size = entry.shared + entry.value_start - entry.suffix_start
@@ -110,14 +125,18 @@ fn BlockCursor.retrace(edit self) fails ReadError {
 // Fills `prefix[known..]`, the bytes that a key shares with the last of the `earlier` records. Each
 // byte comes from the latest record that didn't leave it out.
 fn restore_prefix(bytes: [u8], earlier: [Entry], known: Size, edit prefix: [u8]) {
+  proved require every entry in earlier { entry.end <= bytes.size }
+  proved require is_chain(earlier) and prefix.size <= last_key_size(earlier)
+
   var missing_end = prefix.size
-  for entry in reverse earlier {
+  for n, entry in reverse earlier {
+    invariant missing_end <= last_key_size(earlier[..n])
+
     if missing_end <= known { return }
     if entry.shared >= missing_end { continue }
 
     end = entry.suffix_start + missing_end - entry.shared
-    part = bytes.slice(entry.suffix_start, end) else panic("retrace checked each key's size")
-    prefix[entry.shared..missing_end].copy_from(part)
+    prefix[entry.shared..missing_end].copy_from(bytes[entry.suffix_start..end])
     missing_end = entry.shared
   }
 }
