@@ -19,20 +19,37 @@ ReadError is Shown {
   }
 }
 
+// Whether a section ends with the checksum that it should have at `offset` in the file.
+pub spec fn is_sealed(section: [u8], offset: Int) -> Bool {
+  opaque
+
+  claim if result { section.size >= checksum_size }
+
+  size = section.size - 4
+  size >= 0
+    and offset >= 0
+    and little_endian(section[size..]) == crc.crc32c_of(u32(offset % (1 << 32)), section[..size])
+}
+
 // Appends the checksum of `out[start..]`, a section that will be at `offset` in the file.
 pub fn seal(edit out: List<u8>, start: Size, offset: Size) {
   require start <= out.size
 
-  claim out.size == old out.size + checksum_size
+  claim out.size == old out.size + checksum_size and out[..old out.size] == old out
+  claim is_sealed(out[start..], offset)
 
   out.put_le32(checksum(out[start..], offset))
+  proof loads_32(out, out.size - 4)
 }
 
 // Returns a section without its checksum, or fails if that doesn't match.
 pub fn unseal(section: [u8], offset: Size) -> [u8] fails ReadError {
+  claim succeeds == is_sealed(section, offset)
   claim if succeeds { result.size == section.size - checksum_size }
+  claim if succeeds { result == section[..result.size] }
 
   size = section.size - checksum_size
+  proof if size >= 0 { loads_32(section, size) }
   if size < 0 or section.load_le32(size) != checksum(section[..size], offset) {
     fail :damaged(offset)
   }
