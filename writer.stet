@@ -30,6 +30,7 @@ pub unique type Writer {
   directory: List<u8> = [],
   ready: List<u8> = [],  // finished blocks that haven't been handed over
 }
+  claim @block.stored.size == 0 or @last_key == @block.stored[@block.stored.size - 1].key
 
 pub fn Writer.new(block_size: BlockSize = 4096, restart_interval: RestartInterval = 16) -> Writer {
   claim result.is_empty()
@@ -93,6 +94,8 @@ pub fn Writer.finish(take self) -> List<u8> {
 }
 
 fn Writer.finish_block(edit self) {
+  proved require not @is_empty()
+
   start = @ready.size
   @block.finish(edit @ready, @block_offset)
   size = @ready.size - start

@@ -6,7 +6,12 @@
 // A record's key is the first `shared` bytes of the key before it, and then its suffix. A restart
 // is the offset of a record that has its whole key, where a reader can begin.
 import leb128
-import ./checksum { checksum_size, seal }
+import ./block_layout {
+  Stored, adding_keeps_restarts, bytes_of, is_block, is_run, key_before, records_of, restart_in,
+  stored_in, stored_reads_back, u32_at,
+}
+import ./checksum { checksum_size, is_sealed, seal }
+import ./record { Record }
 
 pub const restart_size = 4
 
@@ -15,12 +20,22 @@ pub type BlockSize = Int where 1 <= it <= 0xffff_ffff
 pub type RestartInterval = Size where 1 <= it
 
 pub type BlockBuilder {
-  block_size: BlockSize,
+  pub readonly block_size: BlockSize,
   restart_interval: RestartInterval,
   records: List<u8> = [],
   restarts: List<u32> = [],
   until_restart: Size = 0,  // how many more records may have their keys trimmed
+  pub readonly stored: ProofOnly<List<Stored>> = proof_only([]),
 }
+  claim @records == bytes_of(@stored) and is_run(@stored)
+  claim @records.is_empty() == (@stored.size == 0)
+  claim every restart in @restarts { block_layout.is_restart(@stored, restart) }
+  claim if @stored.size == 0 {
+    @restarts.is_empty() and @until_restart == 0
+  } else {
+    @restarts.size > 0 and @restarts[0] == 0
+  }
+  claim @stored.size <= 1 or @records.size + 4 * @restarts.size + 8 <= @block_size
 
 pub fn BlockBuilder.new(block_size: BlockSize, restart_interval: RestartInterval) -> BlockBuilder {
   BlockBuilder { block_size, restart_interval }
@@ -32,6 +47,15 @@ pub fn BlockBuilder.is_empty(self) -> Bool { @records.is_empty() }
 // doesn't fit. An empty block takes a record of any size.
 pub fn BlockBuilder.add(edit self, key: [u8], shared: Size, value: [u8]) -> Bool {
   require shared <= key.size
+
+  spec before = key_before(old @stored, old @stored.size)
+  proved require @is_empty()
+    or (before.less(key) and Stored { key, value, shared }.can_follow(before))
+
+  claim @block_size == old @block_size
+  claim if result {
+    records_of(@stored) == records_of(old @stored) + [Record { key, value }]
+  }
 
   claim if (old self).is_empty() { result }
   claim if result { not @is_empty() } else { identical(self, old self) }
@@ -59,24 +83,63 @@ pub fn BlockBuilder.add(edit self, key: [u8], shared: Size, value: [u8]) -> Bool
   leb128.put(edit @records, u64(value.size))
   @records.extend(suffix)
   @records.extend(value)
+
+  spec added = Stored { key, value, shared: trimmed }
+  prove @records == old @records + added.bytes() by { unfold added.bytes() }
+  prove every restart in @restarts { block_layout.is_restart(@stored + [added], restart) } by {
+    adding_keeps_restarts(@stored, added, restart)
+  }
+
+  prove records_of(@stored + [added]) == records_of(@stored) + [Record { key, value }]
+  @stored = proof_only(@stored + [added])
   true
 }
 
 // Appends the block to `out`, sealed for `offset` in the file, and starts an empty one.
 pub fn BlockBuilder.finish(edit self, edit out: List<u8>, offset: Size) {
-  claim @is_empty() and out.size > old out.size
+  proved require not @is_empty()
+
+  claim @is_empty() and @block_size == old @block_size
+  claim out.size > old out.size and out[..old out.size] == old out
+  claim is_block(out[old out.size..]) and stored_in(out[old out.size..]) == old @stored
+  claim is_sealed(out[old out.size..], offset)
+  claim out.size - old out.size <= @block_size or old @stored.size == 1
 
   start = out.size
   out.extend(@records)
-  for restart in @restarts { out.put_le32(restart) }
+  for n, restart in @restarts {
+    invariant out.size == start + @records.size + 4 * n
+    invariant out[..start + @records.size] == old out + @records
+    invariant every i in 0..n { out.load_le32(start + @records.size + 4 * i) == @restarts[i] }
+
+    out.put_le32(restart)
+  }
+
   out.put_le32(u32(@restarts.size))
   seal(edit out, start, offset)
+
+  proof {
+    written = out[start..]
+    loads_32(out, out.size - 8)
+    prove block_layout.restart_count_in(written) == @restarts.size
+    prove block_layout.records_size_in(written) == @records.size
+    prove every i in 0..@restarts.size { restart_in(written, i) == @restarts[i] } by {
+      prove out.load_le32(start + @records.size + 4 * i) == @restarts[i]
+      loads_32(out, start + @records.size + 4 * i)
+    }
+
+    stored_reads_back(written, @stored)
+    prove is_block(written) by { unfold is_block(written) }
+  }
 
   @records.clear()
   @restarts.clear()
   @until_restart = 0
+  @stored = proof_only([])
 }
 
 fn varint_size(n: Size) -> Size {
+  claim result == leb128.encoding(n).size by { unfold leb128.encoding(n) 9 }
+
   if n < 0x80 { 1 } else { (u64(n).bit_width() + 6) / 7 }
 }

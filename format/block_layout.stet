@@ -1,0 +1,206 @@
+// Says which bytes are a data block, and which records they hold. This file is only for the proofs.
+// The builder claims to write such blocks, and the readers claim to read them.
+import leb128
+import ./record { Record, is_sorted }
+
+// A record in a block, which leaves out the first `shared` bytes of its key.
+pub spec data Stored { key: List<u8>, value: List<u8>, shared: Int } where 0 <= shared <= key.size
+
+pub spec fn Stored.suffix(self) -> [u8] { @key[@shared..] }
+
+pub spec fn Stored.bytes(self) -> [u8] {
+  opaque
+
+  claim result.size > @suffix().size + @value.size
+
+  leb128.encoding(@shared)
+    + leb128.encoding(@suffix().size)
+    + leb128.encoding(@value.size)
+    + @suffix()
+    + @value
+}
+
+// Whether the bytes that it leaves out are those of the key before it.
+pub spec fn Stored.can_follow(self, before: [u8]) -> Bool {
+  @shared <= before.size and before[..@shared] == @key[..@shared]
+}
+
+pub spec fn bytes_of(stored: [Stored]) -> [u8] { stored.flat_map(each => each.bytes()) }
+
+pub spec fn records_of(stored: [Stored]) -> [Record] {
+  stored.map(each => Record { key: each.key, value: each.value })
+}
+
+// Where record n starts. For `stored.size`, it's where the last one ends.
+pub spec fn start_of(stored: [Stored], n: Int) -> Int {
+  opaque
+
+  claim result >= 0
+
+  bytes_of(stored[..n.clamp(0, stored.size)]).size
+}
+
+pub spec fn key_before(stored: [Stored], n: Int) -> [u8] {
+  if 0 < n <= stored.size { stored[n - 1].key } else { [] }
+}
+
+// Whether these records can be a block's, in this order.
+pub spec fn is_run(stored: [Stored]) -> Bool {
+  every n in 0..stored.size {
+    stored[n].can_follow(key_before(stored, n))
+      and (n == 0 or stored[n - 1].key.less(stored[n].key))
+  }
+}
+
+// Whether a record with a whole key starts at `position`.
+pub spec fn is_restart(stored: [Stored], position: Int) -> Bool {
+  opaque
+
+  any n in 0..stored.size { start_of(stored, n) == position and stored[n].shared == 0 }
+}
+
+pub spec fn u32_at(bytes: [u8], at: Int) -> Int {
+  opaque
+
+  claim result >= 0
+
+  if 0 <= at <= bytes.size - 4 { little_endian(bytes[at..at + 4]) } else { 0 }
+}
+
+// A block's section includes its checksum, which is left to checksum.stet.
+pub spec fn restart_count_in(section: [u8]) -> Int { u32_at(section, section.size - 8) }
+
+pub spec fn records_size_in(section: [u8]) -> Int {
+  max(section.size - 8 - 4 * restart_count_in(section), 0)
+}
+
+pub spec fn restart_in(section: [u8], n: Int) -> Int {
+  u32_at(section, records_size_in(section) + 4 * n)
+}
+
+pub spec fn stored_in(section: [u8]) -> [Stored] {
+  opaque
+
+  parse(section[..records_size_in(section)], [])
+}
+
+pub spec fn is_block(section: [u8]) -> Bool {
+  opaque
+
+  claim if result {
+    restart_count_in(section) > 0 and records_size_in(section) > 0
+  }
+
+  claim if result { stored_in(section).size > 0 and restart_in(section, 0) == 0 }
+
+  stored = stored_in(section)
+  stored.size > 0
+    and is_run(stored)
+    and section[..records_size_in(section)] == bytes_of(stored)
+    and restart_count_in(section) > 0
+    and restart_in(section, 0) == 0
+    and every n in 0..restart_count_in(section) { is_restart(stored, restart_in(section, n)) }
+}
+
+// Reads records until the bytes end or stop making sense.
+spec fn parse(bytes: [u8], before: [u8]) -> [Stored] {
+  opaque
+
+  decreases bytes.size
+
+  first = parse_first(bytes, before) else return []
+  if first.bytes().size > bytes.size { return [] }
+  [first] + parse(bytes[first.bytes().size..], first.key)
+}
+
+spec fn parse_first(bytes: [u8], before: [u8]) -> Stored? {
+  opaque
+
+  after_shared = past_varint(bytes)
+  after_suffix_size = past_varint(after_shared)
+  body = past_varint(after_suffix_size)
+  shared = Int(leb128.first(bytes))
+  suffix_size = Int(leb128.first(after_shared))
+  end = suffix_size + Int(leb128.first(after_suffix_size))
+  if shared > before.size or end > body.size { return none }
+  Stored { key: before[..shared] + body[..suffix_size], value: body[suffix_size..end], shared }
+}
+
+pub spec fn past_varint(bytes: [u8]) -> [u8] { bytes[leb128.end(bytes, 0)..] }
+
+pub proof fn varint_reads_back(n: Int, rest: [u8]) {
+  require 0 <= n < 1 << 64
+
+  claim leb128.first(leb128.encoding(n) + rest) == n
+  claim leb128.end(leb128.encoding(n) + rest, 0) == leb128.encoding(n).size
+  claim past_varint(leb128.encoding(n) + rest) == rest
+
+  leb128.reads_back(leb128.encoding(n) + rest, u64(n))
+}
+
+// The three numbers at the start of a record read back, and its suffix and value follow them.
+pub proof fn header_reads_back(stored: Stored, bytes: [u8]) {
+  require stored.bytes().is_prefix_of(bytes), stored.shared + bytes.size < 1 << 64
+
+  spec after_shared = past_varint(bytes)
+  spec after_suffix_size = past_varint(after_shared)
+
+  claim leb128.end(bytes, 0) > 0 and leb128.first(bytes) == stored.shared
+  claim leb128.end(after_shared, 0) > 0 and leb128.first(after_shared) == stored.suffix().size
+  claim leb128.end(after_suffix_size, 0) > 0
+  claim leb128.first(after_suffix_size) == stored.value.size
+  claim past_varint(after_suffix_size)
+    == stored.suffix() + stored.value + bytes[stored.bytes().size..]
+
+  body = stored.suffix() + stored.value + bytes[stored.bytes().size..]
+  third = leb128.encoding(stored.value.size) + body
+  second = leb128.encoding(stored.suffix().size) + third
+  prove bytes == stored.bytes() + bytes[stored.bytes().size..]
+  prove bytes == leb128.encoding(stored.shared) + second by { unfold stored.bytes() }
+  varint_reads_back(stored.shared, second)
+  varint_reads_back(stored.suffix().size, third)
+  varint_reads_back(stored.value.size, body)
+}
+
+proof fn parse_reads_back(stored: [Stored], n: Int) {
+  require is_run(stored), 0 <= n <= stored.size
+  require key_before(stored, n).size + bytes_of(stored[n..]).size < 1 << 64
+  decreases stored.size - n
+
+  claim parse(bytes_of(stored[n..]), key_before(stored, n)) == stored[n..]
+
+  bytes = bytes_of(stored[n..])
+  unfold parse(bytes, key_before(stored, n))
+  if n < stored.size {
+    prove stored[n..] == [stored[n]] + stored[n + 1..]
+    prove bytes == stored[n].bytes() + bytes_of(stored[n + 1..])
+    header_reads_back(stored[n], bytes)
+    prove stored[n].key == key_before(stored, n)[..stored[n].shared] + stored[n].suffix()
+    prove parse_first(bytes, key_before(stored, n)) == stored[n] by {
+      unfold parse_first(bytes, key_before(stored, n))
+    }
+
+    parse_reads_back(stored, n + 1)
+  }
+}
+
+pub proof fn stored_reads_back(section: [u8], stored: [Stored]) {
+  require is_run(stored), section.size < 1 << 64
+  require section[..records_size_in(section)] == bytes_of(stored)
+
+  claim stored_in(section) == stored
+
+  parse_reads_back(stored, 0)
+}
+
+// A record that's added leaves the earlier ones as they were.
+pub proof fn adding_keeps_restarts(stored: [Stored], added: Stored, position: Int) {
+  claim if is_restart(stored, position) { is_restart(stored + [added], position) }
+  claim if added.shared == 0 { is_restart(stored + [added], bytes_of(stored).size) }
+
+  prove every n in 0..=stored.size { start_of(stored + [added], n) == start_of(stored, n) } by {
+    prove (stored + [added])[..n] == stored[..n]
+  }
+
+  prove start_of(stored + [added], stored.size) == bytes_of(stored).size
+}
