@@ -204,3 +204,143 @@ pub proof fn adding_keeps_restarts(stored: [Stored], added: Stored, position: In
 
   prove start_of(stored + [added], stored.size) == bytes_of(stored).size
 }
+
+// How many records are wholly before `position`.
+pub spec fn count_before(stored: [Stored], position: Int) -> Int {
+  opaque
+
+  claim 0 <= result <= stored.size
+
+  last_start_by(stored, position, stored.size)
+}
+
+spec fn last_start_by(stored: [Stored], position: Int, n: Int) -> Int {
+  claim 0 <= result <= max(n, 0)
+
+  if n <= 0 { return 0 }
+  if start_of(stored, n) <= position { n } else { last_start_by(stored, position, n - 1) }
+}
+
+// Whether `position` is between two records, or at one end.
+pub spec fn is_gap(stored: [Stored], position: Int) -> Bool {
+  start_of(stored, count_before(stored, position)) == position
+}
+
+proof fn record_is_in_place(stored: [Stored], n: Int) {
+  require 0 <= n < stored.size
+
+  claim start_of(stored, n + 1) == start_of(stored, n) + stored[n].bytes().size
+  claim start_of(stored, n + 1) <= bytes_of(stored).size
+  claim bytes_of(stored)[start_of(stored, n)..start_of(stored, n + 1)] == stored[n].bytes()
+
+  unfold start_of(stored, n)
+  unfold start_of(stored, n + 1)
+  prove stored[..n + 1] == stored[..n] + [stored[n]]
+  prove stored == stored[..n + 1] + stored[n + 1..]
+  prove bytes_of(stored) == bytes_of(stored[..n]) + stored[n].bytes() + bytes_of(stored[n + 1..])
+}
+
+pub proof fn starts_rise(stored: [Stored], low: Int, high: Int) {
+  require 0 <= low < high <= stored.size
+  decreases high
+
+  claim start_of(stored, low) < start_of(stored, high)
+
+  record_is_in_place(stored, high - 1)
+  if low < high - 1 { starts_rise(stored, low, high - 1) }
+}
+
+proof fn last_start_is_found(stored: [Stored], n: Int, limit: Int) {
+  require 0 <= n <= limit <= stored.size
+  decreases limit
+
+  claim last_start_by(stored, start_of(stored, n), limit) == n
+
+  if n < limit {
+    starts_rise(stored, n, limit)
+    last_start_is_found(stored, n, limit - 1)
+  }
+}
+
+// A position tells which gap it is, and whether that's at an end.
+pub proof fn gap_is_known(section: [u8], n: Int) {
+  require is_block(section), 0 <= n <= stored_in(section).size
+
+  spec position = start_of(stored_in(section), n)
+  claim count_before(stored_in(section), position) == n
+  claim position <= records_size_in(section)
+  claim (position == 0) == (n == 0)
+  claim (position == records_size_in(section)) == (n == stored_in(section).size)
+
+  stored = stored_in(section)
+  unfold is_block(section)
+  prove start_of(stored, 0) == 0 by { unfold start_of(stored, 0) }
+  prove start_of(stored, stored.size) == bytes_of(stored).size by {
+    unfold start_of(stored, stored.size)
+  }
+
+  last_start_is_found(stored, n, stored.size)
+  if n > 0 { starts_rise(stored, 0, n) }
+  if n < stored.size { starts_rise(stored, n, stored.size) }
+}
+
+// A record's key is built on the one before it, and sorts after that.
+pub proof fn record_follows(section: [u8], n: Int) {
+  require is_block(section), 0 <= n < stored_in(section).size
+
+  spec stored = stored_in(section)
+  claim stored[n].can_follow(key_before(stored, n))
+  claim n == 0 or stored[n - 1].key.less(stored[n].key)
+
+  unfold is_block(section)
+}
+
+// Each byte of a key is stored somewhere before its record ends.
+proof fn key_fits_before_end(section: [u8], n: Int) {
+  require is_block(section), 0 <= n <= stored_in(section).size
+  decreases n
+
+  claim key_before(stored_in(section), n).size <= start_of(stored_in(section), n)
+
+  if n > 0 {
+    key_fits_before_end(section, n - 1)
+    record_follows(section, n - 1)
+    record_is_in_place(stored_in(section), n - 1)
+  }
+}
+
+// What a reader finds at the start of record n.
+pub proof fn record_is_there(section: [u8], n: Int) {
+  require is_block(section), 0 <= n < stored_in(section).size
+
+  spec stored = stored_in(section)
+  claim start_of(stored, n + 1) == start_of(stored, n) + stored[n].bytes().size
+  claim start_of(stored, n + 1) <= records_size_in(section)
+  claim stored[n].bytes().is_prefix_of(section[start_of(stored, n)..records_size_in(section)])
+  claim stored[n].shared <= start_of(stored, n)
+
+  prove section[..records_size_in(section)] == bytes_of(stored) by { unfold is_block(section) }
+  record_is_in_place(stored, n)
+  key_fits_before_end(section, n)
+  record_follows(section, n)
+}
+
+// Whether a reader can begin at `position`, since a record with a whole key starts there.
+pub spec fn can_begin_at(stored: [Stored], position: Int) -> Bool {
+  is_gap(stored, position)
+    and stored.get(count_before(stored, position)) is some(record)
+    and record.shared == 0
+}
+
+pub proof fn can_begin_at_restart(section: [u8], number: Int) {
+  require is_block(section), 0 <= number < restart_count_in(section)
+
+  claim can_begin_at(stored_in(section), restart_in(section, number))
+
+  stored = stored_in(section)
+  prove is_restart(stored, restart_in(section, number)) by { unfold is_block(section) }
+  unfold is_restart(stored, restart_in(section, number))
+  prove every n in 0..stored.size { count_before(stored, start_of(stored, n)) == n } by {
+    gap_is_known(section, n)
+  }
+}
