@@ -2,7 +2,9 @@
 must only panic explicitly
 
 import ./block { Block, Entry }
-import ./checksum { ReadError }
+import ./block_layout { gap_is_known, is_block, is_gap, key_before, record_follows, records_of }
+import ./checksum { ReadError, is_sealed }
+import ./record { Record, belongs_at, has_key_at }
 
 // It rests between two records, and holds the one that it last stepped over.
 // - `position`: where the record after it starts.
@@ -10,7 +12,7 @@ import ./checksum { ReadError }
 // - `trail`: the records from a restart up to `position`, or none. Records can only be parsed
 //   forward, so a step back lists them once, and the steps that follow use the list.
 pub type BlockCursor {
-  block: Block = Block.new(),
+  pub readonly block: Block = Block.new(),
   position: Size = 0,
   pub readonly key: List<u8> = [],
   passed: Entry = Entry {},
@@ -19,6 +21,28 @@ pub type BlockCursor {
   claim @passed.end <= @block.records_size
   claim every entry in @trail { entry.end <= @block.records_size }
   claim is_chain(@trail)
+  claim if @block.is_sound() { is_gap(@block.stored(), @position) }
+  claim if @block.is_sound() and @block.stored().get(@block.gap_at(@position)) is some(next) {
+    next.can_follow(@key) and (@trail.is_empty() or @passed.shared == next.shared)
+  }
+  claim if @block.is_sound() and not @trail.is_empty() {
+    @block.has_record_at(@position) and leads_to(@block, @trail, @block.gap_at(@position))
+  }
+
+pub spec fn BlockCursor.records(self) -> [Record] { records_of(@block.stored()) }
+
+// How many of the block's records are before it.
+pub spec fn BlockCursor.gap(self) -> Int { @block.gap_at(@position) }
+
+// Whether `key` and `value` give record n.
+pub spec fn BlockCursor.is_holding(self, n: Int) -> Bool {
+  0 <= n < @records().size and @key == @records()[n].key and @value() == @records()[n].value
+}
+
+// Whether a trail lists the records just before a gap.
+spec fn leads_to(block: Block, trail: [Entry], gap: Int) -> Bool {
+  every n in 0..trail.size { block.has_entry(gap - trail.size + n, trail[n]) }
+}
 
 // The size of the last key in a trail, which is the most that the record after it can leave out.
 spec fn last_key_size(trail: [Entry]) -> Int {
@@ -37,22 +61,62 @@ pub fn BlockCursor.new() -> BlockCursor { BlockCursor {} }
 // refused, the cursor stays where it was.
 pub fn BlockCursor.load(edit self, edit section: List<u8>, offset: Size) fails ReadError {
   claim if fails { identical(self, old self) }
+  claim if succeeds { @block.bytes == old section }
+  claim if is_block(old section) and is_sealed(old section, offset) { succeeds }
 
   @block.load(edit section, offset)
+  proof if @block.is_sound() {
+    gap_is_known(@block.bytes, 0)
+    record_follows(@block.bytes, 0)
+  }
+
   @position = 0
   @key.clear()
   @passed = Entry {}
   @trail.clear()
 }
 
-pub fn BlockCursor.is_at_start(self) -> Bool { @position == 0 }
-pub fn BlockCursor.is_at_end(self) -> Bool { @position >= @block.records_size }
+pub fn BlockCursor.is_at_start(self) -> Bool {
+  claim if @block.is_sound() { result == (@gap() == 0) }
 
-pub fn BlockCursor.seek_to_start(edit self) { @rest_at(0, []) }
-pub fn BlockCursor.seek_to_end(edit self) { @rest_at(@block.records_size, []) }
+  proof if @block.is_sound() { gap_is_known(@block.bytes, @gap()) }
+  @position == 0
+}
+
+pub fn BlockCursor.is_at_end(self) -> Bool {
+  claim if @block.is_sound() { result == (@gap() == @records().size) }
+
+  proof if @block.is_sound() { gap_is_known(@block.bytes, @gap()) }
+  @position >= @block.records_size
+}
+
+pub fn BlockCursor.seek_to_start(edit self) {
+  claim identical(@block, old @block) and if @block.is_sound() { @gap() == 0 }
+
+  proof if @block.is_sound() {
+    gap_is_known(@block.bytes, 0)
+    record_follows(@block.bytes, 0)
+  }
+
+  @rest_at(0, [])
+}
+
+pub fn BlockCursor.seek_to_end(edit self) {
+  claim identical(@block, old @block) and if @block.is_sound() { @gap() == @records().size }
+
+  proof if @block.is_sound() { gap_is_known(@block.bytes, @block.stored().size) }
+  @rest_at(@block.records_size, [])
+}
 
 // Moves to just before the first record at or after `key`, and returns whether that has the key.
 pub fn BlockCursor.seek(edit self, key: [u8]) -> Bool fails ReadError {
+  claim identical(@block, old @block)
+  claim if @block.is_sound() {
+    succeeds
+      and belongs_at(@records(), @gap(), key)
+      and result == has_key_at(@records(), @gap(), key)
+  }
+
   place = @block.find(key)
   @rest_at(place.position, key[..place.shared])
   place.is_exact
@@ -63,12 +127,26 @@ pub fn BlockCursor.value(self) -> [u8] { @block.value(@passed) }
 
 // Steps over the record after the cursor, or returns false at the end of the block.
 pub fn BlockCursor.next(edit self) -> Bool fails ReadError {
+  spec gap = (old self).gap()
+  claim identical(@block, old @block)
+  claim if @block.is_sound() {
+    succeeds
+      and result == (gap < @records().size)
+      and if result { @gap() == gap + 1 and @is_holding(gap) } else { @gap() == gap }
+  }
+
   if @is_at_end() { return false }
+  proof if @block.is_sound() {
+    gap_is_known(@block.bytes, gap + 1)
+    if gap + 1 < @block.stored().size { record_follows(@block.bytes, gap + 1) }
+  }
+
   entry = @block.entry_at(@position)
   if entry.shared > @key.size { fail :damaged(@block.offset) }
 
   @key.truncate(entry.shared)
   @key.extend(@block.suffix(entry))
+  prove if @block.is_sound() { @key == @block.stored()[gap].key }
   @position = entry.end
   @passed = entry
   @trail.clear()
@@ -77,66 +155,151 @@ pub fn BlockCursor.next(edit self) -> Bool fails ReadError {
 
 // Steps back over the record before the cursor, or returns false at the start of the block.
 pub fn BlockCursor.previous(edit self) -> Bool fails ReadError {
+  spec gap = (old self).gap()
+  claim identical(@block, old @block)
+  claim if @block.is_sound() {
+    succeeds
+      and result == (gap > 0)
+      and if result { @gap() == gap - 1 and @is_holding(gap - 1) } else { @gap() == gap }
+  }
+
   if @is_at_start() { return false }
 
   // After a step back, the key's shared bytes are those of the record before it too.
   known = if @trail.is_empty() { 0 } else { @passed.shared }
-  if @trail.is_empty() { @retrace() }
+  if @trail.is_empty() { @trail = retrace(@block, @position, @trail.take()) }
   entry = @trail.pop() else never
+
+  proof if @block.is_sound() {
+    prove @block.has_entry(gap - 1, entry)
+    prove leads_to(@block, @trail, gap - 1)
+    gap_is_known(@block.bytes, gap - 1)
+    record_follows(@block.bytes, gap - 1)
+    if gap < @block.stored().size { record_follows(@block.bytes, gap) }
+    prove known <= @block.stored()[gap - 1].key.size
+      and @key[..known] == @block.stored()[gap - 1].key[..known]
+  }
 
   @key.truncate(min(known, entry.shared))
   @key.grow_to(entry.shared, 0)
-  restore_prefix(@block.bytes, @trail, known, edit @key)
+  restore_prefix(@block, @trail, known, edit @key, proof_only(entry.start))
   @key.extend(@block.suffix(entry))
+  prove if @block.is_sound() { @key == @block.stored()[gap - 1].key }
   @position = entry.start
   @passed = entry
   true
 }
 
 fn BlockCursor.rest_at(edit self, position: Size, next_key_prefix: [u8]) {
+  proved require if @block.is_sound() {
+    is_gap(@block.stored(), position)
+      and if @block.stored().get(@block.gap_at(position)) is some(next) {
+        next.can_follow(next_key_prefix)
+      }
+  }
+
   @position = position
   @key.clear()
   @key.extend(next_key_prefix)
   @trail.clear()
 }
 
-// Fills the trail, from the last restart before the cursor.
-fn BlockCursor.retrace(edit self) fails ReadError {
-  require @position > 0
+// Lists the records from the last restart before `position` up to it, in the memory of `spare`. A
+// failure returns none of them, since a step would trust a part of a trail.
+fn retrace(block: Block, position: Size, take spare: List<Entry>) -> List<Entry> fails ReadError {
+  require position > 0
 
-  proved require @trail.is_empty()
-  claim if succeeds { not @trail.is_empty() }
+  proved require spare.is_empty()
+  spec is_at_gap = block.is_sound() and is_gap(block.stored(), position)
+  claim if succeeds { not result.is_empty() and is_chain(result) }
+  claim if succeeds {
+    every entry in result { entry.end <= block.records_size }
+  }
 
-  // The trail is only put back once it's whole, since a step would trust a part of one.
-  var trail = @trail.take(), at = @block.restart_before(@position), key_size = 0
-  while at < @position {
+  claim if is_at_gap { succeeds and leads_to(block, result, block.gap_at(position)) }
+
+  var trail = take spare, at = block.restart_before(position), key_size = 0
+  while at < position {
     invariant is_chain(trail) and key_size == last_key_size(trail)
+    invariant at <= position and (at < position or not trail.is_empty())
+    invariant every entry in trail { entry.end <= block.records_size }
+    invariant if is_at_gap {
+      is_gap(block.stored(), at) and leads_to(block, trail, block.gap_at(at))
+    }
 
-    entry = @block.entry_at(at)
-    if entry.shared > key_size or entry.end > @position { fail :damaged(@block.offset) }
+    invariant if is_at_gap and trail.is_empty() { block_layout.can_begin_at(block.stored(), at) }
+
+    proof if is_at_gap {
+      (n, gap) = (block.gap_at(at), block.gap_at(position))
+      if gap < n { block_layout.starts_rise(block.stored(), gap, n) }
+      if n + 1 < gap { block_layout.starts_rise(block.stored(), n + 1, gap) }
+      gap_is_known(block.bytes, n + 1)
+      record_follows(block.bytes, n)
+      if not trail.is_empty() {
+        prove block.has_entry(n - 1, trail[trail.size - 1])
+        prove key_size == key_before(block.stored(), n).size
+      }
+    }
+
+    entry = block.entry_at(at)
+    if entry.shared > key_size or entry.end > position { fail :damaged(block.offset) }
     key_size = entry.shared + entry.value_start - entry.suffix_start
     at = entry.end
     trail.push(entry)
   }
 
-  @trail = trail
+  trail
 }
 
-// Fills `prefix[known..]`, the bytes that a key shares with the last of the `earlier` records. Each
-// byte comes from the latest record that didn't leave it out.
-fn restore_prefix(bytes: [u8], earlier: [Entry], known: Size, edit prefix: [u8]) {
-  proved require every entry in earlier { entry.end <= bytes.size }
+// Fills `prefix[known..]`, the bytes that the key at `position` shares with the last of the
+// `earlier` records. Each byte comes from the latest record that didn't leave it out.
+fn restore_prefix(
+  block: Block,
+  earlier: [Entry],
+  known: Size,
+  edit prefix: [u8],
+  position: ProofOnly<Size>,
+) {
+  proved require every entry in earlier { entry.end <= block.records_size }
   proved require is_chain(earlier) and prefix.size <= last_key_size(earlier)
+
+  spec gap = block.gap_at(position)
+  spec wanted = key_before(block.stored(), gap)
+  proved require if block.is_sound() {
+    leads_to(block, earlier, gap)
+      and prefix.size <= wanted.size
+      and every i in 0..min(known, prefix.size) { prefix[i] == wanted[i] }
+  }
+
+  claim if block.is_sound() { prefix == wanted[..prefix.size] }
 
   var missing_end = prefix.size
   for n, entry in reverse earlier {
-    invariant missing_end <= last_key_size(earlier[..n])
+    invariant missing_end <= last_key_size(earlier[..n]) and missing_end <= prefix.size
+    invariant if block.is_sound() {
+      every i in 0..prefix.size {
+        if i < known or i >= missing_end { prefix[i] == wanted[i] }
+      }
+    }
+
+    invariant if block.is_sound() {
+      wanted[..missing_end].is_prefix_of(key_before(block.stored(), gap - earlier.size + n))
+    }
+
+    proof if block.is_sound() {
+      prove block.has_entry(gap - earlier.size + n, entry)
+      record_follows(block.bytes, gap - earlier.size + n)
+    }
 
     if missing_end <= known { return }
     if entry.shared >= missing_end { continue }
 
     end = entry.suffix_start + missing_end - entry.shared
-    prefix[entry.shared..missing_end].copy_from(bytes[entry.suffix_start..end])
+    prove if block.is_sound() {
+      block.bytes[entry.suffix_start..end] == wanted[entry.shared..missing_end]
+    }
+
+    prefix[entry.shared..missing_end].copy_from(block.bytes[entry.suffix_start..end])
     missing_end = entry.shared
   }
 }
