@@ -1,9 +1,11 @@
 part of sstable
 
 import ./format/block_builder { BlockBuilder }
-import ./format/checksum { seal }
-import ./format/directory { put_entry }
-import ./format/footer { put_footer }
+import ./format/block_layout { records_of }
+import ./format/checksum
+import ./format/file_builder { FileBuilder }
+import ./format/file_layout { all_records, blocks_in, is_table, records_in, separates }
+import ./format/record { Record }
 import ./format/separator { shortest_separator }
 
 // The most bytes in a data block, unless it has just one record. A lookup reads a whole block, and
@@ -23,17 +25,35 @@ OutOfOrder is Shown {
 // Turns records into a table's bytes. It writes nothing itself: `drain` and `finish` hand them
 // over.
 pub unique type Writer {
+  file: FileBuilder = FileBuilder(),
   block: BlockBuilder,
-  block_offset: Size = 0,
   separator: List<u8> = [],  // the one on the left of `block`
   last_key: List<u8> = [],
-  directory: List<u8> = [],
-  ready: List<u8> = [],  // finished blocks that haven't been handed over
 }
-  claim @block.stored.size == 0 or @last_key == @block.stored[@block.stored.size - 1].key
+  claim if @block.stored.size == 0 {
+    @file.blocks.size == 0 and @separator.is_empty()
+  } else {
+    @last_key == @block.stored[@block.stored.size - 1].key
+      and separates(@file.blocks, @separator, @block.stored[0].key)
+  }
+  claim every block in @file.blocks { block.fits(@block.block_size) }
+
+// The records that it has taken so far.
+internal spec fn Writer.records(self) -> [Record] {
+  all_records(@file.blocks) + records_of(@block.stored)
+}
+
+// The bytes that `drain` has passed on so far.
+internal spec fn Writer.handed_over(self) -> [u8] { @file.handed_over }
+
+// How many bytes of finished blocks it still has in memory.
+internal spec fn Writer.held_size(self) -> Int { @file.ready.size }
+
+internal spec fn Writer.block_size(self) -> Int { @block.block_size }
 
 pub fn Writer.new(block_size: BlockSize = 4096, restart_interval: RestartInterval = 16) -> Writer {
-  claim result.is_empty()
+  claim result.is_empty() and result.records().size == 0 and result.handed_over().size == 0
+  claim result.block_size() == block_size
 
   Writer { block: BlockBuilder(block_size, restart_interval) }
 }
@@ -45,9 +65,12 @@ fn Writer.is_empty(self) -> Bool { @block.is_empty() }
 pub fn Writer.add(edit self, key: [u8], value: [u8]) fails OutOfOrder {
   claim fails == (not (old self).is_empty() and key <= old @last_key)
   claim if succeeds { not @is_empty() and @last_key == key } else { identical(self, old self) }
+  claim fails == ((old self).records().last() is some(last) and not last.key.less(key))
+  claim if succeeds { @records() == (old self).records() + [Record { key, value }] }
+  claim @handed_over() == (old self).handed_over() and @block_size() == (old self).block_size()
 
   // A record that starts a block gives it the shortest separator from the block before.
-  claim if @block_offset == old @block_offset {
+  claim if @file.blocks_end == old @file.blocks_end {
     @separator == old @separator
   } else {
     old @last_key < @separator and @separator <= key and every other: List<u8> {
@@ -61,7 +84,9 @@ pub fn Writer.add(edit self, key: [u8], value: [u8]) fails OutOfOrder {
 
   if not @block.add(key, shared, value) {
     separator = shortest_separator(@last_key, key)
-    @finish_block()
+    @file.add(@separator, edit @block)
+    prove @file.blocks == old @file.blocks + [@file.blocks[old @file.blocks.size]]
+    prove @file.blocks[old @file.blocks.size].last_key() == @last_key
     @separator.clear()
     @separator.extend(separator)
     _ = @block.add(key, shared, value)  // An empty block takes any record.
@@ -74,31 +99,24 @@ pub fn Writer.add(edit self, key: [u8], value: [u8]) fails OutOfOrder {
 // Passes the bytes of the finished blocks to `write`, if there are any, and then forgets them. Call
 // it after each `add` to write a table that doesn't fit in memory. If `write` fails, they're kept.
 pub fn Writer.drain<E>(edit self, write: fn([u8]) fails E) fails E {
-  if @ready.is_empty() { return }
-  write(@ready)
-  @ready.clear()
+  claim @records() == (old self).records() and @block_size() == (old self).block_size()
+  claim if succeeds { @held_size() == 0 } else { identical(self, old self) }
+
+  @file.drain(write)
 }
 
 // Returns the rest of the table's bytes, which is all of them if it was never drained.
 pub fn Writer.finish(take self) -> List<u8> {
-  var writer = take self
-  if not writer.is_empty() { writer.finish_block() }
+  claim is_table(@handed_over() + result) and records_in(@handed_over() + result) == @records()
+  claim every block in blocks_in(@handed_over() + result) { block.fits(@block_size()) }
 
-  Writer { block_offset: directory_offset, directory: entries, ready, .. } = take writer
-  var out = take ready
-  start = out.size
-  out.extend(entries)
-  seal(edit out, start, directory_offset)
-  put_footer(edit out, directory_offset, directory_offset + out.size - start)
-  out
-}
+  Writer { file: earlier, block: last, separator, .. } = take self
+  var file = take earlier, block = take last
+  spec before = file.blocks
+  if not block.is_empty() {
+    file.add(separator, edit block)
+    prove file.blocks == before + [file.blocks[before.size]]
+  }
 
-fn Writer.finish_block(edit self) {
-  proved require not @is_empty()
-
-  start = @ready.size
-  @block.finish(edit @ready, @block_offset)
-  size = @ready.size - start
-  put_entry(edit @directory, @separator, size)
-  @block_offset += size
+  file.finish()
 }

@@ -38,6 +38,8 @@ pub type BlockBuilder {
   claim @stored.size <= 1 or @records.size + 4 * @restarts.size + 8 <= @block_size
 
 pub fn BlockBuilder.new(block_size: BlockSize, restart_interval: RestartInterval) -> BlockBuilder {
+  claim result.is_empty() and result.block_size == block_size
+
   BlockBuilder { block_size, restart_interval }
 }
 

@@ -14,6 +14,8 @@ import ./rank { lower_rank_sorts_first, rank, rank_of }
 
 // Appends a block's entry. The directory is finished by sealing it.
 pub fn put_entry(edit out: List<u8>, separator: [u8], block_size: Size) {
+  claim out == old out + leb128.encoding(block_size) + leb128.encoding(separator.size) + separator
+
   leb128.put(edit out, u64(block_size))
   leb128.put(edit out, u64(separator.size))
   out.extend(separator)

@@ -1,5 +1,16 @@
 // Chooses the string that the directory keeps between two neighboring blocks.
 
+// Whether it sorts after `left` and no later than `right`, and no shorter string does.
+pub spec fn is_shortest_separator(left: [u8], separator: [u8], right: [u8]) -> Bool {
+  opaque
+
+  claim if result { left.less(separator) and not right.less(separator) }
+
+  left.less(separator) and not right.less(separator) and every other: List<u8> {
+    if left.less(other) and not right.less(other) { other.size >= separator.size }
+  }
+}
+
 // Returns the shortest string that sorts after `left` and no later than `right`.
 pub fn shortest_separator(left: [u8], right: [u8]) -> [u8] {
   from right
@@ -9,6 +20,8 @@ pub fn shortest_separator(left: [u8], right: [u8]) -> [u8] {
   claim every other: List<u8> {
     if left < other and other <= right { other.size >= result.size }
   }
+
+  claim is_shortest_separator(left, result, right)
 
   shared = left.common_prefix(right).size
   prove every other: List<u8> {

@@ -1,0 +1,155 @@
+// Says which bytes are a table, and which records they hold. This file is only for the proofs. The
+// writer claims to write such files, and the readers claim to read them.
+import leb128
+import ./block_layout { is_block, past_varint, records_of, stored_in, varint_reads_back }
+import ./checksum { is_sealed }
+import ./footer { directory_offset_in, is_footer }
+import ./record { Record }
+import ./separator { is_shortest_separator }
+
+// A block's bytes, and the separator that the directory lists it with.
+pub spec data DataBlock { separator: List<u8>, section: List<u8> }
+
+pub spec fn DataBlock.records(self) -> [Record] { records_of(stored_in(@section)) }
+
+pub spec fn DataBlock.first_key(self) -> [u8] {
+  if @records().first() is some(first) { first.key } else { [] }
+}
+
+pub spec fn DataBlock.last_key(self) -> [u8] {
+  if @records().last() is some(last) { last.key } else { [] }
+}
+
+pub spec fn DataBlock.fits(self, block_size: Int) -> Bool {
+  @section.size <= block_size or @records().size == 1
+}
+
+// Its entry in the directory.
+pub spec fn DataBlock.entry(self) -> [u8] {
+  opaque
+
+  claim result.size > @separator.size
+
+  leb128.encoding(@section.size) + leb128.encoding(@separator.size) + @separator
+}
+
+pub spec fn sections_of(blocks: [DataBlock]) -> [u8] { blocks.flat_map(block => block.section) }
+pub spec fn entries_of(blocks: [DataBlock]) -> [u8] { blocks.flat_map(block => block.entry()) }
+
+pub spec fn all_records(blocks: [DataBlock]) -> [Record] {
+  blocks.flat_map(block => block.records())
+}
+
+// Whether `separator` is right for a block that begins with `key`, and comes after `earlier`.
+pub spec fn separates(earlier: [DataBlock], separator: [u8], key: [u8]) -> Bool {
+  last = earlier.last() else return separator.size == 0
+  is_shortest_separator(last.last_key(), separator, key)
+}
+
+// Whether a file that begins with `earlier` may go on with this block.
+pub spec fn DataBlock.can_follow(self, earlier: [DataBlock]) -> Bool {
+  is_block(@section)
+    and is_sealed(@section, sections_of(earlier).size)
+    and separates(earlier, @separator, @first_key())
+}
+
+pub spec fn are_in_order(blocks: [DataBlock]) -> Bool {
+  opaque
+
+  last = blocks.last() else return true
+  are_in_order(blocks[..blocks.size - 1]) and last.can_follow(blocks[..blocks.size - 1])
+}
+
+pub spec fn is_directory_of(section: [u8], blocks: [DataBlock]) -> Bool {
+  is_sealed(section, sections_of(blocks).size) and section[..section.size - 4] == entries_of(blocks)
+}
+
+pub spec fn is_file_of(file: [u8], blocks: [DataBlock]) -> Bool {
+  directory_offset = sections_of(blocks).size
+  footer_offset = file.size - 20
+  directory_offset <= footer_offset
+    and file[..directory_offset] == sections_of(blocks)
+    and are_in_order(blocks)
+    and is_directory_of(file[directory_offset..footer_offset], blocks)
+    and is_footer(file[footer_offset..], footer_offset)
+    and directory_offset_in(file[footer_offset..]) == directory_offset
+}
+
+pub spec fn blocks_in(file: [u8]) -> [DataBlock] {
+  opaque
+
+  if file.size < 24 { return [] }
+  directory_offset = min(directory_offset_in(file[file.size - 20..]), file.size - 24)
+  parse(file[directory_offset..file.size - 24], file[..directory_offset])
+}
+
+pub spec fn is_table(file: [u8]) -> Bool {
+  opaque
+
+  is_file_of(file, blocks_in(file))
+}
+
+pub spec fn records_in(file: [u8]) -> [Record] { all_records(blocks_in(file)) }
+
+// Cuts `sections` into blocks, until the directory's entries end or stop making sense.
+spec fn parse(entries: [u8], sections: [u8]) -> [DataBlock] {
+  opaque
+
+  decreases entries.size
+
+  size = Int(leb128.first(entries))
+  separator_size = Int(leb128.first(past_varint(entries)))
+  rest = past_varint(past_varint(entries))
+  if rest.size >= entries.size or size > sections.size or separator_size > rest.size { return [] }
+  [DataBlock { separator: rest[..separator_size], section: sections[..size] }]
+    + parse(rest[separator_size..], sections[size..])
+}
+
+// The two numbers at the start of an entry read back, and its separator follows them.
+pub proof fn entry_reads_back(blocks: [DataBlock], n: Int) {
+  require 0 <= n < blocks.size
+  require blocks[n].section.size < 1 << 64, entries_of(blocks[n..]).size < 1 << 64
+
+  spec entries = entries_of(blocks[n..])
+  claim leb128.end(entries, 0) > 0 and leb128.first(entries) == blocks[n].section.size
+  claim leb128.end(past_varint(entries), 0) > 0
+  claim leb128.first(past_varint(entries)) == blocks[n].separator.size
+  claim past_varint(past_varint(entries)) == blocks[n].separator + entries_of(blocks[n + 1..])
+
+  rest = blocks[n].separator + entries_of(blocks[n + 1..])
+  second = leb128.encoding(blocks[n].separator.size) + rest
+  prove blocks[n..] == [blocks[n]] + blocks[n + 1..]
+  prove entries == blocks[n].entry() + entries_of(blocks[n + 1..])
+  prove entries == leb128.encoding(blocks[n].section.size) + second by { unfold blocks[n].entry() }
+  varint_reads_back(blocks[n].section.size, second)
+  varint_reads_back(blocks[n].separator.size, rest)
+}
+
+proof fn parse_reads_back(blocks: [DataBlock], n: Int) {
+  require 0 <= n <= blocks.size
+  require entries_of(blocks[n..]).size + sections_of(blocks[n..]).size < 1 << 64
+  decreases blocks.size - n
+
+  claim parse(entries_of(blocks[n..]), sections_of(blocks[n..])) == blocks[n..]
+
+  unfold parse(entries_of(blocks[n..]), sections_of(blocks[n..]))
+  if n < blocks.size {
+    prove blocks[n..] == [blocks[n]] + blocks[n + 1..]
+    prove sections_of(blocks[n..]) == blocks[n].section + sections_of(blocks[n + 1..])
+    prove entries_of(blocks[n..]) == blocks[n].entry() + entries_of(blocks[n + 1..])
+    entry_reads_back(blocks, n)
+    parse_reads_back(blocks, n + 1)
+  }
+}
+
+pub proof fn blocks_read_back(file: [u8], blocks: [DataBlock]) {
+  require is_file_of(file, blocks), file.size < 1 << 64
+
+  claim is_table(file) and blocks_in(file) == blocks
+
+  prove file[sections_of(blocks).size..file.size - 24] == entries_of(blocks)
+
+  parse_reads_back(blocks, 0)
+  prove blocks_in(file) == blocks by { unfold blocks_in(file) }
+  unfold is_table(file)
+}
