@@ -2,6 +2,7 @@ part of sstable
 
 import ./format/block { Block }
 import ./format/directory { Directory }
+import ./format/file_layout { DataBlock }
 import ./format/footer { footer_size, read_footer }
 
 // Why a table's bytes were refused: `:not_a_table` if they don't end as a table does, as when one
@@ -11,8 +12,25 @@ pub type ReadError = checksum.ReadError
 // An open table. It holds only the directory in memory, and reading it never changes it.
 pub type Table<S: Source + Owned> { source: S, directory: Directory }
 
+internal spec fn Table.file(self) -> [u8] { @source.known_bytes() else [] }
+
+// Whether its bytes are known to be laid out as a writer's are, and it has their directory.
+internal spec fn Table.is_sound(self) -> Bool {
+  @source.known_bytes() is some(file) and is_table(file) and @directory.lists(blocks_in(file))
+}
+
+internal spec fn Table.blocks(self) -> [DataBlock] { blocks_in(@file()) }
+internal spec fn Table.records(self) -> [Record] { records_in(@file()) }
+
 // Reads the footer and the directory. A damaged data block is only noticed when it's read.
 pub fn Table.open(take source: S) -> Table<S> fails ReadError | S.Failure {
+  spec file = (old source).known_bytes() else []
+  claim if is_table(file) { succeeds and result.is_sound() and result.file() == file }
+
+  prove if is_table(file) { file_layout.is_file_of(file, blocks_in(file)) } by {
+    unfold is_table(file)
+  }
+
   size = source.size()
   footer_offset = Size.of(size - footer_size) else fail ReadError.not_a_table
 
@@ -20,7 +38,10 @@ pub fn Table.open(take source: S) -> Table<S> fails ReadError | S.Failure {
   read_section(source, footer_offset, size, edit section)
   directory_offset = read_footer(section, footer_offset)
   read_section(source, directory_offset, footer_offset, edit section)
-  Table { source, directory: Directory.decode(section, directory_offset) }
+  Table {
+    source,
+    directory: Directory.decode(section, directory_offset, proof_only(blocks_in(file))),
+  }
 }
 
 // Returns a key's value, or none if the table doesn't have the key. It reads at most one block.

@@ -7,11 +7,18 @@ import io
 pub trait Source {
   type Failure
 
+  // Only for proofs: the bytes, if every call is proved to give them. You needn't define it.
+  spec known_bytes(self) -> List<u8>? { none }
+
   size(self) -> Size fails Self.Failure
+    claim if @known_bytes() is some(bytes) { succeeds and result == bytes.size }
 
   // Fills `into` from offset `at`, and returns how many bytes it read. That's fewer than
   // `into.size` only if the source ends first.
   read_at(self, at: Size, edit into: [u8]) -> Size fails Self.Failure
+    claim if @known_bytes() is some(bytes) and at + into.size <= bytes.size {
+      succeeds and result == into.size and into == bytes[at..at + into.size]
+    }
 }
 
 pub io.File is Source {
@@ -24,6 +31,8 @@ pub io.File is Source {
 pub data InMemory { bytes: List<u8> }
 
 pub InMemory is Source {
+  spec fn known_bytes(self) -> List<u8>? { @bytes }
+
   fn size(self) -> Size { @bytes.size }
 
   fn read_at(self, at: Size, edit into: [u8]) -> Size {
@@ -39,6 +48,9 @@ fn read_section<S: Source>(source: S, start: Size, end: Size, edit section: List
   require start <= end
 
   claim section.size == end - start
+  claim if source.known_bytes() is some(bytes) and end <= bytes.size {
+    succeeds and section == bytes[start..end]
+  }
 
   section.truncate(end - start)
   section.grow_to(end - start, 0)

@@ -344,3 +344,11 @@ pub proof fn can_begin_at_restart(section: [u8], number: Int) {
     gap_is_known(section, n)
   }
 }
+
+pub proof fn block_is_sorted(section: [u8]) {
+  require is_block(section)
+
+  claim is_sorted(records_of(stored_in(section)))
+
+  unfold is_block(section)
+}

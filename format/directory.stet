@@ -9,7 +9,11 @@
 must only panic explicitly
 
 import leb128
+import ./block_layout { past_varint }
 import ./checksum { ReadError, unseal }
+import ./file_layout {
+  DataBlock, are_in_order, entries_of, is_directory_of, offset_of, sections_of,
+}
 import ./rank { lower_rank_sorts_first, rank, rank_of }
 
 // Appends a block's entry. The directory is finished by sealing it.
@@ -41,21 +45,75 @@ pub type Directory {
     @ranks[n] == rank_of(@separators[@bounds[n]..@bounds[n + 1]], @prefix)
   }
 
-// Reads the directory at `offset` in the file, which is where the blocks end.
-pub fn Directory.decode(section: [u8], offset: Size) -> Directory fails ReadError {
+// Whether it has the offsets and the separators of these blocks.
+pub spec fn Directory.lists(self, blocks: [DataBlock]) -> Bool {
+  @block_count() == blocks.size
+    and (every n in 0..=blocks.size { @offsets[n] == offset_of(blocks, n) })
+    and (every n in 0..blocks.size {
+      @separators[@bounds[n]..@bounds[n + 1]] == blocks[n].separator
+    })
+}
+
+// Reads the directory at `offset` in the file, which is where the blocks end. If it was written for
+// `blocks`, it's proved to list them.
+pub fn Directory.decode(
+  section: [u8],
+  offset: Size,
+  blocks: ProofOnly<List<DataBlock>>,
+) -> Directory fails ReadError {
+  spec is_theirs =
+    are_in_order(blocks) and is_directory_of(section, blocks) and offset == sections_of(blocks).size
+  claim if is_theirs { succeeds and result.lists(blocks) }
+
+  proof file_layout.ends_are_known(blocks)
   contents = unseal(section, offset)
   var offsets: List<Size> = [0], bounds: List<Size> = [0], separators = List<u8>()
   var at = 0, blocks_end: Size = 0, before = contents[..0]
   while at < contents.size {
     invariant every n in 1..bounds.size { bounds[n - 1] <= bounds[n] <= separators.size }
+    invariant offsets.size >= 1
+      and bounds.size == offsets.size
+      and bounds[bounds.size - 1] == separators.size
+      and 0 <= at <= contents.size
 
+    // The first `done` blocks are listed, and the entries of the others are left.
+    spec done = offsets.size - 1
+
+    invariant if is_theirs {
+      done <= blocks.size and contents[at..] == entries_of(blocks[done..])
+    }
+
+    invariant if is_theirs {
+      blocks_end == offset_of(blocks, done) and (done == 0 or before == blocks[done - 1].separator)
+    }
+
+    invariant if is_theirs {
+      every n in 0..=done { offsets[n] == offset_of(blocks, n) }
+    }
+
+    invariant if is_theirs {
+      every n in 0..done { separators[bounds[n]..bounds[n + 1]] == blocks[n].separator }
+    }
+
+    proof if is_theirs {
+      prove done < blocks.size
+      file_layout.section_is_in_place(blocks, done)
+      file_layout.block_is_in_order(blocks, done)
+      if done > 0 { file_layout.separators_rise(blocks, done) }
+      file_layout.entry_reads_back(blocks, done)
+    }
+
+    spec entries = contents[at..]
     block_size = leb128.read(contents, edit at) else fail :damaged(offset)
+    prove contents[at..] == past_varint(entries)
     separator_size = leb128.read(contents, edit at) else fail :damaged(offset)
+    prove contents[at..] == past_varint(past_varint(entries))
     if block_size > u64(offset - blocks_end) or separator_size > u64(contents.size - at) {
       fail :damaged(offset)
     }
 
     separator = contents[at..at + Int(separator_size)]
+    prove if is_theirs { separator == blocks[done].separator }
     is_in_order = if offsets.size == 1 { separator.is_empty() } else { before < separator }
     if not is_in_order { fail :damaged(offset) }
 
@@ -65,6 +123,11 @@ pub fn Directory.decode(section: [u8], offset: Size) -> Directory fails ReadErro
     offsets.push(blocks_end)
     separators.extend(separator)
     bounds.push(separators.size)
+  }
+
+  proof if is_theirs and offsets.size - 1 < blocks.size {
+    file_layout.section_is_in_place(blocks, offsets.size - 1)
+    file_layout.entry_reads_back(blocks, offsets.size - 1)
   }
 
   if blocks_end != offset { fail :damaged(offset) }

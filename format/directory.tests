@@ -1,11 +1,15 @@
 import ./checksum { seal }
 
+fn decoded(section: [u8], offset: Size) -> Directory {
+  Directory.decode(section, offset, proof_only([]))
+}
+
 // Each of its blocks has 100 bytes.
 fn directory_of(separators: [Str], blocks_end: Size) -> Directory {
   var section = List<u8>()
   for separator in separators { put_entry(edit section, separator, 100) }
   seal(edit section, 0, blocks_end)
-  Directory.decode(section, blocks_end)
+  decoded(section, blocks_end)
 }
 
 test "a key belongs to the last block whose separator is no later" {
@@ -32,7 +36,7 @@ test "an entry that's cut short is refused" {
   entries: List<List<u8>> = [[0x80], [100], [100, 1], [50, 0, 50, 2, 'a']]
   var section = copy each(entries)
   seal(edit section, 0, 100)
-  expect Directory.decode(section, 100) fails :damaged(100)
+  expect decoded(section, 100) fails :damaged(100)
 }
 
 test "blocks may be larger than 4 GiB, and start beyond it" {
@@ -40,6 +44,6 @@ test "blocks may be larger than 4 GiB, and start beyond it" {
   put_entry(edit section, "", 5 << 30)
   put_entry(edit section, "m", 1 << 50)
   seal(edit section, 0, (5 << 30) + (1 << 50))
-  directory = Directory.decode(section, (5 << 30) + (1 << 50))
+  directory = decoded(section, (5 << 30) + (1 << 50))
   expect directory.offset(1) == 5 << 30 and directory.size_of_blocks(1, 2) == 1 << 50
 }

@@ -153,3 +153,93 @@ pub proof fn blocks_read_back(file: [u8], blocks: [DataBlock]) {
   prove blocks_in(file) == blocks by { unfold blocks_in(file) }
   unfold is_table(file)
 }
+
+// Where block n starts in the file. For `blocks.size`, it's where the last one ends.
+pub spec fn offset_of(blocks: [DataBlock], n: Int) -> Int {
+  opaque
+
+  claim result >= 0
+
+  sections_of(blocks[..n.clamp(0, blocks.size)]).size
+}
+
+// How many records the blocks before n have.
+pub spec fn records_before(blocks: [DataBlock], n: Int) -> Int {
+  opaque
+
+  claim result >= 0
+
+  all_records(blocks[..n.clamp(0, blocks.size)]).size
+}
+
+pub proof fn ends_are_known(blocks: [DataBlock]) {
+  claim offset_of(blocks, 0) == 0 and offset_of(blocks, blocks.size) == sections_of(blocks).size
+  claim records_before(blocks, 0) == 0
+  claim records_before(blocks, blocks.size) == all_records(blocks).size
+
+  unfold offset_of(blocks, blocks.size)
+  unfold records_before(blocks, blocks.size)
+}
+
+pub proof fn section_is_in_place(blocks: [DataBlock], n: Int) {
+  require 0 <= n < blocks.size
+
+  claim offset_of(blocks, n + 1) == offset_of(blocks, n) + blocks[n].section.size
+  claim offset_of(blocks, n + 1) <= sections_of(blocks).size
+  claim sections_of(blocks)[offset_of(blocks, n)..offset_of(blocks, n + 1)] == blocks[n].section
+
+  unfold offset_of(blocks, n)
+  unfold offset_of(blocks, n + 1)
+  prove blocks[..n + 1] == blocks[..n] + [blocks[n]]
+  prove blocks == blocks[..n + 1] + blocks[n + 1..]
+  prove sections_of(blocks)
+    == sections_of(blocks[..n]) + blocks[n].section + sections_of(blocks[n + 1..])
+}
+
+pub proof fn records_are_in_place(blocks: [DataBlock], n: Int) {
+  require 0 <= n < blocks.size
+
+  spec first = records_before(blocks, n)
+  claim records_before(blocks, n + 1) == first + blocks[n].records().size
+  claim records_before(blocks, n + 1) <= all_records(blocks).size
+  claim all_records(blocks)[first..records_before(blocks, n + 1)] == blocks[n].records()
+
+  unfold records_before(blocks, n)
+  unfold records_before(blocks, n + 1)
+  prove blocks[..n + 1] == blocks[..n] + [blocks[n]]
+  prove blocks == blocks[..n + 1] + blocks[n + 1..]
+  prove all_records(blocks)
+    == all_records(blocks[..n]) + blocks[n].records() + all_records(blocks[n + 1..])
+}
+
+// What `are_in_order` says of one block.
+pub proof fn block_is_in_order(blocks: [DataBlock], n: Int) {
+  require are_in_order(blocks), 0 <= n < blocks.size
+  decreases blocks.size
+
+  claim is_block(blocks[n].section) and is_sealed(blocks[n].section, offset_of(blocks, n))
+  claim if n == 0 {
+    blocks[n].separator.size == 0
+  } else {
+    is_shortest_separator(blocks[n - 1].last_key(), blocks[n].separator, blocks[n].first_key())
+  }
+
+  unfold are_in_order(blocks)
+  unfold offset_of(blocks, n)
+  if n < blocks.size - 1 {
+    block_is_in_order(blocks[..blocks.size - 1], n)
+    prove blocks[..blocks.size - 1][..n] == blocks[..n]
+    unfold offset_of(blocks[..blocks.size - 1], n)
+  }
+}
+
+pub proof fn separators_rise(blocks: [DataBlock], n: Int) {
+  require are_in_order(blocks), 0 < n < blocks.size
+
+  claim blocks[n - 1].separator.less(blocks[n].separator)
+
+  block_is_in_order(blocks, n - 1)
+  block_is_in_order(blocks, n)
+  block_layout.block_is_sorted(blocks[n - 1].section)
+  record.keys_rise(blocks[n - 1].records(), 0, blocks[n - 1].records().size - 1)
+}

@@ -18,3 +18,12 @@ pub spec fn belongs_at(records: [Record], gap: Int, key: [u8]) -> Bool {
 pub spec fn has_key_at(records: [Record], n: Int, key: [u8]) -> Bool {
   0 <= n < records.size and records[n].key == key
 }
+
+pub proof fn keys_rise(records: [Record], low: Int, high: Int) {
+  require is_sorted(records), 0 <= low <= high < records.size
+  decreases high
+
+  claim low == high or records[low].key.less(records[high].key)
+
+  if low < high { keys_rise(records, low, high - 1) }
+}
