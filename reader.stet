@@ -1,9 +1,13 @@
 part of sstable
 
 import ./format/block { Block }
+import ./format/block_layout { is_block }
+import ./format/checksum { is_sealed }
 import ./format/directory { Directory }
-import ./format/file_layout { DataBlock }
+import ./format/file_layout { DataBlock, records_before }
+import ./format/file_order { block_is_there, encloses, one_block_decides, table_is_sound }
 import ./format/footer { footer_size, read_footer }
+import ./format/record { value_is_at_gap, value_of }
 
 // Why a table's bytes were refused: `:not_a_table` if they don't end as a table does, as when one
 // was cut short, or `:damaged(offset)` with the start of the section that's wrong.
@@ -46,12 +50,26 @@ pub fn Table.open(take source: S) -> Table<S> fails ReadError | S.Failure {
 
 // Returns a key's value, or none if the table doesn't have the key. It reads at most one block.
 pub fn Table.get(self, key: [u8]) -> List<u8>? fails ReadError | S.Failure {
+  claim if @is_sound() { succeeds and result == value_of(@records(), key) }
+
+  prove if @blocks().size == 0 { value_of(@records(), key) is none } by {
+    unfold value_of(@records(), key)
+  }
+
   number = try @directory.block_for(key)
   var section = List<u8>(), block = Block()
   @read_block(number, edit section)
   block.load(edit section, @directory.offset(number))
 
   place = block.find(key)
+  proof if @is_sound() {
+    gap = block.gap_at(place.position)
+    table_is_sound(@file())
+    prove encloses(@blocks(), number, key)
+    one_block_decides(@blocks(), number, gap, key)
+    value_is_at_gap(@records(), records_before(@blocks(), number) + gap, key)
+  }
+
   if not place.is_exact { return none }
   copy block.value(block.entry_at(place.position))
 }
@@ -66,6 +84,14 @@ internal spec fn Table.is_block(self, at: Int, size: Int) -> Bool {
 fn Table.read_block(self, number: Size, edit section: List<u8>) {
   require number < @directory.block_count()
 
+  claim if @is_sound() {
+    succeeds
+      and section == @blocks()[number].section
+      and is_block(section)
+      and is_sealed(section, @directory.offset(number))
+  }
+
+  proof if @is_sound() { block_is_there(@file(), number) }
   read_section(@source, @directory.offset(number), @directory.offset(number + 1), edit section)
 }
 

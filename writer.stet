@@ -2,7 +2,6 @@ part of sstable
 
 import ./format/block_builder { BlockBuilder }
 import ./format/block_layout { records_of }
-import ./format/checksum
 import ./format/file_builder { FileBuilder }
 import ./format/file_layout { all_records, blocks_in, is_table, records_in, separates }
 import ./format/record { Record }

@@ -7,6 +7,12 @@ pub spec fn is_sorted(records: [Record]) -> Bool {
   every n in 1..records.size { records[n - 1].key.less(records[n].key) }
 }
 
+pub spec fn value_of(records: [Record], key: [u8]) -> List<u8>? {
+  opaque
+
+  records.first_where(record => record.key == key)?.value
+}
+
 // Whether `key` belongs in the gap that has this many records before it: after the one on its left,
 // and no later than the one on its right.
 pub spec fn belongs_at(records: [Record], gap: Int, key: [u8]) -> Bool {
@@ -26,4 +32,31 @@ pub proof fn keys_rise(records: [Record], low: Int, high: Int) {
   claim low == high or records[low].key.less(records[high].key)
 
   if low < high { keys_rise(records, low, high - 1) }
+}
+
+// In a sorted list, the two records beside a gap decide for all the others.
+pub proof fn neighbors_decide(records: [Record], gap: Int, key: [u8]) {
+  require is_sorted(records), belongs_at(records, gap, key)
+
+  claim every n in 0..records.size { records[n].key.less(key) == (n < gap) }
+  claim every n in gap + 1..records.size { key.less(records[n].key) }
+
+  prove every n in 0..gap { records[n].key.less(key) } by { keys_rise(records, n, gap - 1) }
+  prove every n in gap + 1..records.size { key.less(records[n].key) } by {
+    keys_rise(records, gap, n)
+  }
+}
+
+pub proof fn value_is_at_gap(records: [Record], gap: Int, key: [u8]) {
+  require is_sorted(records), belongs_at(records, gap, key)
+
+  claim if has_key_at(records, gap, key) {
+    value_of(records, key) == records[gap].value
+  } else {
+    value_of(records, key) is none
+  }
+
+  neighbors_decide(records, gap, key)
+  prove every n in 0..records.size { n == gap or records[n].key != key }
+  unfold value_of(records, key)
 }

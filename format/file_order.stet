@@ -1,0 +1,101 @@
+// Goes from what's true of neighboring blocks to what's true of a whole table. This file is only
+// for the proofs.
+import ./block_layout { block_is_sorted }
+import ./file_layout {
+  DataBlock, all_records, are_in_order, block_is_in_order, ends_are_known, records_are_in_place,
+  records_before, offset_of, blocks_in, is_table,
+}
+import ./record { belongs_at, has_key_at, is_sorted }
+import ./separator
+import ./checksum
+
+pub proof fn table_is_sorted(blocks: [DataBlock]) {
+  require are_in_order(blocks)
+  decreases blocks.size
+
+  claim is_sorted(all_records(blocks))
+
+  if blocks.last() is some(last) {
+    earlier = blocks[..blocks.size - 1]
+    unfold are_in_order(blocks)
+    table_is_sorted(earlier)
+    block_is_sorted(last.section)
+    prove blocks == earlier + [last]
+    prove all_records(blocks) == all_records(earlier) + last.records()
+    if earlier.size > 0 {
+      ends_are_known(earlier)
+      separator_is_between(blocks, earlier.size)
+      records_are_in_place(blocks, earlier.size)
+      ends_are_known(blocks)
+    }
+  }
+}
+
+// A separator is the shortest one for the two records beside it.
+pub proof fn separator_is_between(blocks: [DataBlock], n: Int) {
+  require are_in_order(blocks), 0 < n < blocks.size
+
+  spec records = all_records(blocks)
+  spec first = records_before(blocks, n)
+  claim 0 < first < records.size
+  claim separator.is_shortest_separator(
+    records[first - 1].key,
+    blocks[n].separator,
+    records[first].key,
+  )
+
+  block_is_in_order(blocks, n - 1)
+  block_is_in_order(blocks, n)
+  records_are_in_place(blocks, n - 1)
+  records_are_in_place(blocks, n)
+  prove records[first - 1].key == blocks[n - 1].last_key()
+  prove records[first].key == blocks[n].first_key()
+}
+
+// Whether the separators on either side of block n enclose the key.
+pub spec fn encloses(blocks: [DataBlock], n: Int, key: [u8]) -> Bool {
+  0 <= n < blocks.size
+    and (n == 0 or not key.less(blocks[n].separator))
+    and (n == blocks.size - 1 or key.less(blocks[n + 1].separator))
+}
+
+// A key's place in that block is its place in the table.
+pub proof fn one_block_decides(blocks: [DataBlock], n: Int, gap: Int, key: [u8]) {
+  require are_in_order(blocks), encloses(blocks, n, key), belongs_at(blocks[n].records(), gap, key)
+
+  spec records = all_records(blocks)
+  spec at = records_before(blocks, n) + gap
+  claim belongs_at(records, at, key)
+  claim has_key_at(records, at, key) == has_key_at(blocks[n].records(), gap, key)
+  claim if gap < blocks[n].records().size { records[at] == blocks[n].records()[gap] }
+
+  ends_are_known(blocks)
+  records_are_in_place(blocks, n)
+  if n > 0 { separator_is_between(blocks, n) }
+  if n < blocks.size - 1 { separator_is_between(blocks, n + 1) }
+}
+
+// What a reader needs to know of a table as a whole.
+pub proof fn table_is_sound(file: [u8]) {
+  require is_table(file)
+
+  claim are_in_order(blocks_in(file)) and is_sorted(file_layout.records_in(file))
+
+  unfold is_table(file)
+  table_is_sorted(blocks_in(file))
+}
+
+// What a reader finds when it reads block n.
+pub proof fn block_is_there(file: [u8], n: Int) {
+  require is_table(file), 0 <= n < blocks_in(file).size
+
+  spec blocks = blocks_in(file)
+  claim offset_of(blocks, n) < offset_of(blocks, n + 1) <= file.size
+  claim file[offset_of(blocks, n)..offset_of(blocks, n + 1)] == blocks[n].section
+  claim block_layout.is_block(blocks[n].section)
+  claim checksum.is_sealed(blocks[n].section, offset_of(blocks, n))
+
+  unfold is_table(file)
+  file_layout.section_is_in_place(blocks, n)
+  block_is_in_order(blocks, n)
+}
