@@ -1,6 +1,8 @@
 part of sstable
 
 import ./format/block_cursor { BlockCursor }
+import ./format/file_layout { ends_are_known, records_are_in_place }
+import ./format/record { belongs_at, has_key_at }
 
 // The two ends are places of their own, so that going to one reads nothing.
 type Place = start | end | in_block(Size)
@@ -23,11 +25,47 @@ pub type Cursor<S: Source + Owned> {
   claim if @place is :in_block(number) {
     @loaded == number and number < @of_table.directory.block_count()
   }
-
-// Returns a cursor before the first record. A table can have any number of them.
-pub fn Table.cursor(self) -> Cursor<S> { Cursor { of_table: self } }
+  claim every method { identical(@of_table, old @of_table) }
+  claim every method {
+    if (old self).is_sound() { succeeds and @is_sound() }
+  }
 
 internal spec fn Cursor.table(self) -> Table<S> { @of_table }
+
+// Whether its table is sound, and the block that it has loaded is that table's.
+internal spec fn Cursor.is_sound(self) -> Bool {
+  @of_table.is_sound()
+    and if @loaded is some(number) {
+      number < @of_table.blocks().size
+        and @records.block.is_sound()
+        and @records.block.bytes == @of_table.blocks()[number].section
+    }
+}
+
+// How many of the table's records are before it.
+internal spec fn Cursor.gap(self) -> Int {
+  match @place {
+    :start => 0
+    :in_block(number) => records_before(@of_table.blocks(), number) + @records.gap()
+    :end => @of_table.records().size
+  }
+}
+
+// Whether `key` and `value` give the table's record n.
+internal spec fn Cursor.is_holding(self, n: Int) -> Bool {
+  @has_record
+    and @of_table.records().get(n) is some(held)
+    and @key() == held.key
+    and @value() == held.value
+}
+
+// Returns a cursor before the first record. A table can have any number of them.
+pub fn Table.cursor(self) -> Cursor<S> {
+  claim identical(result.table(), self) and result.is_sound() == @is_sound()
+  claim result.gap() == 0 and not result.has_record
+
+  Cursor { of_table: self }
+}
 
 // The key of the record that the cursor has just stepped over.
 pub fn Cursor.key(self) -> [u8] {
@@ -47,11 +85,29 @@ pub fn Cursor.value(self) -> [u8] {
 pub fn Cursor.next(edit self) -> Bool fails ReadError | S.Failure {
   claim if succeeds { @has_record == result } else { not @has_record }
 
+  spec gap = (old self).gap()
+  claim if (old self).is_sound() {
+    if gap < @of_table.records().size {
+      @is_holding(gap) and @gap() == gap + 1
+    } else {
+      not @has_record and @gap() == gap
+    }
+  }
+
+  proof if @is_sound() { place_is_known(self) }
   @has_record = false
   if @place is not :in_block(_) or @records.is_at_end() {
     number = @block_after() else return false
+    prove if @is_sound() { gap == records_before(@of_table.blocks(), number) }
     @enter(number)
     @records.seek_to_start()
+  }
+
+  proof if (old self).is_sound() {
+    place_is_known(self)
+    prove @gap() == gap
+    prove @records.gap() < @records.records().size
+    prove @of_table.records()[gap] == @records.records()[@records.gap()]
   }
 
   @has_record = @records.next()
@@ -62,11 +118,29 @@ pub fn Cursor.next(edit self) -> Bool fails ReadError | S.Failure {
 pub fn Cursor.previous(edit self) -> Bool fails ReadError | S.Failure {
   claim if succeeds { @has_record == result } else { not @has_record }
 
+  spec gap = (old self).gap()
+  claim if (old self).is_sound() {
+    if gap > 0 {
+      @is_holding(gap - 1) and @gap() == gap - 1
+    } else {
+      not @has_record and @gap() == gap
+    }
+  }
+
+  proof if @is_sound() { place_is_known(self) }
   @has_record = false
   if @place is not :in_block(_) or @records.is_at_start() {
     number = @block_before() else return false
+    prove if @is_sound() { gap == records_before(@of_table.blocks(), number + 1) }
     @enter(number)
     @records.seek_to_end()
+  }
+
+  proof if (old self).is_sound() {
+    place_is_known(self)
+    prove @gap() == gap
+    prove @records.gap() > 0
+    prove @of_table.records()[gap - 1] == @records.records()[@records.gap() - 1]
   }
 
   @has_record = @records.previous()
@@ -76,20 +150,53 @@ pub fn Cursor.previous(edit self) -> Bool fails ReadError | S.Failure {
 // Moves to just before the first record at or after `key`, and returns whether the table has that
 // key. If it does, `next` steps over its record without another read.
 pub fn Cursor.seek(edit self, key: [u8]) -> ignorable Bool fails ReadError | S.Failure {
+  claim not @has_record
+  claim if (old self).is_sound() and succeeds {
+    belongs_at(@of_table.records(), @gap(), key)
+      and result == has_key_at(@of_table.records(), @gap(), key)
+  }
+
+  // The record that it found is in the loaded block.
+  claim if (old self).is_sound() and succeeds and result {
+    @place is :in_block(_) and @records.gap() < @records.records().size
+  }
+
   @has_record = false
   number = @of_table.directory.block_for(key) else return false
   @enter(number)
-  @records.seek(key)
+  is_found = @records.seek(key)
+  proof if (old self).is_sound() {
+    table_is_sound(@of_table.file())
+    prove encloses(@of_table.blocks(), number, key)
+    one_block_decides(@of_table.blocks(), number, @records.gap(), key)
+  }
+
+  is_found
 }
 
 // Moves to just after the last record at or before `key`, and returns whether the table has that
 // key. If it does, `previous` steps over its record without another read.
 pub fn Cursor.seek_after(edit self, key: [u8]) -> ignorable Bool fails ReadError | S.Failure {
+  claim not @has_record
+  claim if (old self).is_sound() and succeeds {
+    belongs_at(@of_table.records(), @gap() - Int(result), key)
+      and result == has_key_at(@of_table.records(), @gap() - Int(result), key)
+  }
+
   @seek(key) and @records.next()
 }
 
-pub fn Cursor.seek_to_start(edit self) { (@place, @has_record) = (:start, false) }
-pub fn Cursor.seek_to_end(edit self) { (@place, @has_record) = (:end, false) }
+pub fn Cursor.seek_to_start(edit self) {
+  claim @gap() == 0 and not @has_record
+
+  (@place, @has_record) = (:start, false)
+}
+
+pub fn Cursor.seek_to_end(edit self) {
+  claim @gap() == @of_table.records().size and not @has_record
+
+  (@place, @has_record) = (:end, false)
+}
 
 fn Cursor.block_after(self) -> Size? {
   number = match @place {
@@ -113,10 +220,31 @@ fn Cursor.block_before(self) -> Size? {
 fn Cursor.enter(edit self, number: Size) {
   require number < @of_table.directory.block_count()
 
+  claim @has_record == old @has_record and if succeeds { @place == :in_block(number) }
+
   if @loaded != number {
     @of_table.read_block(number, edit @spare)
     @records.load(edit @spare, @of_table.directory.offset(number))
   }
 
   (@loaded, @place) = (number, :in_block(number))
+}
+
+// The records of the block that a cursor is in are a part of its table's.
+proof fn place_is_known<S: Source + Owned>(cursor: Cursor<S>) {
+  require cursor.is_sound()
+
+  spec blocks = cursor.of_table.blocks()
+  spec records = cursor.of_table.records()
+  claim records_before(blocks, 0) == 0 and records_before(blocks, blocks.size) == records.size
+  claim if cursor.place is :in_block(number) {
+    first = records_before(blocks, number)
+    end = records_before(blocks, number + 1)
+    first < end <= records.size
+      and end == first + cursor.records.records().size
+      and records[first..end] == cursor.records.records()
+  }
+
+  ends_are_known(blocks)
+  if cursor.place is :in_block(number) { records_are_in_place(blocks, number) }
 }
