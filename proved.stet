@@ -1,7 +1,157 @@
-// Claims about all of the reader's calls, for the two kinds of source that come with the package.
-// The package's users can't import this file.
+// The package's rules, as claims about whole runs of its real functions. The package's users can't
+// import this file.
 import io
-import ./sstable { Cursor, InMemory, Source, Table }
+import ./format/file_layout { blocks_in, is_table, records_before, records_in }
+import ./format/file_order
+import ./format/record { Record, is_sorted }
+import ./sstable {
+  BlockSize, Cursor, InMemory, OutOfOrder, ReadError, RestartInterval, Source, Table, Writer,
+}
+import ./format/separator
+
+pub data Pair { key: List<u8>, value: List<u8> }
+
+// Any way to write a table: its records, its settings, and which records are followed by a drain.
+pub data Plan {
+  pairs: List<Pair>,
+  block_size: BlockSize,
+  restart_interval: RestartInterval,
+  drains: List<Size>,
+}
+
+spec fn as_records(pairs: [Pair]) -> [Record] {
+  pairs.map(pair => Record { key: pair.key, value: pair.value })
+}
+
+// Any records that are in order are taken, and make a table of just those records.
+pub fn write_file(plan: Plan) -> List<u8> fails OutOfOrder {
+  claim succeeds == is_sorted(as_records(plan.pairs))
+  claim if succeeds {
+    is_table(result) and records_in(result) == as_records(plan.pairs)
+  }
+
+  claim if succeeds {
+    every block in blocks_in(result) { block.fits(plan.block_size) }
+  }
+
+  var writer = Writer(plan.block_size, plan.restart_interval), file = List<u8>()
+  for n, pair in plan.pairs {
+    invariant writer.records() == as_records(plan.pairs[..n]) and is_sorted(writer.records())
+    invariant writer.handed_over() == file and writer.block_size() == plan.block_size
+
+    prove as_records(plan.pairs[..n + 1])
+      == writer.records() + [Record { key: pair.key, value: pair.value }]
+    writer.add(pair.key, pair.value)
+    if plan.drains.has(n) { writer.drain(bytes => file.extend(bytes)) }
+  }
+
+  file.extend(writer.finish())
+  file
+}
+
+pub fn write_and_open(plan: Plan) -> Table<InMemory> fails OutOfOrder | ReadError {
+  claim succeeds == is_sorted(as_records(plan.pairs))
+  claim if succeeds {
+    result.is_sound() and result.records() == as_records(plan.pairs)
+  }
+
+  Table.open(InMemory { bytes: write_file(plan) })
+}
+
+// Each key finds its value, and no other key finds anything.
+pub fn look_up(plan: Plan, key: [u8]) -> List<u8>? fails OutOfOrder | ReadError {
+  claim succeeds == is_sorted(as_records(plan.pairs))
+  claim if succeeds {
+    every pair in plan.pairs {
+      if pair.key == key { result == pair.value }
+    }
+  }
+
+  claim if succeeds and every pair in plan.pairs { pair.key != key } { result is none }
+
+  opened = write_and_open(plan)
+  proof {
+    records = as_records(plan.pairs)
+    prove every n in 0..records.size {
+      record.value_of(records, records[n].key) == records[n].value
+    } by {
+      record.value_is_at_gap(records, n, records[n].key)
+    }
+
+    unfold record.value_of(records, key)
+  }
+
+  opened.get(key)
+}
+
+// Stepping forward gives the records that were written, and stepping backward gives them in
+// reverse.
+pub fn scan(plan: Plan) -> (List<Pair>, List<Pair>) fails OutOfOrder | ReadError {
+  claim succeeds == is_sorted(as_records(plan.pairs))
+  claim if succeeds { result.0 == plan.pairs and result.1 == plan.pairs.reversed() }
+
+  opened = write_and_open(plan)
+  var cursor = opened.cursor(), forward = List<Pair>(), backward = List<Pair>()
+  while cursor.next() {
+    invariant cursor.is_sound() and identical(cursor.table(), opened)
+    invariant cursor.gap() == forward.size and forward.is_prefix_of(plan.pairs)
+
+    forward.push(Pair { key: cursor.key(), value: cursor.value() })
+  }
+
+  while cursor.previous() {
+    invariant cursor.is_sound() and identical(cursor.table(), opened)
+    invariant 0 <= cursor.gap() == plan.pairs.size - backward.size
+    invariant backward.is_prefix_of(plan.pairs.reversed())
+
+    backward.push(Pair { key: cursor.key(), value: cursor.value() })
+  }
+
+  (forward, backward)
+}
+
+// Whether a string sorts after all the keys before `first`, and no later than any of the rest.
+spec fn splits(string: [u8], pairs: [Pair], first: Int) -> Bool {
+  every n in 0..pairs.size { pairs[n].key.less(string) == (n < first) }
+}
+
+// Each separator in the directory that a reader holds sorts after everything to its left and no
+// later than anything to its right, and no shorter string does.
+pub fn open_for_separator(plan: Plan, block: Size) -> Table<InMemory> fails OutOfOrder | ReadError {
+  claim succeeds == is_sorted(as_records(plan.pairs))
+  claim if succeeds and block < result.blocks().size {
+    first = records_before(result.blocks(), block)
+    splits(result.separator(block), plan.pairs, first) and every other: List<u8> {
+      if splits(other, plan.pairs, first) { other.size >= result.separator(block).size }
+    }
+  }
+
+  opened = write_and_open(plan)
+  proof if block < opened.blocks().size {
+    file_order.table_is_sound(opened.file())
+    file_order.separator_splits_table(opened.blocks(), block)
+    prove opened.separator(block) == opened.blocks()[block].separator
+    first = records_before(opened.blocks(), block)
+    if block > 0 {
+      file_order.separator_is_between(opened.blocks(), block)
+      unfold separator.is_shortest_separator(
+        opened.records()[first - 1].key,
+        opened.separator(block),
+        opened.records()[first].key,
+      )
+      prove every other: List<u8> {
+        if splits(other, plan.pairs, first) {
+          opened.records()[first - 1].key.less(other)
+            and not opened.records()[first].key.less(other)
+        }
+      }
+    } else {
+      file_layout.block_is_in_order(opened.blocks(), 0)
+    }
+  }
+
+  opened
+}
 
 pub type Call =
   | get(List<u8>)

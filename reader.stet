@@ -26,6 +26,11 @@ internal spec fn Table.is_sound(self) -> Bool {
 internal spec fn Table.blocks(self) -> [DataBlock] { blocks_in(@file()) }
 internal spec fn Table.records(self) -> [Record] { records_in(@file()) }
 
+// The separator that its directory has on the left of a block.
+internal spec fn Table.separator(self, block: Int) -> [u8] {
+  if 0 <= block < @directory.block_count() { @directory.separator(block) } else { [] }
+}
+
 // Reads the footer and the directory. A damaged data block is only noticed when it's read.
 pub fn Table.open(take source: S) -> Table<S> fails ReadError | S.Failure {
   spec file = (old source).known_bytes() else []

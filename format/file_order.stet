@@ -99,3 +99,18 @@ pub proof fn block_is_there(file: [u8], n: Int) {
   file_layout.section_is_in_place(blocks, n)
   block_is_in_order(blocks, n)
 }
+
+// The keys that sort before a block's separator are exactly those of the blocks before it.
+pub proof fn separator_splits_table(blocks: [DataBlock], n: Int) {
+  require are_in_order(blocks), 0 <= n < blocks.size
+
+  spec records = all_records(blocks)
+  claim every i in 0..records.size {
+    records[i].key.less(blocks[n].separator) == (i < records_before(blocks, n))
+  }
+
+  table_is_sorted(blocks)
+  ends_are_known(blocks)
+  if n == 0 { block_is_in_order(blocks, 0) } else { separator_is_between(blocks, n) }
+  record.neighbors_decide(records, records_before(blocks, n), blocks[n].separator)
+}

@@ -57,6 +57,11 @@ fn main() {
   }
 
   var cursor = opened.cursor()
+  check(cursor.seek_after(key_of(first_kept)), "a seek finds its key")
+  for n in first_kept + 1..record_count {
+    check(cursor.next() and cursor.key() == key_of(n).bytes, "a cursor steps forward")
+  }
+
   cursor.seek_to_end()
   for n in reverse first_kept..record_count {
     check(cursor.previous() and cursor.key() == key_of(n).bytes, "a cursor steps back")
