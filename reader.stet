@@ -5,7 +5,9 @@ import ./format/block_layout { is_block }
 import ./format/checksum { is_sealed }
 import ./format/directory { Directory }
 import ./format/file_layout { DataBlock, records_before }
-import ./format/file_order { block_is_there, encloses, one_block_decides, table_is_sound }
+import ./format/file_order {
+  block_is_there, encloses, one_block_decides, position_is_in_block, position_of, table_is_sound,
+}
 import ./format/footer { footer_size, read_footer }
 import ./format/record { value_is_at_gap, value_of }
 
@@ -106,13 +108,38 @@ pub data Estimate { at_least: Size, at_most: Size }
 // A single figure, which is wrong by at most half the distance between the bounds.
 pub fn Estimate.midpoint(self) -> Size { (@at_least + @at_most) / 2 }
 
+// The file's bytes from the first record at or after `low` to the first at or after `high`.
+spec fn Table.distance(self, low: [u8], high: [u8]) -> Int {
+  if not low.less(high) { return 0 }
+  max(position_of(@blocks(), high, 0) - position_of(@blocks(), low, 0), 0)
+}
+
 // Estimates how many of the file's bytes hold the keys from `low` up to, but not including, `high`.
 // It reads nothing, so the bounds differ by the blocks that the two keys fall in.
 pub fn Table.bytes_between(self, low: [u8], high: [u8]) -> Estimate {
+  claim if @is_sound() { result.at_least <= @distance(low, high) <= result.at_most }
+
+  // The bounds differ by no more than the two blocks that the keys fall in.
+  claim if @directory.block_for(low) is some(first) and @directory.block_for(high) is some(last) {
+    result.at_most - result.at_least
+      <= @directory.size_of_blocks(first, first + 1) + @directory.size_of_blocks(last, last + 1)
+  }
+
+  prove if @blocks().size == 0 { @distance(low, high) == 0 } by {
+    unfold position_of(@blocks(), low, 0)
+    unfold position_of(@blocks(), high, 0)
+  }
+
   none_between = Estimate { at_least: 0, at_most: 0 }
   if high <= low { return none_between }
   first = @directory.block_for(low) else return none_between
   last = @directory.block_for(high) else return none_between
+
+  proof if @is_sound() {
+    table_is_sound(@file())
+    position_is_in_block(@blocks(), low, first, 0)
+    position_is_in_block(@blocks(), high, last, 0)
+  }
 
   Estimate {
     at_least: @directory.size_of_blocks(first + 1, last),

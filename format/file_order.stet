@@ -1,6 +1,6 @@
 // Goes from what's true of neighboring blocks to what's true of a whole table. This file is only
 // for the proofs.
-import ./block_layout { block_is_sorted }
+import ./block_layout { block_is_sorted, start_of, stored_in }
 import ./file_layout {
   DataBlock, all_records, are_in_order, block_is_in_order, ends_are_known, records_are_in_place,
   records_before, offset_of, blocks_in, is_table,
@@ -113,4 +113,61 @@ pub proof fn separator_splits_table(blocks: [DataBlock], n: Int) {
   ends_are_known(blocks)
   if n == 0 { block_is_in_order(blocks, 0) } else { separator_is_between(blocks, n) }
   record.neighbors_decide(records, records_before(blocks, n), blocks[n].separator)
+}
+
+// Where in the file the first record at or after `key` starts, or else where the blocks end. It
+// looks from block n on.
+pub spec fn position_of(blocks: [DataBlock], key: [u8], n: Int) -> Int {
+  opaque
+
+  decreases blocks.size - n
+
+  block = blocks.get(n) else return offset_of(blocks, blocks.size)
+  found = block.records().find_where(record => not record.key.less(key))
+    else return position_of(blocks, key, n + 1)
+  offset_of(blocks, n) + start_of(stored_in(block.section), found)
+}
+
+// A key's position is in the block that encloses it, or at that block's end.
+pub proof fn position_is_in_block(blocks: [DataBlock], key: [u8], n: Int, from_block: Int) {
+  require are_in_order(blocks), encloses(blocks, n, key), 0 <= from_block <= n
+  decreases n - from_block
+
+  claim offset_of(blocks, n) <= position_of(blocks, key, from_block) <= offset_of(blocks, n + 1)
+
+  records = blocks[from_block].records()
+  unfold position_of(blocks, key, from_block)
+  block_is_in_order(blocks, from_block)
+  file_layout.section_is_in_place(blocks, from_block)
+  if from_block < n {
+    block_is_before_key(blocks, from_block, n, key)
+    position_is_in_block(blocks, key, n, from_block + 1)
+  } else if records.find_where(record => not record.key.less(key)) is some(found) {
+    block_layout.gap_is_known(blocks[n].section, found)
+  } else {
+    unfold position_of(blocks, key, n + 1)
+    if n + 1 < blocks.size {
+      block_is_in_order(blocks, n + 1)
+      block_layout.gap_is_known(blocks[n + 1].section, 0)
+      prove not blocks[n + 1].records()[0].key.less(key)
+    }
+  }
+}
+
+proof fn block_is_before_key(blocks: [DataBlock], earlier: Int, n: Int, key: [u8]) {
+  require are_in_order(blocks), 0 <= earlier < n < blocks.size, not key.less(blocks[n].separator)
+  decreases n
+
+  claim every record in blocks[earlier].records() { record.key.less(key) }
+
+  if earlier + 1 < n {
+    file_layout.separators_rise(blocks, n)
+    block_is_before_key(blocks, earlier, n - 1, key)
+  } else {
+    records = blocks[earlier].records()
+    block_is_in_order(blocks, earlier)
+    block_is_in_order(blocks, n)
+    block_is_sorted(blocks[earlier].section)
+    record.neighbors_decide(records, records.size, key)
+  }
 }
