@@ -164,9 +164,10 @@ pub type Call =
   | previous
   | record
 
-// No bytes and no order of calls can make a reader panic.
+// No bytes and no order of calls can make a reader panic or loop forever.
 pub fn read_memory(bytes: List<u8>, calls: [Call]) {
   claim never panics
+  claim terminates
 
   opened = Table.open(InMemory { bytes })
   var cursor = opened.cursor()

@@ -5,6 +5,8 @@
 //
 // A record's key is the first `shared` bytes of the key before it, and then its suffix. A restart
 // is the offset of a record that has its whole key, where a reader can begin.
+must only panic explicitly
+
 import leb128
 import ./block_layout {
   Stored, adding_keeps_restarts, bytes_of, is_block, is_run, key_before, records_of, restart_in,
@@ -35,6 +37,7 @@ pub type BlockBuilder {
   } else {
     @restarts.size > 0 and @restarts[0] == 0
   }
+  claim @restarts.size <= @stored.size
   claim @stored.size <= 1 or @records.size + 4 * @restarts.size + 8 <= @block_size
 
 pub fn BlockBuilder.new(block_size: BlockSize, restart_interval: RestartInterval) -> BlockBuilder {

@@ -10,7 +10,7 @@ must only panic explicitly
 
 import leb128
 import ./block_layout { past_varint }
-import ./checksum { ReadError, unseal }
+import ./checksum { ReadError, is_sealed, unseal }
 import ./file_layout {
   DataBlock, are_in_order, entries_of, is_directory_of, offset_of, sections_of,
 }
@@ -64,6 +64,7 @@ pub fn Directory.decode(
   spec is_theirs =
     are_in_order(blocks) and is_directory_of(section, blocks) and offset == sections_of(blocks).size
   claim if is_theirs { succeeds and result.lists(blocks) }
+  claim if succeeds { is_sealed(section, offset) }
 
   proof file_layout.ends_are_known(blocks)
   contents = unseal(section, offset)
