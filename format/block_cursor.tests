@@ -89,3 +89,17 @@ test "a key can't share more bytes than the key before it has" {
   cursor.seek_to_end()
   for _ in 0..2 { expect cursor.previous() fails :damaged(0) }
 }
+
+// Only the speed shows this on a sound block, so the first record here can't be parsed.
+test "a seek and a step back begin at the nearest restart" {
+  var cursor = cursor_on_forged([9, 0, 0, 0, 1, 0, 'b', 0, 1, 0, 'c'], [0, 3, 7])
+  expect cursor.seek("b") and cursor.seek("c")
+  expect cursor.previous() and cursor.key == "b".bytes
+  expect cursor.previous() fails :damaged(0)
+}
+
+test "a step back refuses a restart that's inside a record" {
+  var cursor = cursor_on_forged([0, 1, 4, 'a', 0, 1, 0, 'b'], [0, 4])
+  expect cursor.seek("b")
+  expect cursor.previous() fails :damaged(0)
+}

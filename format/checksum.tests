@@ -33,3 +33,8 @@ test "a section with a flipped bit is refused" {
 test "a section of zeros is refused, even one that's too short for a checksum" {
   expect unseal(List.filled(each(0, 3, 4, 100), u8(0)), 4096) fails :damaged(4096)
 }
+
+test "an error says what's wrong, and where" {
+  expect "{ReadError.not_a_table}" == "this isn't a sorted block table, or its end is missing"
+  expect "{ReadError.damaged(17)}" == "the table is damaged in the section that starts at byte 17"
+}

@@ -1,10 +1,11 @@
-// Streams a table of more than 4 GiB through a Writer, and reads it back. To stay quick and small,
-// it keeps only the parts of the file that it will read.
+// Streams a table of more than 4 GiB through a Writer, and reads it back from a file. To stay quick
+// and small, it saves only the end of the table, and leaves a hole where the rest would be.
 import crc
-import sstable { Source, Table, Writer }
+import io
+import sstable { Table, Writer }
 
 const value_size = 1 << 20
-const record_count = 4200
+const record_count = 4110
 
 // Each record fills a block, so the blocks from this one on straddle 4 GiB.
 const first_kept = 4090
@@ -12,14 +13,7 @@ const first_kept = 4090
 // The end of a file, from `start` on.
 type Tail { start: Size, bytes: List<u8> }
 
-Tail is Source {
-  fn size(self) -> Size { @start + @bytes.size }
-
-  fn read_at(self, at: Size, edit into: [u8]) -> Size {
-    into.copy_from(@bytes[at - @start..][..into.size])
-    into.size
-  }
-}
+fn Tail.size(self) -> Size { @start + @bytes.size }
 
 fn key_of(n: Int) -> Text { n.zero_pad(4) }
 
@@ -50,8 +44,7 @@ fn write_table() -> Tail {
   tail
 }
 
-fn main() {
-  opened = Table.open(write_table())
+fn check_table(opened: Table<io.File>) {
   for n in first_kept..record_count {
     check(opened.get(key_of(n))?.load_le64(0) == u64(n), "a key finds its value")
   }
@@ -69,4 +62,13 @@ fn main() {
 
   whole = opened.bytes_between("", "9999")
   check(1 << 32 < whole.at_least <= whole.midpoint() <= whole.at_most, "an estimate passes 4 GiB")
+}
+
+fn main() {
+  tail = write_table()
+  io.with_temp_folder(folder => {
+    path: Path = "{folder}/large.sbt"
+    io.open_to_write(path, durable: false).write_at(tail.start, tail.bytes)
+    check_table(Table.open(io.open(path)))
+  })
 }

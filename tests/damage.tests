@@ -91,6 +91,28 @@ test "a file that shrinks once it's open is damaged" {
   expect opened.get("") fails :damaged(0)
 }
 
+// It fills the whole buffer correctly, but owns up to one byte less of the first block.
+type ShortReader { inner: InMemory }
+
+ShortReader is Source {
+  fn size(self) -> Size { @inner.size() }
+  fn read_at(self, at: Size, edit into: [u8]) -> Size {
+    @inner.read_at(at, edit into) - Int(at == 0)
+  }
+}
+
+test "a short read is damage, whatever the buffer holds" {
+  opened = Table.open(ShortReader { inner: InMemory { bytes: small_sample().file() } })
+  expect opened.get("") fails :damaged(0)
+}
+
+test "a read of memory stops at its end" {
+  source = InMemory { bytes: [1, 2, 3] }
+  var buffer = [u8(9); 2]
+  expect source.read_at(each(3, 4), edit buffer) == 0
+  expect source.read_at(2, edit buffer) == 1 and buffer == [3, 9]
+}
+
 // Someone who forges a table can make its checksums match. Then it may give any records.
 test "a forged table can't crash a reader or keep it going forever" (
   edits: List<(u16, u8)>,

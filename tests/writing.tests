@@ -33,6 +33,16 @@ test "a key leaves out all that it shares, except at a restart" (sample: Sample)
   }
 }
 
+test "long shared prefixes and long restart intervals are kept in full" {
+  prefix = "k".repeat(2000)
+  var writer = Writer(block_size: 1 << 20, restart_interval: 1000)
+  for n in 0..1001 { writer.add(prefix + n.zero_pad(4), "") }
+
+  [block] = plain.decode(writer.finish()) else never
+  expect block.records.count(stored => stored.is_restart) == 2 and block.records[1000].is_restart
+  expect block.records[1..1000].all(stored => stored.shared > prefix.size)
+}
+
 test "draining gives the same bytes, even if a write fails" (sample: Sample, refusals: u64) {
   var writer = Writer(sample.max_block_size(), sample.interval()), file = List<u8>()
   for n, record in sample.records() {
