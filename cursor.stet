@@ -1,7 +1,7 @@
 part of sstable
 
 import ./format/block_cursor { BlockCursor }
-import ./format/file_layout { ends_are_known, records_are_in_place }
+import ./format/file_layout { records_are_in_place }
 import ./format/record { belongs_at, has_key_at }
 
 // The two ends are places of their own, so that going to one reads nothing.
@@ -98,17 +98,11 @@ pub fn Cursor.next(edit self) -> Bool fails ReadError | S.Failure {
   @has_record = false
   if @place is not :in_block(_) or @records.is_at_end() {
     number = @block_after() else return false
-    prove if @is_sound() { gap == records_before(@of_table.blocks(), number) }
     @enter(number)
     @records.seek_to_start()
   }
 
-  proof if (old self).is_sound() {
-    place_is_known(self)
-    prove @gap() == gap
-    prove @records.gap() < @records.records().size
-    prove @of_table.records()[gap] == @records.records()[@records.gap()]
-  }
+  proof if (old self).is_sound() { place_is_known(self) }
 
   @has_record = @records.next()
   @has_record
@@ -127,21 +121,14 @@ pub fn Cursor.previous(edit self) -> Bool fails ReadError | S.Failure {
     }
   }
 
-  proof if @is_sound() { place_is_known(self) }
   @has_record = false
   if @place is not :in_block(_) or @records.is_at_start() {
     number = @block_before() else return false
-    prove if @is_sound() { gap == records_before(@of_table.blocks(), number + 1) }
     @enter(number)
     @records.seek_to_end()
   }
 
-  proof if (old self).is_sound() {
-    place_is_known(self)
-    prove @gap() == gap
-    prove @records.gap() > 0
-    prove @of_table.records()[gap - 1] == @records.records()[@records.gap() - 1]
-  }
+  proof if (old self).is_sound() { place_is_known(self) }
 
   @has_record = @records.previous()
   @has_record
@@ -166,8 +153,6 @@ pub fn Cursor.seek(edit self, key: [u8]) -> ignorable Bool fails ReadError | S.F
   @enter(number)
   is_found = @records.seek(key)
   proof if (old self).is_sound() {
-    table_is_sound(@of_table.file())
-    prove encloses(@of_table.blocks(), number, key)
     one_block_decides(@of_table.blocks(), number, @records.gap(), key)
   }
 
@@ -245,6 +230,5 @@ proof fn place_is_known<S: Source + Owned>(cursor: Cursor<S>) {
       and records[first..end] == cursor.records.records()
   }
 
-  ends_are_known(blocks)
   if cursor.place is :in_block(number) { records_are_in_place(blocks, number) }
 }

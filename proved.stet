@@ -7,7 +7,6 @@ import ./format/record { Record, is_sorted }
 import ./sstable {
   BlockSize, Cursor, InMemory, OutOfOrder, ReadError, RestartInterval, Source, Table, Writer,
 }
-import ./format/separator
 
 pub data Pair { key: List<u8>, value: List<u8> }
 
@@ -39,8 +38,6 @@ pub fn write_file(plan: Plan) -> List<u8> fails OutOfOrder {
     invariant writer.records() == as_records(plan.pairs[..n]) and is_sorted(writer.records())
     invariant writer.handed_over() == file and writer.block_size() == plan.block_size
 
-    prove as_records(plan.pairs[..n + 1])
-      == writer.records() + [Record { key: pair.key, value: pair.value }]
     writer.add(pair.key, pair.value)
     if plan.drains.has(n) { writer.drain(bytes => file.extend(bytes)) }
   }
@@ -70,17 +67,6 @@ pub fn look_up(plan: Plan, key: [u8]) -> List<u8>? fails OutOfOrder | ReadError 
   claim if succeeds and every pair in plan.pairs { pair.key != key } { result is none }
 
   opened = write_and_open(plan)
-  proof {
-    records = as_records(plan.pairs)
-    prove every n in 0..records.size {
-      record.value_of(records, records[n].key) == records[n].value
-    } by {
-      record.value_is_at_gap(records, n, records[n].key)
-    }
-
-    unfold record.value_of(records, key)
-  }
-
   opened.get(key)
 }
 
@@ -93,14 +79,12 @@ pub fn scan(plan: Plan) -> (List<Pair>, List<Pair>) fails OutOfOrder | ReadError
   opened = write_and_open(plan)
   var cursor = opened.cursor(), forward = List<Pair>(), backward = List<Pair>()
   while cursor.next() {
-    invariant cursor.is_sound() and identical(cursor.table(), opened)
     invariant cursor.gap() == forward.size and forward.is_prefix_of(plan.pairs)
 
     forward.push(Pair { key: cursor.key(), value: cursor.value() })
   }
 
   while cursor.previous() {
-    invariant cursor.is_sound() and identical(cursor.table(), opened)
     invariant 0 <= cursor.gap() == plan.pairs.size - backward.size
     invariant backward.is_prefix_of(plan.pairs.reversed())
 
@@ -128,23 +112,9 @@ pub fn open_for_separator(plan: Plan, block: Size) -> Table<InMemory> fails OutO
 
   opened = write_and_open(plan)
   proof if block < opened.blocks().size {
-    file_order.table_is_sound(opened.file())
     file_order.separator_splits_table(opened.blocks(), block)
-    prove opened.separator(block) == opened.blocks()[block].separator
-    first = records_before(opened.blocks(), block)
     if block > 0 {
       file_order.separator_is_between(opened.blocks(), block)
-      unfold separator.is_shortest_separator(
-        opened.records()[first - 1].key,
-        opened.separator(block),
-        opened.records()[first].key,
-      )
-      prove every other: List<u8> {
-        if splits(other, plan.pairs, first) {
-          opened.records()[first - 1].key.less(other)
-            and not opened.records()[first].key.less(other)
-        }
-      }
     } else {
       file_layout.block_is_in_order(opened.blocks(), 0)
     }

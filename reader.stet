@@ -6,7 +6,7 @@ import ./format/checksum { is_sealed }
 import ./format/directory { Directory }
 import ./format/file_layout { DataBlock, records_before }
 import ./format/file_order {
-  block_is_there, encloses, one_block_decides, position_is_in_block, position_of, table_is_sound,
+  block_is_there, one_block_decides, position_is_in_block, position_of, table_is_sound,
 }
 import ./format/footer { footer_size, read_footer }
 import ./format/record { value_is_at_gap, value_of }
@@ -38,10 +38,6 @@ pub fn Table.open(take source: S) -> Table<S> fails ReadError | S.Failure {
   spec file = (old source).known_bytes() else []
   claim if is_table(file) { succeeds and result.is_sound() and result.file() == file }
 
-  prove if is_table(file) { file_layout.is_file_of(file, blocks_in(file)) } by {
-    unfold is_table(file)
-  }
-
   size = source.size()
   footer_offset = Size.of(size - footer_size) else fail ReadError.not_a_table
 
@@ -59,10 +55,6 @@ pub fn Table.open(take source: S) -> Table<S> fails ReadError | S.Failure {
 pub fn Table.get(self, key: [u8]) -> List<u8>? fails ReadError | S.Failure {
   claim if @is_sound() { succeeds and result == value_of(@records(), key) }
 
-  prove if @blocks().size == 0 { value_of(@records(), key) is none } by {
-    unfold value_of(@records(), key)
-  }
-
   number = try @directory.block_for(key)
   var section = List<u8>(), block = Block()
   @read_block(number, edit section)
@@ -72,7 +64,6 @@ pub fn Table.get(self, key: [u8]) -> List<u8>? fails ReadError | S.Failure {
   proof if @is_sound() {
     gap = block.gap_at(place.position)
     table_is_sound(@file())
-    prove encloses(@blocks(), number, key)
     one_block_decides(@blocks(), number, gap, key)
     value_is_at_gap(@records(), records_before(@blocks(), number) + gap, key)
   }
@@ -125,18 +116,12 @@ pub fn Table.bytes_between(self, low: [u8], high: [u8]) -> Estimate {
       <= @directory.size_of_blocks(first, first + 1) + @directory.size_of_blocks(last, last + 1)
   }
 
-  prove if @blocks().size == 0 { @distance(low, high) == 0 } by {
-    unfold position_of(@blocks(), low, 0)
-    unfold position_of(@blocks(), high, 0)
-  }
-
   none_between = Estimate { at_least: 0, at_most: 0 }
   if high <= low { return none_between }
   first = @directory.block_for(low) else return none_between
   last = @directory.block_for(high) else return none_between
 
   proof if @is_sound() {
-    table_is_sound(@file())
     position_is_in_block(@blocks(), low, first, 0)
     position_is_in_block(@blocks(), high, last, 0)
   }

@@ -111,11 +111,7 @@ pub fn Writer.finish(take self) -> List<u8> {
 
   Writer { file: earlier, block: last, separator, .. } = take self
   var file = take earlier, block = take last
-  spec before = file.blocks
-  if not block.is_empty() {
-    file.add(separator, edit block)
-    prove file.blocks == before + [file.blocks[before.size]]
-  }
+  if not block.is_empty() { file.add(separator, edit block) }
 
   file.finish()
 }

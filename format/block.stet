@@ -65,11 +65,8 @@ pub fn Block.load(edit self, edit section: List<u8>, offset: Size) fails ReadErr
   claim if is_block(old section) and is_sealed(old section, offset) { succeeds }
 
   contents = unseal(section, offset)
-  proof if contents.size >= 4 { loads_32(contents, contents.size - 4) }
   restart_count = Int(contents.le32(contents.size - restart_size) else fail :damaged(offset))
   records_size = contents.size - (restart_count + 1) * restart_size
-  prove restart_count == block_layout.restart_count_in(section)
-  proof if restart_count > 0 and records_size > 0 { loads_32(contents, records_size) }
   if restart_count == 0 or records_size <= 0 or contents.load_le32(records_size) != 0 {
     fail :damaged(offset)
   }
@@ -95,11 +92,9 @@ pub inline fn Block.entry_at(self, start: Size) -> Entry fails ReadError {
   }
 
   shared = leb128.read(records, edit at) else fail :damaged(@offset)
-  prove records[at..] == past_varint(records[start..])
   suffix_size = leb128.read(records, edit at) else fail :damaged(@offset)
   prove records[at..] == past_varint(past_varint(records[start..]))
   value_size = leb128.read(records, edit at) else fail :damaged(@offset)
-  prove records[at..] == past_varint(past_varint(past_varint(records[start..])))
 
   room = u64(records.size - at)
   if shared > u64(start) or suffix_size > room or value_size > room - suffix_size {
@@ -164,6 +159,8 @@ pub fn Block.find(self, key: [u8]) -> Place fails ReadError {
     suffix = @suffix(entry)
     rest = key[entry.shared..]
     common = suffix.common_prefix(rest).size
+
+    // The record's key agrees with ours up to the end of `common`, so the next byte decides.
     proof if @is_sound() {
       prove @stored()[n - 1].key == key[..entry.shared] + suffix
       prove @stored()[n - 1].key[..entry.shared + common] == key[..entry.shared + common]
@@ -220,11 +217,7 @@ fn Block.restart_for(self, key: [u8]) -> Size fails ReadError {
   }
 
   while low < high {
-    invariant 1 <= low and high <= @restart_count
-    invariant if @is_sound() { @can_search_from(found, key) }
-
     middle = (low + high) / 2
-    proof if @is_sound() { block_layout.can_begin_at_restart(@bytes, middle) }
     entry = @entry_at(@restart(middle))
     if entry.shared != 0 { fail :damaged(@offset) }
     if @suffix(entry) <= key { (low, found) = (middle + 1, entry.start) } else { high = middle }
@@ -248,11 +241,7 @@ pub fn Block.restart_before(self, position: Size) -> Size {
   var low = 1, high: Int = @restart_count, found: Size = 0
   proof if @is_sound() { block_layout.can_begin_at_restart(@bytes, 0) }
   while low < high {
-    invariant 1 <= low and high <= @restart_count
-    invariant if @is_sound() { can_begin_at(@stored(), found) }
-
     middle = (low + high) / 2
-    proof if @is_sound() { block_layout.can_begin_at_restart(@bytes, middle) }
     restart = @restart(middle)
     if restart < position { (low, found) = (middle + 1, restart) } else { high = middle }
   }
@@ -265,6 +254,5 @@ fn Block.restart(self, number: Size) -> Size {
 
   claim if @is_sound() { result == block_layout.restart_in(@bytes, number) }
 
-  proof loads_32(@bytes, @records_size + number * restart_size)
   @bytes.load_le32(@records_size + number * restart_size)
 }

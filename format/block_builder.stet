@@ -10,7 +10,7 @@ must only panic explicitly
 import leb128
 import ./block_layout {
   Stored, adding_keeps_restarts, bytes_of, is_block, is_run, key_before, records_of, restart_in,
-  stored_in, stored_reads_back, u32_at,
+  stored_in, stored_reads_back,
 }
 import ./checksum { checksum_size, is_sealed, seal }
 import ./record { Record }
@@ -95,7 +95,6 @@ pub fn BlockBuilder.add(edit self, key: [u8], shared: Size, value: [u8]) -> Bool
     adding_keeps_restarts(@stored, added, restart)
   }
 
-  prove records_of(@stored + [added]) == records_of(@stored) + [Record { key, value }]
   @stored = proof_only(@stored + [added])
   true
 }
@@ -114,8 +113,6 @@ pub fn BlockBuilder.finish(edit self, edit out: List<u8>, offset: Size) {
   out.extend(@records)
   for n, restart in @restarts {
     invariant out.size == start + @records.size + 4 * n
-    invariant out[..start + @records.size] == old out + @records
-    invariant every i in 0..n { out.load_le32(start + @records.size + 4 * i) == @restarts[i] }
 
     out.put_le32(restart)
   }
@@ -125,16 +122,12 @@ pub fn BlockBuilder.finish(edit self, edit out: List<u8>, offset: Size) {
 
   proof {
     written = out[start..]
-    loads_32(out, out.size - 8)
     prove block_layout.restart_count_in(written) == @restarts.size
-    prove block_layout.records_size_in(written) == @records.size
     prove every i in 0..@restarts.size { restart_in(written, i) == @restarts[i] } by {
       prove out.load_le32(start + @records.size + 4 * i) == @restarts[i]
-      loads_32(out, start + @records.size + 4 * i)
     }
 
     stored_reads_back(written, @stored)
-    prove is_block(written) by { unfold is_block(written) }
   }
 
   @records.clear()
@@ -144,7 +137,7 @@ pub fn BlockBuilder.finish(edit self, edit out: List<u8>, offset: Size) {
 }
 
 fn varint_size(n: Size) -> Size {
-  claim result == leb128.encoding(n).size by { unfold leb128.encoding(n) 9 }
+  claim result == leb128.encoding(n).size
 
   if n < 0x80 { 1 } else { (u64(n).bit_width() + 6) / 7 }
 }

@@ -65,10 +65,7 @@ pub fn BlockCursor.load(edit self, edit section: List<u8>, offset: Size) fails R
   claim if is_block(old section) and is_sealed(old section, offset) { succeeds }
 
   @block.load(edit section, offset)
-  proof if @block.is_sound() {
-    gap_is_known(@block.bytes, 0)
-    record_follows(@block.bytes, 0)
-  }
+  proof if @block.is_sound() { gap_is_known(@block.bytes, 0) }
 
   @position = 0
   @key.clear()
@@ -79,24 +76,19 @@ pub fn BlockCursor.load(edit self, edit section: List<u8>, offset: Size) fails R
 pub fn BlockCursor.is_at_start(self) -> Bool {
   claim if @block.is_sound() { result == (@gap() == 0) }
 
-  proof if @block.is_sound() { gap_is_known(@block.bytes, @gap()) }
   @position == 0
 }
 
 pub fn BlockCursor.is_at_end(self) -> Bool {
   claim if @block.is_sound() { result == (@gap() == @records().size) }
 
-  proof if @block.is_sound() { gap_is_known(@block.bytes, @gap()) }
   @position >= @block.records_size
 }
 
 pub fn BlockCursor.seek_to_start(edit self) {
   claim identical(@block, old @block) and if @block.is_sound() { @gap() == 0 }
 
-  proof if @block.is_sound() {
-    gap_is_known(@block.bytes, 0)
-    record_follows(@block.bytes, 0)
-  }
+  proof if @block.is_sound() { gap_is_known(@block.bytes, 0) }
 
   @rest_at(0, [])
 }
@@ -136,17 +128,13 @@ pub fn BlockCursor.next(edit self) -> Bool fails ReadError {
   }
 
   if @is_at_end() { return false }
-  proof if @block.is_sound() {
-    gap_is_known(@block.bytes, gap + 1)
-    if gap + 1 < @block.stored().size { record_follows(@block.bytes, gap + 1) }
-  }
+  proof if @block.is_sound() { gap_is_known(@block.bytes, gap + 1) }
 
   entry = @block.entry_at(@position)
   if entry.shared > @key.size { fail :damaged(@block.offset) }
 
   @key.truncate(entry.shared)
   @key.extend(@block.suffix(entry))
-  prove if @block.is_sound() { @key == @block.stored()[gap].key }
   @position = entry.end
   @passed = entry
   @trail.clear()
@@ -170,21 +158,12 @@ pub fn BlockCursor.previous(edit self) -> Bool fails ReadError {
   if @trail.is_empty() { @trail = retrace(@block, @position, @trail.take()) }
   entry = @trail.pop() else never
 
-  proof if @block.is_sound() {
-    prove @block.has_entry(gap - 1, entry)
-    prove leads_to(@block, @trail, gap - 1)
-    gap_is_known(@block.bytes, gap - 1)
-    record_follows(@block.bytes, gap - 1)
-    if gap < @block.stored().size { record_follows(@block.bytes, gap) }
-    prove known <= @block.stored()[gap - 1].key.size
-      and @key[..known] == @block.stored()[gap - 1].key[..known]
-  }
+  proof if @block.is_sound() { gap_is_known(@block.bytes, gap - 1) }
 
   @key.truncate(min(known, entry.shared))
   @key.grow_to(entry.shared, 0)
   restore_prefix(@block, @trail, known, edit @key, proof_only(entry.start))
   @key.extend(@block.suffix(entry))
-  prove if @block.is_sound() { @key == @block.stored()[gap - 1].key }
   @position = entry.start
   @passed = entry
   true
@@ -222,23 +201,19 @@ fn retrace(block: Block, position: Size, take spare: List<Entry>) -> List<Entry>
   while at < position {
     invariant is_chain(trail) and key_size == last_key_size(trail)
     invariant at <= position and (at < position or not trail.is_empty())
-    invariant every entry in trail { entry.end <= block.records_size }
     invariant if is_at_gap {
       is_gap(block.stored(), at) and leads_to(block, trail, block.gap_at(at))
     }
 
     invariant if is_at_gap and trail.is_empty() { block_layout.can_begin_at(block.stored(), at) }
 
+    // Records end only at gaps, so none of them runs past `position`.
     proof if is_at_gap {
       (n, gap) = (block.gap_at(at), block.gap_at(position))
       if gap < n { block_layout.starts_rise(block.stored(), gap, n) }
       if n + 1 < gap { block_layout.starts_rise(block.stored(), n + 1, gap) }
       gap_is_known(block.bytes, n + 1)
       record_follows(block.bytes, n)
-      if not trail.is_empty() {
-        prove block.has_entry(n - 1, trail[trail.size - 1])
-        prove key_size == key_before(block.stored(), n).size
-      }
     }
 
     entry = block.entry_at(at)
@@ -282,23 +257,15 @@ fn restore_prefix(
       }
     }
 
+    // The bytes that are still missing begin the key of the next record that it will look at.
     invariant if block.is_sound() {
       wanted[..missing_end].is_prefix_of(key_before(block.stored(), gap - earlier.size + n))
-    }
-
-    proof if block.is_sound() {
-      prove block.has_entry(gap - earlier.size + n, entry)
-      record_follows(block.bytes, gap - earlier.size + n)
     }
 
     if missing_end <= known { return }
     if entry.shared >= missing_end { continue }
 
     end = entry.suffix_start + missing_end - entry.shared
-    prove if block.is_sound() {
-      block.bytes[entry.suffix_start..end] == wanted[entry.shared..missing_end]
-    }
-
     prefix[entry.shared..missing_end].copy_from(block.bytes[entry.suffix_start..end])
     missing_end = entry.shared
   }

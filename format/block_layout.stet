@@ -84,6 +84,7 @@ pub spec fn stored_in(section: [u8]) -> [Stored] {
   parse(section[..records_size_in(section)], [])
 }
 
+// Whether it holds a run of records and nothing else, and each restart is at a whole key.
 pub spec fn is_block(section: [u8]) -> Bool {
   opaque
 
@@ -134,8 +135,6 @@ pub proof fn varint_reads_back(n: Int, rest: [u8]) {
   claim leb128.first(leb128.encoding(n) + rest) == n
   claim leb128.end(leb128.encoding(n) + rest, 0) == leb128.encoding(n).size
   claim past_varint(leb128.encoding(n) + rest) == rest
-
-  leb128.reads_back(leb128.encoding(n) + rest, u64(n))
 }
 
 // The three numbers at the start of a record read back, and its suffix and value follow them.
@@ -151,15 +150,6 @@ pub proof fn header_reads_back(stored: Stored, bytes: [u8]) {
   claim leb128.first(after_suffix_size) == stored.value.size
   claim past_varint(after_suffix_size)
     == stored.suffix() + stored.value + bytes[stored.bytes().size..]
-
-  body = stored.suffix() + stored.value + bytes[stored.bytes().size..]
-  third = leb128.encoding(stored.value.size) + body
-  second = leb128.encoding(stored.suffix().size) + third
-  prove bytes == stored.bytes() + bytes[stored.bytes().size..]
-  prove bytes == leb128.encoding(stored.shared) + second by { unfold stored.bytes() }
-  varint_reads_back(stored.shared, second)
-  varint_reads_back(stored.suffix().size, third)
-  varint_reads_back(stored.value.size, body)
 }
 
 proof fn parse_reads_back(stored: [Stored], n: Int) {
@@ -170,15 +160,10 @@ proof fn parse_reads_back(stored: [Stored], n: Int) {
   claim parse(bytes_of(stored[n..]), key_before(stored, n)) == stored[n..]
 
   bytes = bytes_of(stored[n..])
-  unfold parse(bytes, key_before(stored, n))
   if n < stored.size {
     prove stored[n..] == [stored[n]] + stored[n + 1..]
     prove bytes == stored[n].bytes() + bytes_of(stored[n + 1..])
     header_reads_back(stored[n], bytes)
-    prove stored[n].key == key_before(stored, n)[..stored[n].shared] + stored[n].suffix()
-    prove parse_first(bytes, key_before(stored, n)) == stored[n] by {
-      unfold parse_first(bytes, key_before(stored, n))
-    }
 
     parse_reads_back(stored, n + 1)
   }
@@ -197,12 +182,6 @@ pub proof fn stored_reads_back(section: [u8], stored: [Stored]) {
 pub proof fn adding_keeps_restarts(stored: [Stored], added: Stored, position: Int) {
   claim if is_restart(stored, position) { is_restart(stored + [added], position) }
   claim if added.shared == 0 { is_restart(stored + [added], bytes_of(stored).size) }
-
-  prove every n in 0..=stored.size { start_of(stored + [added], n) == start_of(stored, n) } by {
-    prove (stored + [added])[..n] == stored[..n]
-  }
-
-  prove start_of(stored + [added], stored.size) == bytes_of(stored).size
 }
 
 // How many records are wholly before `position`.
@@ -226,27 +205,12 @@ pub spec fn is_gap(stored: [Stored], position: Int) -> Bool {
   start_of(stored, count_before(stored, position)) == position
 }
 
-proof fn record_is_in_place(stored: [Stored], n: Int) {
-  require 0 <= n < stored.size
-
-  claim start_of(stored, n + 1) == start_of(stored, n) + stored[n].bytes().size
-  claim start_of(stored, n + 1) <= bytes_of(stored).size
-  claim bytes_of(stored)[start_of(stored, n)..start_of(stored, n + 1)] == stored[n].bytes()
-
-  unfold start_of(stored, n)
-  unfold start_of(stored, n + 1)
-  prove stored[..n + 1] == stored[..n] + [stored[n]]
-  prove stored == stored[..n + 1] + stored[n + 1..]
-  prove bytes_of(stored) == bytes_of(stored[..n]) + stored[n].bytes() + bytes_of(stored[n + 1..])
-}
-
 pub proof fn starts_rise(stored: [Stored], low: Int, high: Int) {
   require 0 <= low < high <= stored.size
   decreases high
 
   claim start_of(stored, low) < start_of(stored, high)
 
-  record_is_in_place(stored, high - 1)
   if low < high - 1 { starts_rise(stored, low, high - 1) }
 }
 
@@ -256,10 +220,7 @@ proof fn last_start_is_found(stored: [Stored], n: Int, limit: Int) {
 
   claim last_start_by(stored, start_of(stored, n), limit) == n
 
-  if n < limit {
-    starts_rise(stored, n, limit)
-    last_start_is_found(stored, n, limit - 1)
-  }
+  if n < limit { last_start_is_found(stored, n, limit - 1) }
 }
 
 // A position tells which gap it is, and whether that's at an end.
@@ -273,15 +234,9 @@ pub proof fn gap_is_known(section: [u8], n: Int) {
   claim (position == records_size_in(section)) == (n == stored_in(section).size)
 
   stored = stored_in(section)
-  unfold is_block(section)
-  prove start_of(stored, 0) == 0 by { unfold start_of(stored, 0) }
-  prove start_of(stored, stored.size) == bytes_of(stored).size by {
-    unfold start_of(stored, stored.size)
-  }
 
   last_start_is_found(stored, n, stored.size)
   if n > 0 { starts_rise(stored, 0, n) }
-  if n < stored.size { starts_rise(stored, n, stored.size) }
 }
 
 // A record's key is built on the one before it, and sorts after that.
@@ -291,8 +246,6 @@ pub proof fn record_follows(section: [u8], n: Int) {
   spec stored = stored_in(section)
   claim stored[n].can_follow(key_before(stored, n))
   claim n == 0 or stored[n - 1].key.less(stored[n].key)
-
-  unfold is_block(section)
 }
 
 // Each byte of a key is stored somewhere before its record ends.
@@ -302,11 +255,7 @@ proof fn key_fits_before_end(section: [u8], n: Int) {
 
   claim key_before(stored_in(section), n).size <= start_of(stored_in(section), n)
 
-  if n > 0 {
-    key_fits_before_end(section, n - 1)
-    record_follows(section, n - 1)
-    record_is_in_place(stored_in(section), n - 1)
-  }
+  if n > 0 { key_fits_before_end(section, n - 1) }
 }
 
 // What a reader finds at the start of record n.
@@ -319,10 +268,8 @@ pub proof fn record_is_there(section: [u8], n: Int) {
   claim stored[n].bytes().is_prefix_of(section[start_of(stored, n)..records_size_in(section)])
   claim stored[n].shared <= start_of(stored, n)
 
-  prove section[..records_size_in(section)] == bytes_of(stored) by { unfold is_block(section) }
-  record_is_in_place(stored, n)
+  prove section[..records_size_in(section)] == bytes_of(stored)
   key_fits_before_end(section, n)
-  record_follows(section, n)
 }
 
 // Whether a reader can begin at `position`, since a record with a whole key starts there.
@@ -338,8 +285,6 @@ pub proof fn can_begin_at_restart(section: [u8], number: Int) {
   claim can_begin_at(stored_in(section), restart_in(section, number))
 
   stored = stored_in(section)
-  prove is_restart(stored, restart_in(section, number)) by { unfold is_block(section) }
-  unfold is_restart(stored, restart_in(section, number))
   prove every n in 0..stored.size { count_before(stored, start_of(stored, n)) == n } by {
     gap_is_known(section, n)
   }
@@ -349,6 +294,4 @@ pub proof fn block_is_sorted(section: [u8]) {
   require is_block(section)
 
   claim is_sorted(records_of(stored_in(section)))
-
-  unfold is_block(section)
 }

@@ -39,7 +39,6 @@ pub fn seal(edit out: List<u8>, start: Size, offset: Size) {
   claim is_sealed(out[start..], offset)
 
   out.put_le32(checksum(out[start..], offset))
-  proof loads_32(out, out.size - 4)
 }
 
 // Returns a section without its checksum, or fails if that doesn't match.
@@ -49,7 +48,6 @@ pub fn unseal(section: [u8], offset: Size) -> [u8] fails ReadError {
   claim if succeeds { result == section[..result.size] }
 
   size = section.size - checksum_size
-  proof if size >= 0 { loads_32(section, size) }
   if size < 0 or section.load_le32(size) != checksum(section[..size], offset) {
     fail :damaged(offset)
   }

@@ -9,7 +9,6 @@
 must only panic explicitly
 
 import leb128
-import ./block_layout { past_varint }
 import ./checksum { ReadError, is_sealed, unseal }
 import ./file_layout {
   DataBlock, are_in_order, entries_of, is_directory_of, offset_of, sections_of,
@@ -97,24 +96,19 @@ pub fn Directory.decode(
     }
 
     proof if is_theirs {
-      prove done < blocks.size
       file_layout.section_is_in_place(blocks, done)
       file_layout.block_is_in_order(blocks, done)
       if done > 0 { file_layout.separators_rise(blocks, done) }
       file_layout.entry_reads_back(blocks, done)
     }
 
-    spec entries = contents[at..]
     block_size = leb128.read(contents, edit at) else fail :damaged(offset)
-    prove contents[at..] == past_varint(entries)
     separator_size = leb128.read(contents, edit at) else fail :damaged(offset)
-    prove contents[at..] == past_varint(past_varint(entries))
     if block_size > u64(offset - blocks_end) or separator_size > u64(contents.size - at) {
       fail :damaged(offset)
     }
 
     separator = contents[at..at + Int(separator_size)]
-    prove if is_theirs { separator == blocks[done].separator }
     is_in_order = if offsets.size == 1 { separator.is_empty() } else { before < separator }
     if not is_in_order { fail :damaged(offset) }
 

@@ -42,10 +42,7 @@ pub fn FileBuilder.add(edit self, separator: [u8], edit block: BlockBuilder) {
   @blocks_end += size
 
   spec added = DataBlock { separator, section: @ready[start..] }
-  prove @directory == old @directory + added.entry() by { unfold added.entry() }
-  prove added.can_follow(@blocks)
-  prove are_in_order(@blocks + [added]) by { unfold are_in_order(@blocks + [added]) }
-  prove @ready == old @ready + added.section
+  prove @directory == old @directory + added.entry()
   @blocks = proof_only(@blocks + [added])
 }
 
@@ -67,17 +64,7 @@ pub fn FileBuilder.finish(take self) -> List<u8> {
   start = out.size
   out.extend(entries)
   seal(edit out, start, directory_offset)
-  spec directory = out[start..]
-  prove file_layout.is_directory_of(directory, blocks)
   put_footer(edit out, directory_offset, directory_offset + out.size - start)
-
-  proof {
-    file = before + out
-    prove file[..directory_offset] == sections_of(blocks)
-    prove file[directory_offset..file.size - 20] == directory
-    prove file[file.size - 20..] == out[out.size - 20..]
-    file_layout.blocks_read_back(file, blocks)
-  }
-
+  proof file_layout.blocks_read_back(before + out, blocks)
   out
 }

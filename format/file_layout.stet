@@ -1,7 +1,7 @@
 // Says which bytes are a table, and which records they hold. This file is only for the proofs. The
 // writer claims to write such files, and the readers claim to read them.
 import leb128
-import ./block_layout { is_block, past_varint, records_of, stored_in, varint_reads_back }
+import ./block_layout { is_block, past_varint, records_of, stored_in }
 import ./checksum { is_sealed }
 import ./footer { directory_offset_in, is_footer }
 import ./record { Record }
@@ -83,6 +83,7 @@ pub spec fn blocks_in(file: [u8]) -> [DataBlock] {
   parse(file[directory_offset..file.size - 24], file[..directory_offset])
 }
 
+// Whether the bytes are sound blocks in order, then their directory, and then its footer.
 pub spec fn is_table(file: [u8]) -> Bool {
   opaque
 
@@ -116,13 +117,7 @@ pub proof fn entry_reads_back(blocks: [DataBlock], n: Int) {
   claim leb128.first(past_varint(entries)) == blocks[n].separator.size
   claim past_varint(past_varint(entries)) == blocks[n].separator + entries_of(blocks[n + 1..])
 
-  rest = blocks[n].separator + entries_of(blocks[n + 1..])
-  second = leb128.encoding(blocks[n].separator.size) + rest
-  prove blocks[n..] == [blocks[n]] + blocks[n + 1..]
   prove entries == blocks[n].entry() + entries_of(blocks[n + 1..])
-  prove entries == leb128.encoding(blocks[n].section.size) + second by { unfold blocks[n].entry() }
-  varint_reads_back(blocks[n].section.size, second)
-  varint_reads_back(blocks[n].separator.size, rest)
 }
 
 proof fn parse_reads_back(blocks: [DataBlock], n: Int) {
@@ -135,9 +130,7 @@ proof fn parse_reads_back(blocks: [DataBlock], n: Int) {
   unfold parse(entries_of(blocks[n..]), sections_of(blocks[n..]))
   if n < blocks.size {
     prove blocks[n..] == [blocks[n]] + blocks[n + 1..]
-    prove sections_of(blocks[n..]) == blocks[n].section + sections_of(blocks[n + 1..])
     prove entries_of(blocks[n..]) == blocks[n].entry() + entries_of(blocks[n + 1..])
-    entry_reads_back(blocks, n)
     parse_reads_back(blocks, n + 1)
   }
 }
@@ -147,11 +140,7 @@ pub proof fn blocks_read_back(file: [u8], blocks: [DataBlock]) {
 
   claim is_table(file) and blocks_in(file) == blocks
 
-  prove file[sections_of(blocks).size..file.size - 24] == entries_of(blocks)
-
   parse_reads_back(blocks, 0)
-  prove blocks_in(file) == blocks by { unfold blocks_in(file) }
-  unfold is_table(file)
 }
 
 // Where block n starts in the file. For `blocks.size`, it's where the last one ends.
@@ -176,9 +165,6 @@ pub proof fn ends_are_known(blocks: [DataBlock]) {
   claim offset_of(blocks, 0) == 0 and offset_of(blocks, blocks.size) == sections_of(blocks).size
   claim records_before(blocks, 0) == 0
   claim records_before(blocks, blocks.size) == all_records(blocks).size
-
-  unfold offset_of(blocks, blocks.size)
-  unfold records_before(blocks, blocks.size)
 }
 
 pub proof fn section_is_in_place(blocks: [DataBlock], n: Int) {
@@ -188,12 +174,7 @@ pub proof fn section_is_in_place(blocks: [DataBlock], n: Int) {
   claim offset_of(blocks, n + 1) <= sections_of(blocks).size
   claim sections_of(blocks)[offset_of(blocks, n)..offset_of(blocks, n + 1)] == blocks[n].section
 
-  unfold offset_of(blocks, n)
-  unfold offset_of(blocks, n + 1)
-  prove blocks[..n + 1] == blocks[..n] + [blocks[n]]
   prove blocks == blocks[..n + 1] + blocks[n + 1..]
-  prove sections_of(blocks)
-    == sections_of(blocks[..n]) + blocks[n].section + sections_of(blocks[n + 1..])
 }
 
 pub proof fn records_are_in_place(blocks: [DataBlock], n: Int) {
@@ -203,13 +184,6 @@ pub proof fn records_are_in_place(blocks: [DataBlock], n: Int) {
   claim records_before(blocks, n + 1) == first + blocks[n].records().size
   claim records_before(blocks, n + 1) <= all_records(blocks).size
   claim all_records(blocks)[first..records_before(blocks, n + 1)] == blocks[n].records()
-
-  unfold records_before(blocks, n)
-  unfold records_before(blocks, n + 1)
-  prove blocks[..n + 1] == blocks[..n] + [blocks[n]]
-  prove blocks == blocks[..n + 1] + blocks[n + 1..]
-  prove all_records(blocks)
-    == all_records(blocks[..n]) + blocks[n].records() + all_records(blocks[n + 1..])
 }
 
 // What `are_in_order` says of one block.
@@ -224,13 +198,7 @@ pub proof fn block_is_in_order(blocks: [DataBlock], n: Int) {
     is_shortest_separator(blocks[n - 1].last_key(), blocks[n].separator, blocks[n].first_key())
   }
 
-  unfold are_in_order(blocks)
-  unfold offset_of(blocks, n)
-  if n < blocks.size - 1 {
-    block_is_in_order(blocks[..blocks.size - 1], n)
-    prove blocks[..blocks.size - 1][..n] == blocks[..n]
-    unfold offset_of(blocks[..blocks.size - 1], n)
-  }
+  if n < blocks.size - 1 { block_is_in_order(blocks[..blocks.size - 1], n) }
 }
 
 pub proof fn separators_rise(blocks: [DataBlock], n: Int) {

@@ -1,13 +1,13 @@
 // Goes from what's true of neighboring blocks to what's true of a whole table. This file is only
 // for the proofs.
 import ./block_layout { block_is_sorted, start_of, stored_in }
+import ./checksum
 import ./file_layout {
-  DataBlock, all_records, are_in_order, block_is_in_order, ends_are_known, records_are_in_place,
-  records_before, offset_of, blocks_in, is_table,
+  DataBlock, all_records, are_in_order, block_is_in_order, blocks_in, ends_are_known, is_table,
+  offset_of, records_are_in_place, records_before,
 }
 import ./record { belongs_at, has_key_at, is_sorted }
 import ./separator
-import ./checksum
 
 pub proof fn table_is_sorted(blocks: [DataBlock]) {
   require are_in_order(blocks)
@@ -17,17 +17,8 @@ pub proof fn table_is_sorted(blocks: [DataBlock]) {
 
   if blocks.last() is some(last) {
     earlier = blocks[..blocks.size - 1]
-    unfold are_in_order(blocks)
     table_is_sorted(earlier)
     block_is_sorted(last.section)
-    prove blocks == earlier + [last]
-    prove all_records(blocks) == all_records(earlier) + last.records()
-    if earlier.size > 0 {
-      ends_are_known(earlier)
-      separator_is_between(blocks, earlier.size)
-      records_are_in_place(blocks, earlier.size)
-      ends_are_known(blocks)
-    }
   }
 }
 
@@ -48,8 +39,6 @@ pub proof fn separator_is_between(blocks: [DataBlock], n: Int) {
   block_is_in_order(blocks, n)
   records_are_in_place(blocks, n - 1)
   records_are_in_place(blocks, n)
-  prove records[first - 1].key == blocks[n - 1].last_key()
-  prove records[first].key == blocks[n].first_key()
 }
 
 // Whether the separators on either side of block n enclose the key.
@@ -69,7 +58,6 @@ pub proof fn one_block_decides(blocks: [DataBlock], n: Int, gap: Int, key: [u8])
   claim has_key_at(records, at, key) == has_key_at(blocks[n].records(), gap, key)
   claim if gap < blocks[n].records().size { records[at] == blocks[n].records()[gap] }
 
-  ends_are_known(blocks)
   records_are_in_place(blocks, n)
   if n > 0 { separator_is_between(blocks, n) }
   if n < blocks.size - 1 { separator_is_between(blocks, n + 1) }
@@ -81,7 +69,6 @@ pub proof fn table_is_sound(file: [u8]) {
 
   claim are_in_order(blocks_in(file)) and is_sorted(file_layout.records_in(file))
 
-  unfold is_table(file)
   table_is_sorted(blocks_in(file))
 }
 
@@ -96,7 +83,6 @@ pub proof fn block_is_there(file: [u8], n: Int) {
   claim checksum.is_sealed(blocks[n].section, offset_of(blocks, n))
 
   unfold is_table(file)
-  file_layout.section_is_in_place(blocks, n)
   block_is_in_order(blocks, n)
 }
 
@@ -136,9 +122,7 @@ pub proof fn position_is_in_block(blocks: [DataBlock], key: [u8], n: Int, from_b
   claim offset_of(blocks, n) <= position_of(blocks, key, from_block) <= offset_of(blocks, n + 1)
 
   records = blocks[from_block].records()
-  unfold position_of(blocks, key, from_block)
   block_is_in_order(blocks, from_block)
-  file_layout.section_is_in_place(blocks, from_block)
   if from_block < n {
     block_is_before_key(blocks, from_block, n, key)
     position_is_in_block(blocks, key, n, from_block + 1)
@@ -146,11 +130,7 @@ pub proof fn position_is_in_block(blocks: [DataBlock], key: [u8], n: Int, from_b
     block_layout.gap_is_known(blocks[n].section, found)
   } else {
     unfold position_of(blocks, key, n + 1)
-    if n + 1 < blocks.size {
-      block_is_in_order(blocks, n + 1)
-      block_layout.gap_is_known(blocks[n + 1].section, 0)
-      prove not blocks[n + 1].records()[0].key.less(key)
-    }
+    if n + 1 < blocks.size { block_is_in_order(blocks, n + 1) }
   }
 }
 
@@ -164,10 +144,7 @@ proof fn block_is_before_key(blocks: [DataBlock], earlier: Int, n: Int, key: [u8
     file_layout.separators_rise(blocks, n)
     block_is_before_key(blocks, earlier, n - 1, key)
   } else {
-    records = blocks[earlier].records()
     block_is_in_order(blocks, earlier)
     block_is_in_order(blocks, n)
-    block_is_sorted(blocks[earlier].section)
-    record.neighbors_decide(records, records.size, key)
   }
 }

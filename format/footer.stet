@@ -37,7 +37,6 @@ pub fn put_footer(edit out: List<u8>, directory_offset: Size, offset: Size) {
 
   start = out.size
   out.put_le64(u64(directory_offset))
-  proof loads_64(out, start)
   seal(edit out, start, offset)
   out.extend(magic)
 }
@@ -50,7 +49,6 @@ pub fn read_footer(footer: [u8], offset: Size) -> Size fails ReadError {
   claim succeeds == is_footer(footer, offset)
   claim if succeeds { result == directory_offset_in(footer) }
 
-  proof loads_64(footer, 0)
   if not footer.ends_with(magic) { fail :not_a_table }
   directory_offset = unseal(footer[..sealed_size], offset).load_le64(0)
   if directory_offset > u64(offset) { fail :damaged(offset) }

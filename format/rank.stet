@@ -29,7 +29,6 @@ pub proof fn lower_rank_sorts_first(a: [u8], b: [u8], prefix: [u8]) {
   claim if rank_of(a, prefix) < rank_of(b, prefix) { a.less(b) }
 
   if a.starts_with(prefix) and b.starts_with(prefix) {
-    less_past(a, b, prefix.size)
     lower_digits_sort_first(a[prefix.size..], b[prefix.size..], 8)
   }
 }

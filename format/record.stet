@@ -40,11 +40,6 @@ pub proof fn neighbors_decide(records: [Record], gap: Int, key: [u8]) {
 
   claim every n in 0..records.size { records[n].key.less(key) == (n < gap) }
   claim every n in gap + 1..records.size { key.less(records[n].key) }
-
-  prove every n in 0..gap { records[n].key.less(key) } by { keys_rise(records, n, gap - 1) }
-  prove every n in gap + 1..records.size { key.less(records[n].key) } by {
-    keys_rise(records, gap, n)
-  }
 }
 
 pub proof fn value_is_at_gap(records: [Record], gap: Int, key: [u8]) {
@@ -55,8 +50,4 @@ pub proof fn value_is_at_gap(records: [Record], gap: Int, key: [u8]) {
   } else {
     value_of(records, key) is none
   }
-
-  neighbors_decide(records, gap, key)
-  prove every n in 0..records.size { n == gap or records[n].key != key }
-  unfold value_of(records, key)
 }
