@@ -19,6 +19,8 @@
 5. A damaged file gives me an error, and never a wrong record or a crash.
 6. A key that's out of order is refused, and leaves my table as it was.
 7. The bytes between two keys are always within the bounds that the estimate gives.
+8. A table that I wrote with an earlier version still reads, whatever its size.
+9. If I drain after each `add`, the writer keeps no finished block in memory.
 
 ## Other rules that a user would notice
 - Keys sort byte by byte, and a prefix sorts before a longer key. A key, a value and a whole table
