@@ -47,6 +47,28 @@ test "it can turn around at any record" {
   for word in words[turn..] { expect cursor.next() and cursor.holds(word) }
 }
 
+// The keys are aaa…ab, …, aab, ab and b, so they all get their a's from the first record. A scan
+// that goes back there for each key passes the limit on a test's work.
+test "stepping back over a long run of shrinking keys is quick" {
+  count = 400_000
+  var builder = BlockBuilder(1 << 24, count), key = List.filled(count, u8('a'))
+  for size in reverse 1..=count {
+    key[size - 1] = 'b'
+    expect builder.add(key[..size], size - 1, "")
+  }
+
+  var section = List<u8>(), cursor = BlockCursor()
+  builder.finish(edit section, 0)
+  cursor.load(edit section, 0)
+  cursor.seek_to_end()
+  for size in 1..=count {
+    expect cursor.previous() and cursor.key.size == size
+    expect cursor.key.ends_with(if size == 1 { "b" } else { "ab" })
+  }
+
+  expect not cursor.previous()
+}
+
 test "a seek lands between the smaller keys and the rest" {
   var cursor = cursor_on_words(each(1, 2, 3, 16))
   key = each(words + ["a", "ca", "cara", "cardi", "cardinals", "cas", "cz", "d", "dogs", "z"])
