@@ -1,6 +1,7 @@
 // Steps through the records of one block, in either direction.
 must only panic explicitly
 
+import cost
 import ./block { Block, Entry }
 import ./block_layout { gap_is_known, is_block, is_gap, key_before, record_follows, records_of }
 import ./checksum { ReadError, is_sealed }
@@ -13,7 +14,7 @@ import ./record { Record, belongs_at, has_key_at }
 //   forward, so a step back lists them once, and the steps that follow use the list.
 pub type BlockCursor {
   pub readonly block: Block = Block.new(),
-  position: Size = 0,
+  pub readonly position: Size = 0,
   pub readonly key: List<u8> = [],
   passed: Entry = Entry {},
   trail: List<Entry> = [],
@@ -126,6 +127,9 @@ pub fn BlockCursor.next(edit self) -> Bool fails ReadError {
       and result == (gap < @records().size)
       and if result { @gap() == gap + 1 and @is_holding(gap) } else { @gap() == gap }
   }
+
+  claim cost.steps() <= 50 + @position - old @position
+  claim if succeeds and result { old @position < @position <= @block.records_size }
 
   if @is_at_end() { return false }
   proof if @block.is_sound() { gap_is_known(@block.bytes, gap + 1) }
