@@ -111,7 +111,10 @@ pub fn scan_block_backward(edit cursor: BlockCursor) fails ReadError {
   claim cost.steps() <= 200 * old cursor.block.bytes.size + 100
 
   cursor.seek_to_end()
-  while cursor.previous() {}
+  while cursor.previous() {
+    decreases cursor.work_before()
+    invariant cost.steps() + cursor.work_before() <= 200 * old cursor.block.bytes.size + 5
+  }
 }
 
 // Whether a string sorts after all the keys before `first`, and no later than any of the rest.
