@@ -1,6 +1,6 @@
 part of sstable
 
-import ./format/block_builder { BlockBuilder }
+import ./format/block_builder { BlockBuilder, most_room_for }
 import ./format/block_layout { records_of }
 import ./format/file_builder { FileBuilder }
 import ./format/file_layout { all_records, blocks_in, is_table, records_in, separates }
@@ -67,6 +67,12 @@ pub fn Writer.add(edit self, key: [u8], value: [u8]) fails OutOfOrder {
   claim fails == ((old self).records().last() is some(last) and not last.key.less(key))
   claim if succeeds { @records() == (old self).records() + [Record { key, value }] }
   claim @handed_over() == (old self).handed_over() and @block_size() == (old self).block_size()
+
+  // A block is only finished when it's too full for the record.
+  claim if @file.blocks_end != old @file.blocks_end {
+    finished_size = @file.blocks_end - old @file.blocks_end
+    finished_size + most_room_for(key, value) > @block_size()
+  }
 
   // A record that starts a block gives it the shortest separator from the block before.
   claim if @file.blocks_end == old @file.blocks_end {

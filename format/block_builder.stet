@@ -40,6 +40,12 @@ pub type BlockBuilder {
   claim @restarts.size <= @stored.size
   claim @stored.size <= 1 or @records.size + 4 * @restarts.size + 8 <= @block_size
 
+// The size that the block would have if it were finished now.
+pub spec fn BlockBuilder.size(self) -> Int { @records.size + 4 * @restarts.size + 8 }
+
+// The most that a record can add to a block: its whole key, its value, three varints and a restart.
+pub spec fn most_room_for(key: [u8], value: [u8]) -> Int { key.size + value.size + 3 * 9 + 4 }
+
 pub fn BlockBuilder.new(block_size: BlockSize, restart_interval: RestartInterval) -> BlockBuilder {
   claim result.is_empty() and result.block_size == block_size
 
@@ -63,6 +69,7 @@ pub fn BlockBuilder.add(edit self, key: [u8], shared: Size, value: [u8]) -> Bool
   }
 
   claim if (old self).is_empty() { result }
+  claim result or @size() + most_room_for(key, value) > @block_size
   claim if result { not @is_empty() } else { identical(self, old self) }
 
   is_restart = @until_restart == 0
@@ -104,7 +111,7 @@ pub fn BlockBuilder.finish(edit self, edit out: List<u8>, offset: Size) {
   proved require not @is_empty()
 
   claim @is_empty() and @block_size == old @block_size
-  claim out.size > old out.size and out[..old out.size] == old out
+  claim out.size == old out.size + (old self).size() and out[..old out.size] == old out
   claim is_block(out[old out.size..]) and stored_in(out[old out.size..]) == old @stored
   claim is_sealed(out[old out.size..], offset)
   claim out.size - old out.size <= @block_size or old @stored.size == 1

@@ -30,7 +30,7 @@ pub fn FileBuilder.add(edit self, separator: [u8], edit block: BlockBuilder) {
 
   spec count = old @blocks.size
   claim block.is_empty() and block.block_size == old block.block_size
-  claim @blocks_end > old @blocks_end and @handed_over == old @handed_over
+  claim @blocks_end == old @blocks_end + (old block).size() and @handed_over == old @handed_over
   claim @blocks.size == count + 1 and @blocks[..count] == old @blocks
   claim @blocks[count].records() == records_of(old block.stored)
   claim @blocks[count].fits(block.block_size)
