@@ -12,13 +12,17 @@ import ./sstable {
 
 pub data Pair { key: List<u8>, value: List<u8> }
 
-// Any way to write a table: its records, its settings, and which records are followed by a drain.
+// Any way to write a table: its records, its settings, and which records are followed by a drain
+// whose write fails, or by one that works.
 pub data Plan {
   pairs: List<Pair>,
   block_size: BlockSize,
   restart_interval: RestartInterval,
+  failed_drains: List<Size>,
   drains: List<Size>,
 }
+
+data DiskFull {}
 
 spec fn as_records(pairs: [Pair]) -> [Record] {
   pairs.map(pair => Record { key: pair.key, value: pair.value })
@@ -41,6 +45,10 @@ pub fn write_file(plan: Plan) -> List<u8> fails OutOfOrder {
     invariant writer.handed_over() == file and writer.block_size() == plan.block_size
 
     writer.add(pair.key, pair.value)
+    if plan.failed_drains.has(n) {
+      writer.drain(_ => fail DiskFull {}) catch _ {}
+    }
+
     if plan.drains.has(n) { writer.drain(bytes => file.extend(bytes)) }
   }
 
