@@ -30,6 +30,7 @@ spec fn as_records(pairs: [Pair]) -> [Record] {
 
 // Any records that are in order are taken, and make a table of just those records.
 pub fn write_file(plan: Plan) -> List<u8> fails OutOfOrder {
+  claim never panics
   claim succeeds == is_sorted(as_records(plan.pairs))
   claim if succeeds {
     is_table(result) and records_in(result) == as_records(plan.pairs)
@@ -174,6 +175,17 @@ pub fn read_memory(bytes: List<u8>, calls: [Call]) {
   var cursor = opened.cursor()
   for call in calls {
     // A caller may carry on after a failure.
+    make_call(opened, edit cursor, call) catch _ {}
+  }
+}
+
+// Nor can any file, even one that changes or fails to be read, make it panic.
+pub fn read_file(take file: io.File, calls: [Call]) {
+  claim never panics
+
+  opened = Table.open(file)
+  var cursor = opened.cursor()
+  for call in calls {
     make_call(opened, edit cursor, call) catch _ {}
   }
 }
