@@ -29,7 +29,8 @@
   single record that doesn't fit in one.
 - Opening a table reads no data block, so damage in one is only reported when it's read. The other
   blocks can still be used.
-- A table whose end is missing is `:not_a_table`. One that shrinks while it's open is `:damaged`.
+- A table whose end is missing is `:not_a_table`, or `:damaged` if what's left ends in "SBTABLE1",
+  as a value may. One that shrinks while it's open is `:damaged`.
 - A cursor keeps the last block that it read, and doesn't read that one again while it stays there.
   `get` keeps nothing.
 - If `drain`'s `write` fails, the same bytes are offered again by the next `drain` or `finish`. A

@@ -69,6 +69,15 @@ test "a table that's cut short at either end doesn't open" {
   }
 }
 
+test "a table that's cut just after a value that holds a table isn't taken for that one" {
+  inner = small_sample().file()
+  var writer = Writer()
+  writer.add("inner", inner)
+  file = writer.finish()
+  end = (file.find_bytes(inner) else never) + inner.size
+  expect Table.open(InMemory { bytes: file[..end] }) fails :damaged(end - 20)
+}
+
 test "two blocks that changed places are refused, and the others can still be read" {
   var writer = Writer(block_size: 1)
   for key in ["a", "b", "c"] { writer.add(key, key) }
