@@ -1,6 +1,16 @@
 # Notes
 
 ## Open questions about the spec
+- **Should a reader notice a block that came from another table?** Today it doesn't, if the block
+  has the same offset and size, since its checksum only covers its bytes and its offset. That can
+  happen by accident, when a table is overwritten in place and the copy stops partway. The reader
+  then gives the other table's records, or misses keys, with no error. The alternative is a second
+  format whose directory has each block's checksum. That costs 4 bytes a block, in the file and in
+  memory, and earlier versions couldn't read it. Checking a block's keys against its separators
+  needs no new format, but would miss a table that has the same keys and other values.
+- **Should a reader limit the memory that a file can ask for?** Today a directory or a block is
+  read whole, at any size that fits in the file. So a forged footer on a huge sparse file can use up
+  the memory. The alternative is a limit that the caller gives to `Table.open`.
 - **Is a seek and the step after it one lookup?** I took each call as one. A shortest separator
   doesn't say where the block on its left ends, so the first record after a *missing* key can be in
   the next block. A cursor therefore rests between two records. A seek reads at most one block, and
@@ -16,11 +26,13 @@
 3. Each separator sorts after everything to its left and no later than anything to its right, and
    no shorter one would do.
 4. Stepping backward gives the forward records in reverse, wherever I seek or turn around.
-5. A damaged file gives me an error, and never a wrong record or a crash.
+5. A damaged file gives me an error, and never a wrong record or a crash. The exceptions are a
+   forged file, and a whole block from another table (the first two questions above).
 6. A key that's out of order is refused, and leaves my table as it was.
 7. The bytes between two keys are always within the bounds that the estimate gives.
 8. A table that I wrote with an earlier version still reads, whatever its size.
 9. If I drain after each `add`, the writer keeps no finished block in memory.
+10. A scan in either direction takes time in proportion to the file's bytes, whatever my keys are.
 
 ## Other rules that a user would notice
 - Keys sort byte by byte, and a prefix sorts before a longer key. A key, a value and a whole table
@@ -33,6 +45,8 @@
   as a value may. One that shrinks while it's open is `:damaged`.
 - A cursor keeps the last block that it read, and doesn't read that one again while it stays there.
   `get` keeps nothing.
+- A step back just after a seek or a step forward parses the records from the restart before it. So
+  a long `restart_interval` slows a cursor that keeps turning around, as it does a lookup.
 - If `drain`'s `write` fails, the same bytes are offered again by the next `drain` or `finish`. A
   caller whose write may have been partly done has to undo that part, or start the file again.
 - The estimate for a range whose `high` isn't after its `low` is 0.
