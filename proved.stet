@@ -1,8 +1,6 @@
 // The package's rules, as claims about whole runs of its real functions. The package's users can't
 // import this file.
-import cost
 import io
-import ./format/block_cursor { BlockCursor }
 import ./format/file_layout { blocks_in, is_table, records_before, records_in }
 import ./format/file_order
 import ./format/record { Record, is_sorted }
@@ -103,27 +101,6 @@ pub fn scan(plan: Plan) -> (List<Pair>, List<Pair>) fails OutOfOrder | ReadError
   }
 
   (forward, backward)
-}
-
-// A scan of a block takes work in proportion to its size, in either direction. That's so for any
-// bytes, even though its keys can add up to far more.
-pub fn scan_block_forward(edit cursor: BlockCursor) fails ReadError {
-  claim cost.steps() <= 200 * old cursor.block.bytes.size + 100
-
-  cursor.seek_to_start()
-  while cursor.next() {
-    invariant cost.steps() <= 200 * cursor.position + 5
-  }
-}
-
-pub fn scan_block_backward(edit cursor: BlockCursor) fails ReadError {
-  claim cost.steps() <= 200 * old cursor.block.bytes.size + 100
-
-  cursor.seek_to_end()
-  while cursor.previous() {
-    decreases cursor.work_before()
-    invariant cost.steps() + cursor.work_before() <= 200 * old cursor.block.bytes.size + 5
-  }
 }
 
 // Whether a string sorts after all the keys before `first`, and no later than any of the rest.

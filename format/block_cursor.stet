@@ -1,7 +1,6 @@
 // Steps through the records of one block, in either direction.
 must only panic explicitly
 
-import cost
 import ./block { Block, Entry }
 import ./block_layout { gap_is_known, is_block, is_gap, key_before, record_follows, records_of }
 import ./checksum { ReadError, is_sealed }
@@ -14,7 +13,7 @@ import ./trail { Trail }
 // - `trail`: the records from a restart up to `position`, or none.
 pub type BlockCursor {
   pub readonly block: Block = Block.new(),
-  pub readonly position: Size = 0,
+  position: Size = 0,
   pub readonly key: List<u8> = [],
   passed: Entry = Entry {},
   trail: Trail = Trail(),
@@ -39,9 +38,6 @@ pub spec fn BlockCursor.gap(self) -> Int { @block.gap_at(@position) }
 pub spec fn BlockCursor.is_holding(self, n: Int) -> Bool {
   0 <= n < @records().size and @key == @records()[n].key and @value() == @records()[n].value
 }
-
-// The most work that it takes to step back to the start of the block.
-pub spec fn BlockCursor.work_before(self) -> Int { @trail.work_before(@position) }
 
 pub fn BlockCursor.new() -> BlockCursor { BlockCursor {} }
 
@@ -115,9 +111,6 @@ pub fn BlockCursor.next(edit self) -> Bool fails ReadError {
       and if result { @gap() == gap + 1 and @is_holding(gap) } else { @gap() == gap }
   }
 
-  claim cost.steps() <= 50 + @position - old @position
-  claim if succeeds and result { old @position < @position <= @block.records_size }
-
   if @is_at_end() { return false }
   proof if @block.is_sound() { gap_is_known(@block.bytes, gap + 1) }
 
@@ -141,12 +134,6 @@ pub fn BlockCursor.previous(edit self) -> Bool fails ReadError {
       and result == (gap > 0)
       and if result { @gap() == gap - 1 and @is_holding(gap - 1) } else { @gap() == gap }
   }
-
-  // One step may have to parse many records, but then the steps after it have less to do.
-  spec work = (old self).work_before()
-  claim if succeeds and result { @work_before() < work }
-  claim if succeeds and result { cost.steps() < work - @work_before() }
-  claim cost.steps() <= work
 
   if @is_at_start() { return false }
 

@@ -69,6 +69,41 @@ test "stepping back over a long run of shrinking keys is quick" {
   expect not cursor.previous()
 }
 
+type Trend = growing | shrinking
+
+// The block has a few MB, but its keys add up to over 100 GB. So a scan that does work for each
+// byte of each key, or for each pair of records, passes the limit on a test's work.
+test "a scan in either direction is quick, however the keys grow and shrink" {
+  count = 300_000
+  var builder = BlockBuilder(1 << 26, each(count, 4 * count))
+  var key = List.filled(2 * count + 1, u8('a')), endings = [(key.size, u8('a'))].list()
+  expect builder.add(key, 0, "")
+  for trend in [each(Trend.all), each(Trend.all)] {
+    for _ in 0..count {
+      if trend == :growing {
+        key.push('a')
+      } else {
+        key.truncate(key.size - 1)
+        key[key.size - 1] += 1
+      }
+
+      expect builder.add(key, key.size - 1, "")
+      endings.push((key.size, key[key.size - 1]))
+    }
+  }
+
+  var section = List<u8>(), cursor = BlockCursor()
+  builder.finish(edit section, 0)
+  cursor.load(edit section, 0)
+  for (size, byte) in endings {
+    expect cursor.next() and cursor.key.size == size and cursor.key[size - 1] == byte
+  }
+
+  for (size, byte) in reverse endings {
+    expect cursor.previous() and cursor.key.size == size and cursor.key[size - 1] == byte
+  }
+}
+
 test "a seek lands between the smaller keys and the rest" {
   var cursor = cursor_on_words(each(1, 2, 3, 16))
   key = each(words + ["a", "ca", "cara", "cardi", "cardinals", "cas", "cz", "d", "dogs", "z"])

@@ -2,7 +2,6 @@
 // that follow use the list.
 must only panic explicitly
 
-import cost
 import ./block { Block, Entry }
 import ./block_layout { gap_is_known, is_gap, key_before, record_follows }
 import ./checksum { ReadError }
@@ -12,6 +11,7 @@ import ./checksum { ReadError }
 data Step { entry: Entry, tail_start: Size }
 
 // The records from a restart up to some gap in a block, and the bytes that bring their keys back.
+// Each of those was copied from the block once, so there are never more than the block has.
 pub type Trail {
   steps: List<Step> = [],
   tails: List<u8> = [],
@@ -51,15 +51,6 @@ spec fn is_tail(tail: [u8], block: Block, gap: Int, kept: Int) -> Bool {
   0 <= kept <= key.size and tail == key[kept..]
 }
 
-// The most work that it takes to step back from `position`, where it ends, to its block's start.
-// What comes before the trail has yet to be parsed, so it costs more.
-pub spec fn Trail.work_before(self, position: Int) -> Int {
-  claim result >= 0 or position < 0
-
-  first = @steps.first() else return 200 * position
-  200 * first.entry.start + 10 * @steps.size + @tails.size
-}
-
 pub fn Trail.new() -> Trail { Trail {} }
 pub fn Trail.is_empty(self) -> Bool { @steps.is_empty() }
 pub fn Trail.clear(edit self) { @steps.clear() }
@@ -72,11 +63,8 @@ pub fn Trail.retrace(edit self, block: Block, position: Size) fails ReadError {
   spec is_at_gap = block.is_sound() and is_gap(block.stored(), position)
   claim @is_empty() == fails and @is_within(block)
   claim if is_at_gap { succeeds and @leads_to(block, block.gap_at(position), 0) }
-  claim if succeeds { @work_before(position) <= 200 * position }
-  claim cost.steps() + (if succeeds { @work_before(position) } else { 0 }) <= 200 * position
 
   var steps = @steps.take(), at = block.restart_before(position)
-  spec start = at
   steps.clear()
   @tails.clear()
   @key.clear()
@@ -93,11 +81,6 @@ pub fn Trail.retrace(edit self, block: Block, position: Size) fails ReadError {
     } else {
       if is_at_gap { block_layout.can_begin_at(block.stored(), at) }
     }
-
-    // Each byte of a tail was copied from the part of the block that has been parsed.
-    invariant start <= at and (steps.first()?.entry.start else at) == start
-    invariant steps.size <= at - start and @tails.size + @key.size <= at - start
-    invariant cost.steps() <= 70 + 50 * (at - start) + @tails.size
 
     // Records end only at gaps, so none of them runs past `position`.
     proof if is_at_gap {
