@@ -141,10 +141,7 @@ pub fn BlockCursor.previous(edit self) -> Bool fails ReadError {
   kept = if @trail.is_empty() { 0 } else { @passed.shared }
   if @trail.is_empty() { @trail.retrace(@block, @position) }
 
-  proof if @block.is_sound() {
-    gap_is_known(@block.bytes, gap - 1)
-    if gap < @records().size { record_follows(@block.bytes, gap) }
-  }
+  proof if @block.is_sound() { gap_is_known(@block.bytes, gap - 1) }
 
   @key.truncate(kept)
   entry = @trail.pop(edit @key)

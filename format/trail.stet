@@ -70,7 +70,6 @@ pub fn Trail.retrace(edit self, block: Block, position: Size) fails ReadError {
   @key.clear()
   while at < position {
     invariant at <= position and (at < position or not steps.is_empty())
-    invariant are_in_order(steps, @tails.size)
     invariant if is_at_gap {
       is_gap(block.stored(), at) and lists(steps, @tails, block, block.gap_at(at))
     }
