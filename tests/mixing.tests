@@ -2,6 +2,8 @@
 import io
 import sstable { InMemory, Table, Writer }
 import system { FakeDisk }
+import ./plain
+import ./samples { Sample }
 
 with Fs, Disk, FileInfo, FileControl = FakeDisk.new()
 
@@ -60,4 +62,76 @@ test "a table that's overwritten once it's open is damaged, until it's opened ag
   io.open_to_write("t.sbt").write_at(0, three_keys("2"))
   expect opened.get("c") fails :damaged(34)
   expect Table.open(io.open("t.sbt")).get("c")?.utf8_lossy() == "2"
+}
+
+// How another table differs from a sample. It has the same shape, so that their blocks line up.
+data Twin { has_other_keys: Bool, value_change: u8 }
+
+fn Twin.file(self, sample: Sample) -> List<u8> {
+  var writer = Writer(sample.max_block_size(), sample.interval())
+  for record in sample.records() {
+    key = record.key.map(byte => if @has_other_keys and byte < 0xff { byte + 1 } else { byte })
+    writer.add(key, record.value.map(byte => byte ^ @value_change))
+  }
+
+  writer.finish()
+}
+
+// The bytes from one section's start to another's, less a few at either end.
+data Patch { first: u8, count: u8, late_by: u8?, early_by: u8? }
+
+// Writes the parts of `other` that the patches pick over the same parts of a file.
+fn land(patches: [Patch], other: [u8], edges: [Int], path: Path) {
+  for patch in patches {
+    first = Int(patch.first) % edges.size
+    start = edges[first] + (patch.late_by else 0) % 16
+    end = edges[min(first + 1 + patch.count % 4, edges.size - 1)] - (patch.early_by else 0) % 16
+    if other.slice(start, end) is some(part) {
+      io.open_to_write(path).write_at(start, part)
+    }
+  }
+}
+
+// A block that's still as it is in `written` gives its records, and any other is damaged.
+fn check_answers(opened: Table<io.File>, written: [u8], now: [u8]) {
+  for block in plain.decode(written) {
+    (start, end) = (block.offset, block.offset + block.size)
+    var cursor = opened.cursor()
+    for stored in block.records {
+      (key, value) = (stored.record.key, stored.record.value)
+      if now[start..end] == written[start..end] {
+        expect opened.get(key) == value
+        expect cursor.seek(key) and cursor.next() and cursor.value() == value
+      } else {
+        expect opened.get(key) fails :damaged(start)
+        expect cursor.seek(key) fails :damaged(start)
+      }
+    }
+  }
+}
+
+test "every answer is that of the table whose directory was read, whatever lands in its file" (
+  sample: Sample,
+  twin: Twin,
+  before_opening: List<Patch>,
+  after_opening: List<Patch>,
+) {
+  (own, other) = (sample.file(), twin.file(sample))
+  blocks = plain.decode(own)
+  (directory, footer) = (blocks.sum(block => block.size), own.size - 20)
+  edges = blocks.map(block => block.offset) + [directory, footer, own.size]
+  io.save("t.sbt", own)
+  land(before_opening.first_items(3), other, edges, "t.sbt")
+
+  mixed = io.read("t.sbt")
+  tables = [own, other]
+  written = tables.first_where(file => file[directory..] == mixed[directory..]) else {
+    expect Table.open(io.open("t.sbt")) fails
+    return
+  }
+
+  opened = Table.open(io.open("t.sbt"))
+  check_answers(opened, written, mixed)
+  land(after_opening.first_items(3), other, edges, "t.sbt")
+  check_answers(opened, written, io.read("t.sbt"))
 }
