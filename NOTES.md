@@ -1,13 +1,6 @@
 # Notes
 
 ## Open questions about the spec
-- **Should a reader notice a block that came from another table?** Today it doesn't, if the block
-  has the same offset and size, since its checksum only covers its bytes and its offset. That can
-  happen by accident, when a table is overwritten in place and the copy stops partway. The reader
-  then gives the other table's records, or misses keys, with no error. The alternative is a second
-  format whose directory has each block's checksum. That costs 4 bytes a block, in the file and in
-  memory, and earlier versions couldn't read it. Checking a block's keys against its separators
-  needs no new format, but would miss a table that has the same keys and other values.
 - **Should a reader limit the memory that a file can ask for?** Today a directory or a block is
   read whole, at any size that fits in the file. So a forged footer on a huge sparse file can use up
   the memory. The alternative is a limit that the caller gives to `Table.open`.
@@ -26,8 +19,10 @@
 3. Each separator sorts after everything to its left and no later than anything to its right, and
    no shorter one would do.
 4. Stepping backward gives the forward records in reverse, wherever I seek or turn around.
-5. A damaged file gives me an error, and never a wrong record or a crash. The exceptions are a
-   forged file, and a whole block from another table (the first two questions above).
+5. A damaged file gives me an error, and never a wrong record or a crash. Every answer is that of
+   the table whose directory was read, even if parts of another table land in its file, before it's
+   opened or after. A forged table may give any records, and one in the first version of the format
+   can't tell another table's block from its own.
 6. A key that's out of order is refused, and leaves my table as it was.
 7. The bytes between two keys are always within the bounds that the estimate gives.
 8. A table that I wrote with an earlier version still reads, whatever its size.
@@ -41,8 +36,8 @@
   single record that doesn't fit in one.
 - Opening a table reads no data block, so damage in one is only reported when it's read. The other
   blocks can still be used.
-- A table whose end is missing is `:not_a_table`, or `:damaged` if what's left ends in "SBTABLE1",
-  as a value may. One that shrinks while it's open is `:damaged`.
+- A table whose end is missing is `:not_a_table`, or `:damaged` if what's left ends in either
+  version's magic, as a value may. One that shrinks while it's open is `:damaged`.
 - A cursor keeps the last block that it read, and doesn't read that one again while it stays there.
   `get` keeps nothing.
 - A step back just after a seek or a step forward parses the records from the restart before it. So

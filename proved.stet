@@ -1,18 +1,20 @@
 // The package's rules, as claims about whole runs of its real functions. The package's users can't
 // import this file.
 import io
-import ./format/file_layout { blocks_in, is_table, records_before, records_in }
+import ./format/file_layout { blocks_in, is_table, records_before, records_in, version_of }
 import ./format/file_order
 import ./format/record { Record, is_sorted }
+import ./format/version { Version }
 import ./sstable {
   BlockSize, Cursor, InMemory, OutOfOrder, ReadError, RestartInterval, Source, Table, Writer,
 }
 
 pub data Pair { key: List<u8>, value: List<u8> }
 
-// Any way to write a table: its records, its settings, and which records are followed by a drain
-// whose write fails, or by one that works.
+// Any way to write a table: its version, its records, its settings, and which records are followed
+// by a drain whose write fails, or by one that works.
 pub data Plan {
+  version: Version,
   pairs: List<Pair>,
   block_size: BlockSize,
   restart_interval: RestartInterval,
@@ -38,10 +40,14 @@ pub fn write_file(plan: Plan) -> List<u8> fails OutOfOrder {
     every block in blocks_in(result) { block.fits(plan.block_size) }
   }
 
-  var writer = Writer(plan.block_size, plan.restart_interval), file = List<u8>()
+  claim if succeeds { version_of(result) == plan.version }
+
+  var writer = Writer.of_version(plan.version, plan.block_size, plan.restart_interval)
+  var file = List<u8>()
   for n, pair in plan.pairs {
     invariant writer.records() == as_records(plan.pairs[..n]) and is_sorted(writer.records())
     invariant writer.handed_over() == file and writer.block_size() == plan.block_size
+    invariant writer.version() == plan.version
 
     writer.add(pair.key, pair.value)
     if plan.failed_drains.has(n) {

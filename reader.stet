@@ -8,7 +8,7 @@ import ./format/file_layout { DataBlock, records_before }
 import ./format/file_order {
   block_is_there, one_block_decides, position_is_in_block, position_of, table_is_sound,
 }
-import ./format/footer { footer_size, read_footer }
+import ./format/footer { Footer, footer_size, read_footer }
 import ./format/record { value_is_at_gap, value_of }
 
 // Why a table's bytes were refused: `:not_a_table` if they don't end as a table does, as when one
@@ -43,11 +43,11 @@ pub fn Table.open(take source: S) -> Table<S> fails ReadError | S.Failure {
 
   var section = List<u8>()
   read_section(source, footer_offset, size, edit section)
-  directory_offset = read_footer(section, footer_offset)
+  Footer { version, directory_offset } = read_footer(section, footer_offset)
   read_section(source, directory_offset, footer_offset, edit section)
   Table {
     source,
-    directory: Directory.decode(section, directory_offset, proof_only(blocks_in(file))),
+    directory: Directory.decode(section, directory_offset, version, proof_only(blocks_in(file))),
   }
 }
 
@@ -79,6 +79,8 @@ internal spec fn Table.is_block(self, at: Int, size: Int) -> Bool {
   }
 }
 
+// Reads a block, and refuses one whose checksum isn't the directory's. Loading it then checks that
+// its bytes match that checksum.
 fn Table.read_block(self, number: Size, edit section: List<u8>) {
   require number < @directory.block_count()
 
@@ -90,7 +92,9 @@ fn Table.read_block(self, number: Size, edit section: List<u8>) {
   }
 
   proof if @is_sound() { block_is_there(@file(), number) }
-  read_section(@source, @directory.offset(number), @directory.offset(number + 1), edit section)
+  offset = @directory.offset(number)
+  read_section(@source, offset, @directory.offset(number + 1), edit section)
+  if not @directory.accepts(number, section) { fail ReadError.damaged(offset) }
 }
 
 // Bounds on a number of bytes.

@@ -3,9 +3,10 @@ part of sstable
 import ./format/block_builder { BlockBuilder, most_room_for }
 import ./format/block_layout { records_of }
 import ./format/file_builder { FileBuilder }
-import ./format/file_layout { all_records, blocks_in, is_table, records_in, separates }
+import ./format/file_layout { all_records, blocks_in, is_table, records_in, separates, version_of }
 import ./format/record { Record }
 import ./format/separator { shortest_separator }
+import ./format/version { Version }
 
 // The most bytes in a data block, unless it has just one record. A lookup reads a whole block, and
 // a reader keeps one separator in memory for each.
@@ -24,7 +25,7 @@ OutOfOrder is Shown {
 // Turns records into a table's bytes. It writes nothing itself: `drain` and `finish` hand them
 // over.
 pub unique type Writer {
-  file: FileBuilder = FileBuilder(),
+  file: FileBuilder,
   block: BlockBuilder,
   separator: List<u8> = [],  // the one on the left of `block`
   last_key: List<u8> = [],
@@ -49,12 +50,23 @@ internal spec fn Writer.handed_over(self) -> [u8] { @file.handed_over }
 internal spec fn Writer.held_size(self) -> Int { @file.ready.size }
 
 internal spec fn Writer.block_size(self) -> Int { @block.block_size }
+internal spec fn Writer.version(self) -> Version { @file.version }
 
 pub fn Writer.new(block_size: BlockSize = 4096, restart_interval: RestartInterval = 16) -> Writer {
   claim result.is_empty() and result.records().size == 0 and result.handed_over().size == 0
-  claim result.block_size() == block_size
+  claim result.block_size() == block_size and result.version() == :second
 
-  Writer { block: BlockBuilder(block_size, restart_interval) }
+  Writer.of_version(:second, block_size, restart_interval)
+}
+
+// Users only write the latest version. This lets proved.stet cover the tables that they wrote
+// before it too.
+internal fn Writer.of_version(
+  version: Version,
+  block_size: BlockSize,
+  restart_interval: RestartInterval,
+) -> Writer {
+  Writer { file: FileBuilder(version), block: BlockBuilder(block_size, restart_interval) }
 }
 
 // A block is only finished when the next one gets a record, so that one is never empty again.
@@ -67,6 +79,7 @@ pub fn Writer.add(edit self, key: [u8], value: [u8]) fails OutOfOrder {
   claim fails == ((old self).records().last() is some(last) and not last.key.less(key))
   claim if succeeds { @records() == (old self).records() + [Record { key, value }] }
   claim @handed_over() == (old self).handed_over() and @block_size() == (old self).block_size()
+  claim @version() == (old self).version()
 
   // A block is only finished when it's too full for the record.
   claim if @file.blocks_end != old @file.blocks_end {
@@ -105,6 +118,7 @@ pub fn Writer.add(edit self, key: [u8], value: [u8]) fails OutOfOrder {
 // it after each `add` to write a table that doesn't fit in memory. If `write` fails, they're kept.
 pub fn Writer.drain<E>(edit self, write: fn([u8]) fails E) fails E {
   claim @records() == (old self).records() and @block_size() == (old self).block_size()
+  claim @version() == (old self).version()
   claim if succeeds { @held_size() == 0 } else { identical(self, old self) }
 
   @file.drain(write)
@@ -114,6 +128,7 @@ pub fn Writer.drain<E>(edit self, write: fn([u8]) fails E) fails E {
 pub fn Writer.finish(take self) -> List<u8> {
   claim is_table(@handed_over() + result) and records_in(@handed_over() + result) == @records()
   claim every block in blocks_in(@handed_over() + result) { block.fits(@block_size()) }
+  claim version_of(@handed_over() + result) == @version()
 
   Writer { file: earlier, block: last, separator, .. } = take self
   var file = take earlier, block = take last

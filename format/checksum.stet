@@ -31,6 +31,11 @@ pub spec fn is_sealed(section: [u8], offset: Int) -> Bool {
     and little_endian(section[size..]) == crc.crc32c_of(u32(offset % (1 << 32)), section[..size])
 }
 
+// The checksum that a section ends with.
+pub spec fn checksum_in(section: [u8]) -> Int {
+  if section.size < 4 { 0 } else { little_endian(section[section.size - 4..]) }
+}
+
 // Appends the checksum of `out[start..]`, a section that will be at `offset` in the file.
 pub fn seal(edit out: List<u8>, start: Size, offset: Size) {
   require start <= out.size

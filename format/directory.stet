@@ -1,26 +1,33 @@
 // The directory says where each data block is, and which keys it may hold:
 //
 //     directory = entry…  checksum: u32
-//     entry     = block_size: varint  separator_size: varint  separator
+//     entry     = block_size: varint  label_size: varint  label
+//     label     = block_checksum: u32  separator
 //
 // Blocks follow each other from the start of the file. An entry's separator is the one on its
 // block's left, so a block holds the keys from its own separator up to the next. The first block
 // has no neighbor there, and its separator is empty.
+//
+// In the first version, a label is just the separator. So the first label has 0 bytes in one
+// version and 4 in the other, and a directory is refused under the other version's footer.
 must only panic explicitly
 
 import leb128
-import ./checksum { ReadError, is_sealed, unseal }
+import ./checksum { ReadError, checksum_in, checksum_size, is_sealed, unseal }
 import ./file_layout {
   DataBlock, are_in_order, entries_of, is_directory_of, offset_of, sections_of,
 }
 import ./rank { lower_rank_sorts_first, rank, rank_of }
+import ./version { Version }
 
 // Appends a block's entry. The directory is finished by sealing it.
-pub fn put_entry(edit out: List<u8>, separator: [u8], block_size: Size) {
-  claim out == old out + leb128.encoding(block_size) + leb128.encoding(separator.size) + separator
+pub fn put_entry(edit out: List<u8>, block_size: Size, checksum: [u8], separator: [u8]) {
+  spec label = checksum + separator
+  claim out == old out + leb128.encoding(block_size) + leb128.encoding(label.size) + label
 
   leb128.put(edit out, u64(block_size))
-  leb128.put(edit out, u64(separator.size))
+  leb128.put(edit out, u64(checksum.size + separator.size))
+  out.extend(checksum)
   out.extend(separator)
 }
 
@@ -28,7 +35,9 @@ pub fn put_entry(edit out: List<u8>, separator: [u8], block_size: Size) {
 // part of `separators` by `bounds`. A search compares `ranks`, and only looks at a separator to
 // break a tie.
 pub type Directory {
+  pub readonly version: Version,
   offsets: List<Size>,
+  checksums: List<u32>,
   bounds: List<Size>,
   separators: List<u8>,
   prefix: List<u8>,  // what all the separators begin with, apart from the first block's
@@ -39,18 +48,20 @@ pub type Directory {
     every earlier in 0..n { @offsets[earlier] <= @offsets[n] }
   }
   claim every n in 1..@bounds.size { @bounds[n - 1] <= @bounds[n] <= @separators.size }
+  claim @checksums.size == if @version == :first { 0 } else { @offsets.size - 1 }
   claim @ranks.size == @offsets.size - 1
   claim every n in 0..@ranks.size {
     @ranks[n] == rank_of(@separators[@bounds[n]..@bounds[n + 1]], @prefix)
   }
 
-// Whether it has the offsets and the separators of these blocks.
+// Whether it has the offsets and the separators of these blocks, and any checksums are theirs.
 pub spec fn Directory.lists(self, blocks: [DataBlock]) -> Bool {
   @block_count() == blocks.size
     and (every n in 0..=blocks.size { @offsets[n] == offset_of(blocks, n) })
     and (every n in 0..blocks.size {
       @separators[@bounds[n]..@bounds[n + 1]] == blocks[n].separator
     })
+    and (every n in 0..@checksums.size { @checksums[n] == checksum_in(blocks[n].section) })
 }
 
 // Reads the directory at `offset` in the file, which is where the blocks end. If it was written for
@@ -58,16 +69,19 @@ pub spec fn Directory.lists(self, blocks: [DataBlock]) -> Bool {
 pub fn Directory.decode(
   section: [u8],
   offset: Size,
+  version: Version,
   blocks: ProofOnly<List<DataBlock>>,
 ) -> Directory fails ReadError {
-  spec is_theirs =
-    are_in_order(blocks) and is_directory_of(section, blocks) and offset == sections_of(blocks).size
+  spec is_theirs = are_in_order(blocks)
+    and is_directory_of(section, blocks, version)
+    and offset == sections_of(blocks).size
   claim if is_theirs { succeeds and result.lists(blocks) }
-  claim if succeeds { is_sealed(section, offset) }
+  claim if succeeds { is_sealed(section, offset) and result.version == version }
 
   proof file_layout.ends_are_known(blocks)
   contents = unseal(section, offset)
   var offsets: List<Size> = [0], bounds: List<Size> = [0], separators = List<u8>()
+  var checksums = List<u32>()
   var at = 0, blocks_end: Size = 0, before = contents[..0]
   while at < contents.size {
     invariant every n in 1..bounds.size { bounds[n - 1] <= bounds[n] <= separators.size }
@@ -75,12 +89,13 @@ pub fn Directory.decode(
       and bounds.size == offsets.size
       and bounds[bounds.size - 1] == separators.size
       and 0 <= at <= contents.size
+    invariant checksums.size == if version == :first { 0 } else { offsets.size - 1 }
 
     // The first `done` blocks are listed, and the entries of the others are left.
     spec done = offsets.size - 1
 
     invariant if is_theirs {
-      done <= blocks.size and contents[at..] == entries_of(blocks[done..])
+      done <= blocks.size and contents[at..] == entries_of(blocks[done..], version)
     }
 
     invariant if is_theirs {
@@ -95,34 +110,42 @@ pub fn Directory.decode(
       every n in 0..done { separators[bounds[n]..bounds[n + 1]] == blocks[n].separator }
     }
 
+    invariant if is_theirs {
+      every n in 0..checksums.size { checksums[n] == checksum_in(blocks[n].section) }
+    }
+
     proof if is_theirs {
       file_layout.section_is_in_place(blocks, done)
       file_layout.block_is_in_order(blocks, done)
       if done > 0 { file_layout.separators_rise(blocks, done) }
-      file_layout.entry_reads_back(blocks, done)
+      file_layout.entry_reads_back(blocks, version, done)
     }
 
     block_size = leb128.read(contents, edit at) else fail :damaged(offset)
-    separator_size = leb128.read(contents, edit at) else fail :damaged(offset)
-    if block_size > u64(offset - blocks_end) or separator_size > u64(contents.size - at) {
+    label_size = leb128.read(contents, edit at) else fail :damaged(offset)
+    if block_size > u64(offset - blocks_end) or label_size > u64(contents.size - at) {
       fail :damaged(offset)
     }
 
-    separator = contents[at..at + Int(separator_size)]
+    label = contents[at..at + Int(label_size)]
+    if label.size < version.listed_size() { fail :damaged(offset) }
+
+    separator = label[version.listed_size()..]
     is_in_order = if offsets.size == 1 { separator.is_empty() } else { before < separator }
     if not is_in_order { fail :damaged(offset) }
 
-    at += separator.size
+    at += label.size
     blocks_end += Int(block_size)
     before = separator
     offsets.push(blocks_end)
+    if version != :first { checksums.push(label.load_le32(0)) }
     separators.extend(separator)
     bounds.push(separators.size)
   }
 
   proof if is_theirs and offsets.size - 1 < blocks.size {
     file_layout.section_is_in_place(blocks, offsets.size - 1)
-    file_layout.entry_reads_back(blocks, offsets.size - 1)
+    file_layout.entry_reads_back(blocks, version, offsets.size - 1)
   }
 
   if blocks_end != offset { fail :damaged(offset) }
@@ -130,7 +153,7 @@ pub fn Directory.decode(
   // They're sorted, so what the first and the last begin with, they all do.
   prefix = if bounds.size > 2 { before.common_prefix(separators[bounds[1]..bounds[2]]) } else { [] }
   ranks = List.filled_by(bounds.size - 1, n => rank(separators[bounds[n]..bounds[n + 1]], prefix))
-  Directory { offsets, bounds, separators, prefix, ranks }
+  Directory { version, offsets, checksums, bounds, separators, prefix, ranks }
 }
 
 pub fn Directory.block_count(self) -> Size { @offsets.size - 1 }
@@ -153,6 +176,14 @@ pub fn Directory.separator(self, block: Size) -> [u8] {
   require block < @block_count()
 
   @separators[@bounds[block]..@bounds[block + 1]]
+}
+
+// Whether a section ends with the checksum that's listed for a block. The first version lists none,
+// and so has to take any section.
+pub fn Directory.accepts(self, block: Size, section: [u8]) -> Bool {
+  require block < @block_count()
+
+  @version == :first or section.le32(section.size - checksum_size) == @checksums[block]
 }
 
 // Returns the only block that can hold `key`, or none if there are no blocks.

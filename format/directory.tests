@@ -1,15 +1,21 @@
 import ./checksum { seal }
 
-fn decoded(section: [u8], offset: Size) -> Directory {
-  Directory.decode(section, offset, proof_only([]))
+fn decoded(section: [u8], offset: Size, version: Version) -> Directory {
+  Directory.decode(section, offset, version, proof_only([]))
 }
 
-// Each of its blocks has 100 bytes.
+fn some_checksum(version: Version) -> List<u8> { List.filled(version.listed_size(), u8(7)) }
+
+// Each of its blocks has 100 bytes. The test runs once for each version.
 fn directory_of(separators: [Str], blocks_end: Size) -> Directory {
+  version = each(Version.all)
   var section = List<u8>()
-  for separator in separators { put_entry(edit section, separator, 100) }
+  for separator in separators {
+    put_entry(edit section, 100, some_checksum(version), separator)
+  }
+
   seal(edit section, 0, blocks_end)
-  decoded(section, blocks_end)
+  decoded(section, blocks_end, version)
 }
 
 test "a key belongs to the last block whose separator is no later" {
@@ -36,14 +42,32 @@ test "an entry that's cut short is refused" {
   entries: List<List<u8>> = [[0x80], [100], [100, 1], [50, 0, 50, 2, 'a']]
   var section = copy each(entries)
   seal(edit section, 0, 100)
-  expect decoded(section, 100) fails :damaged(100)
+  expect decoded(section, 100, each(Version.all)) fails :damaged(100)
+}
+
+test "a label needs all of its checksum and its separator" {
+  endings: List<List<u8>> = [[3, 7, 7, 7], [5, 7, 7], [6, 7, 7, 7, 7, 'a']]
+  var section: List<u8> = [50, 4, 7, 7, 7, 7, 50]
+  section.extend(each(endings))
+  seal(edit section, 0, 100)
+  expect decoded(section, 100, :second) fails :damaged(100)
+}
+
+test "a directory isn't taken for the other version's" {
+  (written, asked) = each((Version.first, Version.second), (Version.second, Version.first))
+  var section = List<u8>()
+  put_entry(edit section, 100, some_checksum(written), "")
+  seal(edit section, 0, 100)
+  expect decoded(section, 100, written).block_count() == 1
+  expect decoded(section, 100, asked) fails :damaged(100)
 }
 
 test "blocks may be larger than 4 GiB, and start beyond it" {
+  version = each(Version.all)
   var section = List<u8>()
-  put_entry(edit section, "", 5 << 30)
-  put_entry(edit section, "m", 1 << 50)
+  put_entry(edit section, 5 << 30, some_checksum(version), "")
+  put_entry(edit section, 1 << 50, some_checksum(version), "m")
   seal(edit section, 0, (5 << 30) + (1 << 50))
-  directory = decoded(section, (5 << 30) + (1 << 50))
+  directory = decoded(section, (5 << 30) + (1 << 50), version)
   expect directory.offset(1) == 5 << 30 and directory.size_of_blocks(1, 2) == 1 << 50
 }

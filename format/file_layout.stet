@@ -3,9 +3,10 @@
 import leb128
 import ./block_layout { is_block, past_varint, records_of, stored_in }
 import ./checksum { is_sealed }
-import ./footer { directory_offset_in, is_footer }
+import ./footer { directory_offset_in, is_footer, version_in }
 import ./record { Record }
 import ./separator { is_shortest_separator }
+import ./version { Version }
 
 // A block's bytes, and the separator that the directory lists it with.
 pub spec data DataBlock { separator: List<u8>, section: List<u8> }
@@ -24,17 +25,25 @@ pub spec fn DataBlock.fits(self, block_size: Int) -> Bool {
   @section.size <= block_size or @records().size == 1
 }
 
+// What the directory has of it besides its size: its checksum, if that's listed, and its separator.
+pub spec fn DataBlock.label(self, version: Version) -> [u8] {
+  if version == :first { @separator } else { @section[max(@section.size - 4, 0)..] + @separator }
+}
+
 // Its entry in the directory.
-pub spec fn DataBlock.entry(self) -> [u8] {
+pub spec fn DataBlock.entry(self, version: Version) -> [u8] {
   opaque
 
-  claim result.size > @separator.size
+  claim result.size > @label(version).size
 
-  leb128.encoding(@section.size) + leb128.encoding(@separator.size) + @separator
+  leb128.encoding(@section.size) + leb128.encoding(@label(version).size) + @label(version)
 }
 
 pub spec fn sections_of(blocks: [DataBlock]) -> [u8] { blocks.flat_map(block => block.section) }
-pub spec fn entries_of(blocks: [DataBlock]) -> [u8] { blocks.flat_map(block => block.entry()) }
+
+pub spec fn entries_of(blocks: [DataBlock], version: Version) -> [u8] {
+  blocks.flat_map(block => block.entry(version))
+}
 
 pub spec fn all_records(blocks: [DataBlock]) -> [Record] {
   blocks.flat_map(block => block.records())
@@ -60,9 +69,12 @@ pub spec fn are_in_order(blocks: [DataBlock]) -> Bool {
   are_in_order(blocks[..blocks.size - 1]) and last.can_follow(blocks[..blocks.size - 1])
 }
 
-pub spec fn is_directory_of(section: [u8], blocks: [DataBlock]) -> Bool {
-  is_sealed(section, sections_of(blocks).size) and section[..section.size - 4] == entries_of(blocks)
+pub spec fn is_directory_of(section: [u8], blocks: [DataBlock], version: Version) -> Bool {
+  is_sealed(section, sections_of(blocks).size)
+    and section[..section.size - 4] == entries_of(blocks, version)
 }
+
+pub spec fn version_of(file: [u8]) -> Version { version_in(file[max(file.size - 20, 0)..]) }
 
 pub spec fn is_file_of(file: [u8], blocks: [DataBlock]) -> Bool {
   directory_offset = sections_of(blocks).size
@@ -70,7 +82,7 @@ pub spec fn is_file_of(file: [u8], blocks: [DataBlock]) -> Bool {
   directory_offset <= footer_offset
     and file[..directory_offset] == sections_of(blocks)
     and are_in_order(blocks)
-    and is_directory_of(file[directory_offset..footer_offset], blocks)
+    and is_directory_of(file[directory_offset..footer_offset], blocks, version_of(file))
     and is_footer(file[footer_offset..], footer_offset)
     and directory_offset_in(file[footer_offset..]) == directory_offset
 }
@@ -80,7 +92,7 @@ pub spec fn blocks_in(file: [u8]) -> [DataBlock] {
 
   if file.size < 24 { return [] }
   directory_offset = min(directory_offset_in(file[file.size - 20..]), file.size - 24)
-  parse(file[directory_offset..file.size - 24], file[..directory_offset])
+  parse(file[directory_offset..file.size - 24], file[..directory_offset], version_of(file))
 }
 
 // Whether the bytes are sound blocks in order, then their directory, and then its footer.
@@ -93,45 +105,50 @@ pub spec fn is_table(file: [u8]) -> Bool {
 pub spec fn records_in(file: [u8]) -> [Record] { all_records(blocks_in(file)) }
 
 // Cuts `sections` into blocks, until the directory's entries end or stop making sense.
-spec fn parse(entries: [u8], sections: [u8]) -> [DataBlock] {
+spec fn parse(entries: [u8], sections: [u8], version: Version) -> [DataBlock] {
   opaque
 
   decreases entries.size
 
   size = Int(leb128.first(entries))
-  separator_size = Int(leb128.first(past_varint(entries)))
+  label_size = Int(leb128.first(past_varint(entries)))
   rest = past_varint(past_varint(entries))
-  if rest.size >= entries.size or size > sections.size or separator_size > rest.size { return [] }
-  [DataBlock { separator: rest[..separator_size], section: sections[..size] }]
-    + parse(rest[separator_size..], sections[size..])
+  if rest.size >= entries.size or size > sections.size or label_size > rest.size { return [] }
+  separator = rest[min(version.listed_size(), label_size)..label_size]
+  [DataBlock { separator, section: sections[..size] }]
+    + parse(rest[label_size..], sections[size..], version)
 }
 
-// The two numbers at the start of an entry read back, and its separator follows them.
-pub proof fn entry_reads_back(blocks: [DataBlock], n: Int) {
+// The two numbers at the start of an entry read back, and its label follows them.
+pub proof fn entry_reads_back(blocks: [DataBlock], version: Version, n: Int) {
   require 0 <= n < blocks.size
-  require blocks[n].section.size < 1 << 64, entries_of(blocks[n..]).size < 1 << 64
+  require blocks[n].section.size < 1 << 64, entries_of(blocks[n..], version).size < 1 << 64
 
-  spec entries = entries_of(blocks[n..])
+  spec entries = entries_of(blocks[n..], version)
   claim leb128.end(entries, 0) > 0 and leb128.first(entries) == blocks[n].section.size
   claim leb128.end(past_varint(entries), 0) > 0
-  claim leb128.first(past_varint(entries)) == blocks[n].separator.size
-  claim past_varint(past_varint(entries)) == blocks[n].separator + entries_of(blocks[n + 1..])
+  claim leb128.first(past_varint(entries)) == blocks[n].label(version).size
+  claim past_varint(past_varint(entries))
+    == blocks[n].label(version) + entries_of(blocks[n + 1..], version)
 
-  prove entries == blocks[n].entry() + entries_of(blocks[n + 1..])
+  prove entries == blocks[n].entry(version) + entries_of(blocks[n + 1..], version)
 }
 
-proof fn parse_reads_back(blocks: [DataBlock], n: Int) {
+proof fn parse_reads_back(blocks: [DataBlock], version: Version, n: Int) {
   require 0 <= n <= blocks.size
-  require entries_of(blocks[n..]).size + sections_of(blocks[n..]).size < 1 << 64
+  require entries_of(blocks[n..], version).size + sections_of(blocks[n..]).size < 1 << 64
+  require are_in_order(blocks)
   decreases blocks.size - n
 
-  claim parse(entries_of(blocks[n..]), sections_of(blocks[n..])) == blocks[n..]
+  claim parse(entries_of(blocks[n..], version), sections_of(blocks[n..]), version) == blocks[n..]
 
-  unfold parse(entries_of(blocks[n..]), sections_of(blocks[n..]))
+  unfold parse(entries_of(blocks[n..], version), sections_of(blocks[n..]), version)
   if n < blocks.size {
     prove blocks[n..] == [blocks[n]] + blocks[n + 1..]
-    prove entries_of(blocks[n..]) == blocks[n].entry() + entries_of(blocks[n + 1..])
-    parse_reads_back(blocks, n + 1)
+    prove entries_of(blocks[n..], version)
+      == blocks[n].entry(version) + entries_of(blocks[n + 1..], version)
+    block_is_in_order(blocks, n)
+    parse_reads_back(blocks, version, n + 1)
   }
 }
 
@@ -140,7 +157,7 @@ pub proof fn blocks_read_back(file: [u8], blocks: [DataBlock]) {
 
   claim is_table(file) and blocks_in(file) == blocks
 
-  parse_reads_back(blocks, 0)
+  parse_reads_back(blocks, version_of(file), 0)
 }
 
 // Where block n starts in the file. For `blocks.size`, it's where the last one ends.

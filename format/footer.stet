@@ -1,15 +1,21 @@
 // A file is its data blocks, then the directory, and then this footer:
 //
-//     footer = directory_offset: u64  checksum: u32  "SBTABLE1"
+//     footer = directory_offset: u64  checksum: u32  magic
 //
-// Fixed-size numbers are little-endian throughout.
+// The magic says which version the file is in. Fixed-size numbers are little-endian throughout.
 must only panic explicitly
 
 import ./checksum { ReadError, checksum_size, is_sealed, seal, unseal }
+import ./version { Version }
 
-const magic = "SBTABLE1"
+// They differ in every byte, so that damage doesn't turn one into the other.
+const first_magic = "SBTABLE1"
+const second_magic = "sbtable2"
+
 const sealed_size = 8 + checksum_size
-pub const footer_size = sealed_size + magic.size
+pub const footer_size = sealed_size + first_magic.size
+
+pub data Footer { version: Version, directory_offset: Size }
 
 // The offset that a footer gives for the directory.
 pub spec fn directory_offset_in(footer: [u8]) -> Int {
@@ -20,37 +26,52 @@ pub spec fn directory_offset_in(footer: [u8]) -> Int {
   if footer.size < 8 { 0 } else { little_endian(footer[..8]) }
 }
 
+// The version that a footer gives for its file.
+pub spec fn version_in(footer: [u8]) -> Version {
+  opaque
+
+  if footer.size == 20 and footer[12..] == "SBTABLE1".bytes { :first } else { :second }
+}
+
 // Whether these bytes are a sound footer for `offset` in the file.
 pub spec fn is_footer(footer: [u8], offset: Int) -> Bool {
   footer.size == 20
     and is_sealed(footer[..12], offset)
-    and footer[12..] == "SBTABLE1".bytes
+    and (footer[12..] == "SBTABLE1".bytes or footer[12..] == "sbtable2".bytes)
     and directory_offset_in(footer) <= offset
 }
 
 // Appends the footer, which will be at `offset` in the file.
-pub fn put_footer(edit out: List<u8>, directory_offset: Size, offset: Size) {
+pub fn put_footer(edit out: List<u8>, version: Version, directory_offset: Size, offset: Size) {
   proved require directory_offset <= offset
   claim out.size == old out.size + footer_size and out[..old out.size] == old out
   claim is_footer(out[old out.size..], offset)
   claim directory_offset_in(out[old out.size..]) == directory_offset
+  claim version_in(out[old out.size..]) == version
 
   start = out.size
   out.put_le64(u64(directory_offset))
   seal(edit out, start, offset)
-  out.extend(magic)
+  out.extend(match version {
+    :first => first_magic
+    :second => second_magic
+  })
 }
 
-// Returns where the directory starts, from the footer at `offset`.
-pub fn read_footer(footer: [u8], offset: Size) -> Size fails ReadError {
+// Reads the footer at `offset` in the file.
+pub fn read_footer(footer: [u8], offset: Size) -> Footer fails ReadError {
   require footer.size == footer_size
 
-  claim if succeeds { result <= offset }
+  claim if succeeds { result.directory_offset <= offset }
   claim succeeds == is_footer(footer, offset)
-  claim if succeeds { result == directory_offset_in(footer) }
+  claim if succeeds { result.directory_offset == directory_offset_in(footer) }
+  claim if succeeds { result.version == version_in(footer) }
 
-  if not footer.ends_with(magic) { fail :not_a_table }
+  magic = footer[sealed_size..]
+  if magic != first_magic.bytes and magic != second_magic.bytes { fail :not_a_table }
+  version: Version = if magic == first_magic.bytes { :first } else { :second }
+
   directory_offset = unseal(footer[..sealed_size], offset).load_le64(0)
   if directory_offset > u64(offset) { fail :damaged(offset) }
-  Int(directory_offset)
+  Footer { version, directory_offset: Int(directory_offset) }
 }

@@ -86,9 +86,7 @@ fn land(patches: [Patch], other: [u8], edges: [Int], path: Path) {
     first = Int(patch.first) % edges.size
     start = edges[first] + (patch.late_by else 0) % 16
     end = edges[min(first + 1 + patch.count % 4, edges.size - 1)] - (patch.early_by else 0) % 16
-    if other.slice(start, end) is some(part) {
-      io.open_to_write(path).write_at(start, part)
-    }
+    if other.slice(start, end) is some(part) { io.open_to_write(path).write_at(start, part) }
   }
 }
 

@@ -7,7 +7,8 @@ pub data StoredRecord { record: Record, shared: Int, offset: Int, is_restart: Bo
 pub data StoredBlock { separator: List<u8>, offset: Int, size: Int, records: List<StoredRecord> }
 
 pub fn decode(file: [u8]) -> List<StoredBlock> {
-  expect file.ends_with("SBTABLE1")
+  lists_checksums = file.ends_with("sbtable2")
+  expect lists_checksums or file.ends_with("SBTABLE1")
   footer_offset = file.size - 20
   directory_offset = Int(section(file, footer_offset, file.size - 8).load_le64(0))
   entries = section(file, directory_offset, footer_offset)
@@ -15,7 +16,9 @@ pub fn decode(file: [u8]) -> List<StoredBlock> {
   var blocks = List<StoredBlock>(), at = 0, offset = 0
   while at < entries.size {
     size = varint(entries, edit at)
-    separator = next_bytes(entries, varint(entries, edit at), edit at)
+    label = next_bytes(entries, varint(entries, edit at), edit at)
+    if lists_checksums { expect label[..4] == file[offset + size - 4..offset + size] }
+    separator = label[if lists_checksums { 4 } else { 0 }..]
     records = decode_block(section(file, offset, offset + size))
     blocks.push(StoredBlock { separator, offset, size, records })
     offset += size

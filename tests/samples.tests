@@ -1,5 +1,6 @@
 // Tables for tests, with few different bytes in their keys, so that keys often share a prefix.
-import sstable { Writer }
+import codec
+import sstable { Source, Table, Writer }
 import ./plain { Record }
 
 const alphabet: [u8; 4] = [0, 'a', 'b', 0xff]
@@ -35,4 +36,33 @@ pub fn Sample.file(self) -> List<u8> {
   var writer = Writer(@max_block_size(), @interval())
   for record in @records() { writer.add(record.key, record.value) }
   writer.finish()
+}
+
+// An earlier release wrote this table, in the first version of the format.
+pub fn old_cars() -> List<u8> {
+  sections = [
+    "0003016361723103010174320000000001000000c2f1b0fa",  // car, cart
+    "000601636174746c65330000000001000000ce6bebda",      // cattle
+    "18001603636174e8c38cfb",                            // the directory, with the separator "cat"
+    "2e000000000000003abe07f253425441424c4531",          // the footer
+  ]
+
+  codec.from_hex(sections.join("")) else never
+}
+
+// Expects the records of `old_cars`, by `get` and by a scan in each direction.
+pub fn check_cars<S: Source + Owned>(opened: Table<S>) {
+  records = [("car", "1"), ("cart", "2"), ("cattle", "3")]
+  var cursor = opened.cursor()
+  for (key, value) in records {
+    expect opened.get(key)?.utf8_lossy() == value
+    expect cursor.next() and cursor.key() == key.bytes and cursor.value() == value.bytes
+  }
+
+  expect not cursor.next()
+  for (key, value) in reverse records {
+    expect cursor.previous() and cursor.key() == key.bytes and cursor.value() == value.bytes
+  }
+
+  expect not cursor.previous()
 }

@@ -120,8 +120,8 @@ test "a whole file, byte for byte" {
   sections = [
     "0003016361723103010174320000000001000000c2f1b0fa",  // car, cart
     "000601636174746c65330000000001000000ce6bebda",      // cattle
-    "18001603636174e8c38cfb",                            // the directory, with the separator "cat"
-    "2e000000000000003abe07f253425441424c4531",          // the footer
+    "1804c2f1b0fa1607ce6bebda636174b5446195",            // the directory, with the separator "cat"
+    "2e00000000000000ff1d4a2373627461626c6532",          // the footer
   ]
 
   expect codec.hex(writer.finish()) == sections.join("")
