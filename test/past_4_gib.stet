@@ -2,6 +2,7 @@
 // and small, it saves only the end of the table, and leaves a hole where the rest would be.
 import crc
 import io
+import leb128
 import sstable { Table, Writer }
 
 const value_size = 1 << 20
@@ -44,6 +45,32 @@ fn write_table() -> Tail {
   tail
 }
 
+// The same table as an earlier release would have written it, with no checksums in its entries.
+fn Tail.in_first_version(self) -> Tail {
+  directory_offset = @bytes.load_le64(@bytes.size - 20)
+  blocks = @bytes[..Int(directory_offset) - @start]
+  var entries = List<u8>(), at: Int = blocks.size
+  while at < @bytes.size - 24 {
+    leb128.put(edit entries, leb128.read(@bytes, edit at) else panic("an entry has no size"))
+    label_size = leb128.read(@bytes, edit at) else panic("an entry has no label")
+    leb128.put(edit entries, label_size - 4)
+    entries.extend(@bytes[at + 4..at + Int(label_size)])
+    at += Int(label_size)
+  }
+
+  var tail = Tail { start: @start, bytes: blocks }
+  tail.add_section(entries)
+  tail.add_section(directory_offset.le_bytes())
+  tail.bytes.extend("SBTABLE1")
+  tail
+}
+
+fn Tail.add_section(edit self, contents: [u8]) {
+  checksum = crc.crc32c(u32.wrap(@size()), contents)
+  @bytes.extend(contents)
+  @bytes.put_le32(checksum)
+}
+
 fn check_table(opened: Table<io.File>) {
   for n in first_kept..record_count {
     check(opened.get(key_of(n))?.load_le64(0) == u64(n), "a key finds its value")
@@ -64,11 +91,16 @@ fn check_table(opened: Table<io.File>) {
   check(1 << 32 < whole.at_least <= whole.midpoint() <= whole.at_most, "an estimate passes 4 GiB")
 }
 
-fn main() {
-  tail = write_table()
+fn check_file(tail: Tail) {
   io.with_temp_folder(folder => {
     path: Path = "{folder}/large.sbt"
     io.open_to_write(path, durable: false).write_at(tail.start, tail.bytes)
     check_table(Table.open(io.open(path)))
   })
+}
+
+fn main() {
+  tail = write_table()
+  check_file(tail)
+  check_file(tail.in_first_version())
 }

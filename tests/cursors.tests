@@ -1,6 +1,6 @@
 import sstable { Cursor, InMemory, Source, Table, Writer }
 import ./plain { Record }
-import ./samples { Sample }
+import ./samples { Sample, in_each_version }
 import ./watched { Drive, FakeDrive, Unplugged, Watched, open_watched }
 
 with Drive = FakeDrive {}
@@ -121,7 +121,7 @@ test "a seek past a block's last key leaves the next block for the step" {
   var writer = Writer(block_size: 1)
   writer.add("apple", "1")
   writer.add("melon", "2")
-  opened = open_watched(writer.finish())
+  opened = open_watched(in_each_version(writer.finish()))
   var cursor = opened.cursor()
 
   Drive.reads.clear()
@@ -131,7 +131,14 @@ test "a seek past a block's last key leaves the next block for the step" {
 }
 
 test "any move but a step takes the record away" {
-  sample = Sample { picks: [(1, 1), (2, 2)], block_size: 99, restart_interval: 9, long_keys: false }
+  sample = Sample {
+    picks: [(1, 1), (2, 2)],
+    block_size: 99,
+    restart_interval: 9,
+    long_keys: false,
+    is_first_version: each(false, true),
+  }
+
   opened = open_watched(sample.file())
   var cursor = opened.cursor(), gap = 0
   check_move(edit cursor, :next, sample, sample.records(), edit gap)
@@ -146,7 +153,7 @@ test "one block may have restarts past 64 KiB and past 16 MiB" {
   value = List.filled(value_size, u8('v'))
   var writer = Writer(block_size: 0xffff_ffff, restart_interval: each(1, 3))
   for n in 0..count { writer.add(n.zero_pad(5), value) }
-  opened = open_watched(writer.finish())
+  opened = open_watched(in_each_version(writer.finish()))
 
   Drive.reads.clear()
   var cursor = opened.cursor()
@@ -159,7 +166,7 @@ test "one block may have restarts past 64 KiB and past 16 MiB" {
 }
 
 test "an empty table has nothing in either direction" {
-  opened = Table.open(InMemory { bytes: Writer().finish() })
+  opened = Table.open(InMemory { bytes: in_each_version(Writer().finish()) })
   var cursor = opened.cursor()
   expect not cursor.next() and not cursor.previous() and not cursor.seek("")
   cursor.seek_to_end()

@@ -4,14 +4,20 @@ import sstable { InMemory, Source, Table, Writer }
 import system { FakeDisk }
 import tasks
 import ./plain { Record }
-import ./samples { Sample }
+import ./samples { Sample, in_each_version }
 
 with Fs, Disk, FileInfo, FileControl = FakeDisk.new()
 
-// Several blocks, each with more than one restart.
+// Several blocks, each with more than one restart. The test runs once for each version.
 fn small_sample() -> Sample {
   picks = List.filled_by(24, n => (u16(n * 5), u8(n % 3)))
-  Sample { picks, block_size: 25, restart_interval: 2, long_keys: false }
+  Sample {
+    picks,
+    block_size: 25,
+    restart_interval: 2,
+    long_keys: false,
+    is_first_version: each(false, true),
+  }
 }
 
 // Reads a table in every way. Whatever it gets before a failure has to be right.
@@ -61,6 +67,33 @@ test "every flipped bit is noticed, and blamed on its own section" {
   }
 }
 
+test "any other value of any byte is noticed, and spoils only its own block" {
+  keys = ["a", "b", "c"]
+  var writer = Writer(block_size: 1)
+  for key in keys { writer.add(key, "1") }
+  file = in_each_version(writer.finish())
+
+  for at in 0..file.size {
+    for change in 1..=255 {
+      var bytes = copy file
+      bytes[at] ^= u8(change)
+      if at >= 17 * keys.size {
+        expect Table.open(InMemory { bytes }) fails
+        continue
+      }
+
+      opened = Table.open(InMemory { bytes })
+      for n, key in keys {
+        if n == at / 17 {
+          expect opened.get(key) fails :damaged(17 * n)
+        } else {
+          expect opened.get(key)?.utf8_lossy() == "1"
+        }
+      }
+    }
+  }
+}
+
 test "a table that's cut short at either end doesn't open" {
   file = small_sample().file()
   for size in 0..file.size {
@@ -73,7 +106,7 @@ test "a table that's cut just after a value that holds a table isn't taken for t
   inner = small_sample().file()
   var writer = Writer()
   writer.add("inner", inner)
-  file = writer.finish()
+  file = in_each_version(writer.finish())
   end = (file.find_bytes(inner) else never) + inner.size
   expect Table.open(InMemory { bytes: file[..end] }) fails :damaged(end - 20)
 }
@@ -81,7 +114,7 @@ test "a table that's cut just after a value that holds a table isn't taken for t
 test "two blocks that changed places are refused, and the others can still be read" {
   var writer = Writer(block_size: 1)
   for key in ["a", "b", "c"] { writer.add(key, key) }
-  file = writer.finish()
+  file = in_each_version(writer.finish())
   opened =
     Table.open(InMemory { bytes: concat([file[..17], file[34..51], file[17..34], file[51..]]) })
   expect opened.get("b") fails :damaged(17)

@@ -1,6 +1,6 @@
 import sstable { Estimate, InMemory, Table, Writer }
 import ./plain { StoredBlock }
-import ./samples { Sample }
+import ./samples { Sample, in_each_version }
 import ./watched { Drive, FakeDrive, open_watched }
 
 with Drive = FakeDrive {}
@@ -42,7 +42,7 @@ test "estimates, worked by hand" {
   // Each record fills a block of 100 bytes.
   var writer = Writer(block_size: 100)
   for key in ["a", "b", "c", "d", "e"] { writer.add(key, "v".repeat(84)) }
-  opened = Table.open(InMemory { bytes: writer.finish() })
+  opened = Table.open(InMemory { bytes: in_each_version(writer.finish()) })
 
   expect opened.bytes_between("", "z") == Estimate { at_least: 300, at_most: 500 }
   expect opened.bytes_between("bb", "dd") == Estimate { at_least: 100, at_most: 300 }

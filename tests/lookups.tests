@@ -2,7 +2,7 @@ import io
 import sstable { InMemory, Table, Writer }
 import system { FakeDisk }
 import ./plain
-import ./samples { Sample }
+import ./samples { Sample, in_each_version }
 import ./watched { Drive, FakeDrive, open_watched }
 
 with Drive = FakeDrive {}
@@ -28,7 +28,7 @@ test "opening a table reads no data block" (sample: Sample) {
 }
 
 test "a table may be empty" {
-  expect Table.open(InMemory { bytes: Writer().finish() }).get("") is none
+  expect Table.open(InMemory { bytes: in_each_version(Writer().finish()) }).get("") is none
 }
 
 test "keys and values may be far larger than a block" {
@@ -40,7 +40,7 @@ test "keys and values may be far larger than a block" {
   writer.add(long_key + [0], large_value)
   writer.add("z", "")
 
-  opened = open_watched(writer.finish())
+  opened = open_watched(in_each_version(writer.finish()))
   expect opened.get(long_key) == "first".bytes.list() and opened.get(long_key + [0]) == large_value
 
   // A small record doesn't share a block with a large one.
@@ -61,12 +61,13 @@ test "a table is saved to a file and read back"
     write(writer.finish())
   })
 
+  io.save("squares.sbt", in_each_version(io.read("squares.sbt")))
   squares = Table.open(io.open("squares.sbt"))
   expect squares.get("012")?.utf8_lossy() == "144" and squares.get("12") is none
 }
 
 test "other files aren't taken for tables" {
-  text = each("", "SBTABLE1", "This is long enough to end in a footer, but doesn't.")
+  text = each("", "SBTABLE1", "sbtable2", "This is long enough to end in a footer, but doesn't.")
   expect Table.open(InMemory { bytes: text.bytes }) fails :not_a_table
 }
 
@@ -81,7 +82,7 @@ test "a large table finds every key, and none between them" {
 
   var writer = Writer(block_size: 100, restart_interval: 4)
   for n, key in keys { writer.add(key, "{n}") }
-  opened = Table.open(InMemory { bytes: writer.finish() })
+  opened = Table.open(InMemory { bytes: in_each_version(writer.finish()) })
 
   for n, key in keys {
     expect opened.get(key)?.to_int() == n and opened.get("{key}!") is none

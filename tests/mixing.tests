@@ -114,7 +114,7 @@ test "every answer is that of the table whose directory was read, whatever lands
   before_opening: List<Patch>,
   after_opening: List<Patch>,
 ) {
-  (own, other) = (sample.file(), twin.file(sample))
+  (own, other) = (sample.written(), twin.file(sample))
   blocks = plain.decode(own)
   (directory, footer) = (blocks.sum(block => block.size), own.size - 20)
   edges = blocks.map(block => block.offset) + [directory, footer, own.size]

@@ -28,6 +28,32 @@ pub fn decode(file: [u8]) -> List<StoredBlock> {
   blocks
 }
 
+// The same table in the first version of the format, as an earlier release would have written it.
+pub fn in_first_version(file: [u8]) -> List<u8> {
+  blocks = decode(file)
+  var entries = List<u8>()
+  for block in blocks {
+    entries += varint_of(block.size) + varint_of(block.separator.size) + block.separator
+  }
+
+  directory_offset = blocks.sum(block => block.size)
+  var rewritten = copy file[..directory_offset]
+  add_section(edit rewritten, entries)
+  add_section(edit rewritten, u64(directory_offset).le_bytes())
+  rewritten.extend("SBTABLE1")
+  rewritten
+}
+
+pub fn add_section(edit file: List<u8>, contents: [u8]) {
+  checksum = crc.crc32c(u32(file.size), contents)
+  file.extend(contents)
+  file.put_le32(checksum)
+}
+
+fn varint_of(n: Int) -> List<u8> {
+  if n < 128 { [u8(n)] } else { [u8(n % 128 + 128)] + varint_of(n / 128) }
+}
+
 fn decode_block(block: [u8]) -> List<StoredRecord> {
   restart_count = Int(block.load_le32(block.size - 4))
   records_end = block.size - 4 - 4 * restart_count

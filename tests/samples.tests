@@ -6,7 +6,13 @@ import ./plain { Record }
 const alphabet: [u8; 4] = [0, 'a', 'b', 0xff]
 
 // A record's number picks its key, and its byte is the size of its value.
-pub data Sample { picks: List<(u16, u8)>, block_size: u8, restart_interval: u8, long_keys: Bool }
+pub data Sample {
+  picks: List<(u16, u8)>,
+  block_size: u8,
+  restart_interval: u8,
+  long_keys: Bool,
+  is_first_version: Bool,
+}
 
 // Each number gives a different key, and small numbers give short ones.
 pub fn Sample.key(self, number: u16) -> List<u8> {
@@ -32,11 +38,21 @@ pub fn Sample.records(self) -> List<Record> {
 pub fn Sample.max_block_size(self) -> Int { 3 * Int(@block_size) + 1 }
 pub fn Sample.interval(self) -> Int { Int(@restart_interval) + 1 }
 
-pub fn Sample.file(self) -> List<u8> {
+// What a writer makes of it today, whatever `is_first_version` says.
+pub fn Sample.written(self) -> List<u8> {
   var writer = Writer(@max_block_size(), @interval())
   for record in @records() { writer.add(record.key, record.value) }
   writer.finish()
 }
+
+pub fn Sample.file(self) -> List<u8> { in_version(@written(), @is_first_version) }
+
+pub fn in_version(take file: List<u8>, is_first_version: Bool) -> List<u8> {
+  if is_first_version { plain.in_first_version(file) } else { file }
+}
+
+// Runs the test once for each version of a table.
+pub fn in_each_version(take file: List<u8>) -> List<u8> { in_version(file, each(false, true)) }
 
 // An earlier release wrote this table, in the first version of the format.
 pub fn old_cars() -> List<u8> {

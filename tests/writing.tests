@@ -5,12 +5,12 @@ import ./samples { Sample }
 
 test "a file holds the records that were added" (sample: Sample) {
   records =
-    plain.decode(sample.file()).flat_map(block => block.records.map(stored => stored.record))
+    plain.decode(sample.written()).flat_map(block => block.records.map(stored => stored.record))
   expect records == sample.records()
 }
 
 test "each separator separates, and no shorter one would" (sample: Sample) {
-  blocks = plain.decode(sample.file())
+  blocks = plain.decode(sample.written())
   for n in 1..blocks.size {
     separator = blocks[n].separator
     left = blocks[..n].flat_map(block => block.records.map(stored => stored.record.key))
@@ -23,7 +23,7 @@ test "each separator separates, and no shorter one would" (sample: Sample) {
 }
 
 test "a key leaves out all that it shares, except at a restart" (sample: Sample) {
-  for block in plain.decode(sample.file()) {
+  for block in plain.decode(sample.written()) {
     expect block.size <= sample.max_block_size() or block.records.size == 1
     for n, stored in block.records {
       expect stored.is_restart == (n % sample.interval() == 0)
@@ -53,14 +53,14 @@ test "draining gives the same bytes, even if a write fails" (sample: Sample, ref
     }) catch _ {}
   }
 
-  expect file + writer.finish() == sample.file()
+  expect file + writer.finish() == sample.written()
 }
 
 data Full {}
 
 test "draining hands over each block as soon as the next one begins" (sample: Sample) {
   var writer = Writer(sample.max_block_size(), sample.interval()), handed_over = 0
-  for block in plain.decode(sample.file()) {
+  for block in plain.decode(sample.written()) {
     for stored in block.records {
       writer.add(stored.record.key, stored.record.value)
       writer.drain(bytes => {
@@ -72,7 +72,7 @@ test "draining hands over each block as soon as the next one begins" (sample: Sa
     }
   }
 
-  expect handed_over + writer.finish().size == sample.file().size
+  expect handed_over + writer.finish().size == sample.written().size
 }
 
 test "bytes that couldn't be written are offered again" {
