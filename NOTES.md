@@ -1,17 +1,7 @@
 # Notes
 
 ## Open questions about the spec
-- **Should a reader limit the memory that a file can ask for?** Today a directory or a block is
-  read whole, at any size that fits in the file. So a forged footer on a huge sparse file can use up
-  the memory. The alternative is a limit that the caller gives to `Table.open`.
-- **Is a seek and the step after it one lookup?** I took each call as one. A shortest separator
-  doesn't say where the block on its left ends, so the first record after a *missing* key can be in
-  the next block. A cursor therefore rests between two records. A seek reads at most one block, and
-  so does each step. Finding a key and reading its value takes one block in all.
-- **May a key be written twice?** No. If a block ended between two equal keys, no separator could
-  sort after the left one and no later than the right one.
-- **Which bytes are "between two keys"?** The file's own, after trimming, and not the sizes of the
-  keys and values that were written.
+None.
 
 ## Rules that must always hold
 1. I read back exactly what I wrote: each key finds its value, and no other key finds anything.
@@ -28,10 +18,17 @@
 8. A table that I wrote with an earlier version still reads, whatever its size.
 9. If I drain after each `add`, the writer keeps no finished block in memory.
 10. A scan in either direction takes time in proportion to the file's bytes, whatever my keys are.
+11. With a limit, no directory or block larger than it is ever read or given room.
 
 ## Other rules that a user would notice
 - Keys sort byte by byte, and a prefix sorts before a longer key. A key, a value and a whole table
   may each be empty.
+- A repeated key is refused, like one that's out of order.
+- Each call is one lookup, so a seek for a missing key and the step after it may read a block each.
+  Finding a key and reading its value takes one block in all.
+- Estimates count the file's own bytes, after trimming.
+- With a limit, opening reports the first of these: a bad footer, a directory that's too large, a
+  damaged directory, and the first block that's too large.
 - Keys and values have no size limit. A block is never larger than `block_size`, unless it holds a
   single record that doesn't fit in one.
 - Opening a table reads no data block, so damage in one is only reported when it's read. The other
