@@ -4,7 +4,7 @@ import ./format/block { Block }
 import ./format/block_layout { is_block }
 import ./format/checksum { is_sealed }
 import ./format/directory { Directory }
-import ./format/file_layout { DataBlock, records_before }
+import ./format/file_layout { DataBlock, is_within, records_before }
 import ./format/file_order {
   block_is_there, one_block_decides, position_is_in_block, position_of, table_is_sound,
 }
@@ -12,7 +12,8 @@ import ./format/footer { Footer, footer_size, read_footer }
 import ./format/record { value_is_at_gap, value_of }
 
 // Why a table's bytes were refused: `:not_a_table` if they don't end as a table does, as when one
-// was cut short, or `:damaged(offset)` with the start of the section that's wrong.
+// was cut short, `:damaged(offset)` with the start of the section that's wrong, or
+// `:too_large(offset)` with the start of one that's over the limit that `Table.open` was given.
 pub type ReadError = checksum.ReadError
 
 // An open table. It holds only the directory in memory, and reading it never changes it.
@@ -34,9 +35,19 @@ internal spec fn Table.separator(self, block: Int) -> [u8] {
 }
 
 // Reads the footer and the directory. A damaged data block is only noticed when it's read.
-pub fn Table.open(take source: S) -> Table<S> fails ReadError | S.Failure {
+//
+// `limit` is the most bytes that the directory and each data block may have in the file, checksum
+// included. Give one for a file that you don't trust, since each of those is read whole. README.md
+// says how much memory it allows.
+pub fn Table.open(take source: S, limit: Size? = none) -> Table<S> fails ReadError | S.Failure {
   spec file = (old source).known_bytes() else []
-  claim if is_table(file) { succeeds and result.is_sound() and result.file() == file }
+  claim if is_table(file) {
+    if is_within(file, limit) {
+      succeeds and result.is_sound() and result.file() == file
+    } else {
+      fails ReadError.too_large(_)
+    }
+  }
 
   size = source.size()
   footer_offset = Size.of(size - footer_size) else fail ReadError.not_a_table
@@ -44,11 +55,17 @@ pub fn Table.open(take source: S) -> Table<S> fails ReadError | S.Failure {
   var section = List<u8>()
   read_section(source, footer_offset, size, edit section)
   Footer { version, directory_offset } = read_footer(section, footer_offset)
-  read_section(source, directory_offset, footer_offset, edit section)
-  Table {
-    source,
-    directory: Directory.decode(section, directory_offset, version, proof_only(blocks_in(file))),
+  if limit is some(most) and footer_offset - directory_offset > most {
+    fail ReadError.too_large(directory_offset)
   }
+
+  read_section(source, directory_offset, footer_offset, edit section)
+  directory = Directory.decode(section, directory_offset, version, proof_only(blocks_in(file)))
+  if limit is some(most) and directory.first_block_over(most) is some(number) {
+    fail ReadError.too_large(directory.offset(number))
+  }
+
+  Table { source, directory }
 }
 
 // Returns a key's value, or none if the table doesn't have the key. It reads at most one block.

@@ -172,6 +172,15 @@ pub fn Directory.size_of_blocks(self, first: Size, end: Size) -> Size {
   if first < end { @offsets[end] - @offsets[first] } else { 0 }
 }
 
+// Returns the first block that has more than `limit` bytes.
+pub fn Directory.first_block_over(self, limit: Size) -> Size? {
+  for block in 0..@block_count() {
+    if @size_of_blocks(block, block + 1) > limit { return block }
+  }
+
+  none
+}
+
 pub fn Directory.separator(self, block: Size) -> [u8] {
   require block < @block_count()
 

@@ -104,6 +104,14 @@ pub spec fn is_table(file: [u8]) -> Bool {
 
 pub spec fn records_in(file: [u8]) -> [Record] { all_records(blocks_in(file)) }
 
+// Whether its directory and each of its blocks have at most `limit` bytes, if there's a limit.
+pub spec fn is_within(file: [u8], limit: Size?) -> Bool {
+  most = limit else return true
+  blocks = blocks_in(file)
+  file.size - 20 - sections_of(blocks).size <= most
+    and every block in blocks { block.section.size <= most }
+}
+
 // Cuts `sections` into blocks, until the directory's entries end or stop making sense.
 spec fn parse(entries: [u8], sections: [u8], version: Version) -> [DataBlock] {
   opaque

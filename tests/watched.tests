@@ -32,6 +32,6 @@ pub Watched is Source {
   }
 }
 
-pub fn open_watched(take bytes: List<u8>) -> Table<Watched> {
-  Table.open(Watched { inner: InMemory { bytes } })
+pub fn open_watched(take bytes: List<u8>, limit: Size? = none) -> Table<Watched> {
+  Table.open(Watched { inner: InMemory { bytes } }, limit)
 }
