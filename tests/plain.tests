@@ -58,7 +58,7 @@ fn decode_block(block: [u8]) -> List<StoredRecord> {
   restart_count = Int(block.load_le32(block.size - 4))
   records_end = block.size - 4 - 4 * restart_count
   expect records_end > 0
-  restarts = List.filled_by(restart_count, n => Int(block.load_le32(records_end + 4 * n)))
+  restarts = Set.of(List.filled_by(restart_count, n => Int(block.load_le32(records_end + 4 * n))))
 
   var records = List<StoredRecord>(), at = 0, key = List<u8>()
   while at < records_end {
