@@ -2,7 +2,7 @@ part of sstable
 
 import ./format/block { Block }
 import ./format/block_layout { is_block }
-import ./format/checksum { is_sealed }
+import ./format/checksum { checksum_size, is_sealed }
 import ./format/directory { Directory }
 import ./format/file_layout { DataBlock, is_within, records_before }
 import ./format/file_order {
@@ -109,9 +109,13 @@ fn Table.read_block(self, number: Size, edit section: List<u8>) {
   }
 
   proof if @is_sound() { block_is_there(@file(), number) }
-  offset = @directory.offset(number)
+
+  // These are fetched together, so that their cache misses overlap.
+  (offset, listed) = (@directory.offset(number), @directory.checksum(number))
   read_section(@source, offset, @directory.offset(number + 1), edit section)
-  if not @directory.accepts(number, section) { fail ReadError.damaged(offset) }
+  if listed is not none and section.le32(section.size - checksum_size) != listed {
+    fail ReadError.damaged(offset)
+  }
 }
 
 // Bounds on a number of bytes.

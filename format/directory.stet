@@ -187,12 +187,11 @@ pub fn Directory.separator(self, block: Size) -> [u8] {
   @separators[@bounds[block]..@bounds[block + 1]]
 }
 
-// Whether a section ends with the checksum that's listed for a block. The first version lists none,
-// and so has to take any section.
-pub fn Directory.accepts(self, block: Size, section: [u8]) -> Bool {
+// The checksum that a block was written with, or none in the first version.
+pub fn Directory.checksum(self, block: Size) -> u32? {
   require block < @block_count()
 
-  @version == :first or section.le32(section.size - checksum_size) == @checksums[block]
+  if @version == :first { none } else { @checksums[block] }
 }
 
 // Returns the only block that can hold `key`, or none if there are no blocks.
