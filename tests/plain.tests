@@ -50,7 +50,7 @@ pub fn add_section(edit file: List<u8>, contents: [u8]) {
   file.put_le32(checksum)
 }
 
-fn varint_of(n: Int) -> List<u8> {
+pub fn varint_of(n: Int) -> List<u8> {
   if n < 128 { [u8(n)] } else { [u8(n % 128 + 128)] + varint_of(n / 128) }
 }
 

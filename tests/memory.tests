@@ -1,0 +1,54 @@
+// Guards README.md's limits on memory, with the forged tables that take the most for their size.
+// A list that doubles has room for up to twice its items, and three times while it moves. These
+// tests count all that's asked for, even if it's freed, which is up to four times.
+import sim
+import sstable { InMemory, Table, Writer }
+import ./plain { add_section, varint_of }
+import ./samples { in_each_version }
+
+// A table of one block, and then `empty_count` more that have no bytes at all.
+fn forged(block: [u8], empty_count: Int) -> List<u8> {
+  (listed_size, magic) = each((0, "SBTABLE1"), (4, "sbtable2"))
+  var file = List<u8>()
+  add_section(edit file, block)
+  (size, checksum) = (file.size, file.last_items(listed_size).list())
+
+  var entries = varint_of(size) + varint_of(listed_size) + checksum
+  for n in 0..empty_count { entries += [0, u8(listed_size + 1)] + checksum + [u8(n)] }
+  add_section(edit file, entries)
+  add_section(edit file, u64(size).le_bytes())
+  file.extend(magic)
+  file
+}
+
+// An entry of 3 bytes takes an offset, a bound and a byte of separator, in lists that double, and
+// a rank. With the section itself, that's 45 bytes held, and 79 asked for.
+test "opening takes memory in proportion to the limit, however many blocks are listed" {
+  var file = forged([], each(127, 128, 255, 256))
+  limit = file.size - 4 - 20
+  asked = sim.bytes_allocated(() => { _ = Table.open(InMemory { bytes: file.take() }, limit) })
+  expect asked <= 27 * limit
+}
+
+// A record of 3 bytes takes a step of 48, in a list that doubles. With the block itself, that's
+// 147 bytes held, and 195 asked for. README.md's figure adds twice the limit for each of a cursor's
+// five lists of bytes to the steps, since other blocks may have grown them.
+test "a step back takes memory in proportion to the limit, however many records a block has" {
+  count = each(4096, 4097, 65_537)
+  limit = 3 * count + 12
+  block = List.filled(3 * count + 4, u8(0)) + [1, 0, 0, 0]
+  opened = Table.open(InMemory { bytes: forged(block, 0) }, limit)
+
+  var cursor = opened.cursor(), steps = 0
+  cursor.seek_to_end()
+  asked = sim.bytes_allocated(() => while cursor.previous() { steps += 1 })
+  expect steps == count and asked <= 65 * limit
+}
+
+test "a get takes just its block and its value" {
+  var writer = Writer()
+  writer.add("", List.filled(100_000, u8(0)))
+  limit = 100_017
+  opened = Table.open(InMemory { bytes: in_each_version(writer.finish()) }, limit)
+  expect sim.bytes_allocated(() => { _ = opened.get("") }) <= 2 * limit
+}
