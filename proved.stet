@@ -1,6 +1,8 @@
 // The package's rules, as claims about whole runs of its real functions. The package's users can't
 // import this file.
 import io
+import ./format/block { Block }
+import ./format/checksum { checksum_in }
 import ./format/file_layout { blocks_in, is_table, records_before, records_in, version_of }
 import ./format/file_order
 import ./format/record { Record, is_sorted }
@@ -65,6 +67,13 @@ pub fn write_and_open(plan: Plan) -> Table<InMemory> fails OutOfOrder | ReadErro
   claim succeeds == is_sorted(as_records(plan.pairs))
   claim if succeeds {
     result.is_sound() and result.records() == as_records(plan.pairs)
+  }
+
+  // The reader knows the checksum that each block was written with.
+  claim if succeeds and plan.version == :second {
+    every n in 0..result.blocks().size {
+      result.checksum(n) is some(listed) and listed == checksum_in(result.blocks()[n].section)
+    }
   }
 
   Table.open(InMemory { bytes: write_file(plan) })
@@ -150,11 +159,11 @@ pub type Call =
   | record
 
 // No bytes and no order of calls can make a reader panic or loop forever.
-pub fn read_memory(bytes: List<u8>, calls: [Call]) {
+pub fn read_memory(bytes: List<u8>, limit: Size?, calls: [Call]) {
   claim never panics
   claim terminates
 
-  opened = Table.open(InMemory { bytes })
+  opened = Table.open(InMemory { bytes }, limit)
   var cursor = opened.cursor()
   for call in calls {
     // A caller may carry on after a failure.
@@ -163,10 +172,10 @@ pub fn read_memory(bytes: List<u8>, calls: [Call]) {
 }
 
 // Nor can any file, even one that changes or fails to be read, make it panic.
-pub fn read_file(take file: io.File, calls: [Call]) {
+pub fn read_file(take file: io.File, limit: Size?, calls: [Call]) {
   claim never panics
 
-  opened = Table.open(file)
+  opened = Table.open(file, limit)
   var cursor = opened.cursor()
   for call in calls {
     make_call(opened, edit cursor, call) catch _ {}
@@ -184,7 +193,29 @@ pub fn call_on_file(opened: Table<io.File>, edit cursor: Cursor<io.File>, call: 
 
   claim never uses files except [io.File.read_at]
 
+  // Records only come from a block that the directory vouches for, whatever the file now holds.
+  claim before Block.load(_, section, at) {
+    opened.vouches_for(section, at) or (old cursor).table().vouches_for(section, at)
+  }
+
   make_call(opened, edit cursor, call)
+}
+
+// With a limit, nothing larger is ever read or given room, apart from the footer.
+pub fn read_file_within(take file: io.File, limit: Size, calls: [Call]) {
+  claim before io.File.read_at(_, _, into) {
+    into.size <= limit or (into.size == 20 and io.File.read_at never called)
+  }
+
+  claim before sstable.read_section(_, start, end, _) { end - start <= max(limit, 20) }
+
+  opened = Table.open(file, limit)
+  var cursor = opened.cursor()
+  for call in calls {
+    invariant identical(cursor.table(), opened)
+
+    make_call(opened, edit cursor, call) catch _ {}
+  }
 }
 
 fn make_call<S: Source + Owned>(opened: Table<S>, edit cursor: Cursor<S>, call: Call) {

@@ -2,7 +2,7 @@ part of sstable
 
 import ./format/block { Block }
 import ./format/block_layout { is_block }
-import ./format/checksum { checksum_size, is_sealed }
+import ./format/checksum { checksum_in, checksum_size, is_sealed }
 import ./format/directory { Directory }
 import ./format/file_layout { DataBlock, is_within, records_before }
 import ./format/file_order {
@@ -34,6 +34,11 @@ internal spec fn Table.separator(self, block: Int) -> [u8] {
   if 0 <= block < @directory.block_count() { @directory.separator(block) } else { [] }
 }
 
+// The checksum that its directory has for a block, if it has one.
+internal spec fn Table.checksum(self, block: Int) -> u32? {
+  if 0 <= block < @directory.block_count() { @directory.checksum(block) } else { none }
+}
+
 // Reads the footer and the directory. A damaged data block is only noticed when it's read.
 //
 // `limit` is the most bytes that the directory and each data block may have in the file, checksum
@@ -49,6 +54,12 @@ pub fn Table.open(take source: S, limit: Size? = none) -> Table<S> fails ReadErr
     }
   }
 
+  claim if succeeds and limit is some(most) {
+    every n in 0..result.directory.block_count() {
+      result.directory.size_of_blocks(n, n + 1) <= most
+    }
+  }
+
   size = source.size()
   footer_offset = Size.of(size - footer_size) else fail ReadError.not_a_table
 
@@ -61,6 +72,15 @@ pub fn Table.open(take source: S, limit: Size? = none) -> Table<S> fails ReadErr
 
   read_section(source, directory_offset, footer_offset, edit section)
   directory = Directory.decode(section, directory_offset, version, proof_only(blocks_in(file)))
+  proof if is_table(file) {
+    blocks = blocks_in(file)
+    prove every n in 0..blocks.size {
+      directory.size_of_blocks(n, n + 1) == blocks[n].section.size
+    } by {
+      file_layout.section_is_in_place(blocks, n)
+    }
+  }
+
   if limit is some(most) and directory.first_block_over(most) is some(number) {
     fail ReadError.too_large(directory.offset(number))
   }
@@ -96,11 +116,20 @@ internal spec fn Table.is_block(self, at: Int, size: Int) -> Bool {
   }
 }
 
+// Whether the directory has a block at this offset, and any checksum for it is the section's.
+internal spec fn Table.vouches_for(self, section: [u8], at: Int) -> Bool {
+  any n in 0..@directory.block_count() {
+    at == @directory.offset(n)
+      and if @checksum(n) is some(listed) { listed == checksum_in(section) }
+  }
+}
+
 // Reads a block, and refuses one whose checksum isn't the directory's. Loading it then checks that
 // its bytes match that checksum.
 fn Table.read_block(self, number: Size, edit section: List<u8>) {
   require number < @directory.block_count()
 
+  claim if succeeds { @vouches_for(section, @directory.offset(number)) }
   claim if @is_sound() {
     succeeds
       and section == @blocks()[number].section

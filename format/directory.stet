@@ -174,6 +174,12 @@ pub fn Directory.size_of_blocks(self, first: Size, end: Size) -> Size {
 
 // Returns the first block that has more than `limit` bytes.
 pub fn Directory.first_block_over(self, limit: Size) -> Size? {
+  claim if result is some(block) {
+    block < @block_count() and @size_of_blocks(block, block + 1) > limit
+  }
+
+  claim every n in 0..(result else @block_count()) { @size_of_blocks(n, n + 1) <= limit }
+
   for block in 0..@block_count() {
     if @size_of_blocks(block, block + 1) > limit { return block }
   }
