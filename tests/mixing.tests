@@ -3,7 +3,7 @@ import io
 import sstable { InMemory, Table, Writer }
 import system { FakeDisk }
 import ./plain
-import ./samples { Sample }
+import ./samples { Sample, in_version }
 
 with Fs, Disk, FileInfo, FileControl = FakeDisk.new()
 
@@ -64,8 +64,14 @@ test "a table that's overwritten once it's open is damaged, until it's opened ag
   expect Table.open(io.open("t.sbt")).get("c")?.utf8_lossy() == "2"
 }
 
+test "a footer of the first version doesn't turn the check off" {
+  file = three_keys("1")
+  bytes = concat([three_keys("2")[..51], file[51..file.size - 8], "SBTABLE1"])
+  expect Table.open(InMemory { bytes }) fails :damaged(51)
+}
+
 // How another table differs from a sample. It has the same shape, so that their blocks line up.
-data Twin { has_other_keys: Bool, value_change: u8 }
+data Twin { has_other_keys: Bool, value_change: u8, is_first_version: Bool }
 
 fn Twin.file(self, sample: Sample) -> List<u8> {
   var writer = Writer(sample.max_block_size(), sample.interval())
@@ -74,7 +80,7 @@ fn Twin.file(self, sample: Sample) -> List<u8> {
     writer.add(key, record.value.map(byte => byte ^ @value_change))
   }
 
-  writer.finish()
+  in_version(writer.finish(), @is_first_version)
 }
 
 // The bytes from one section's start to another's, less a few at either end.
@@ -86,7 +92,9 @@ fn land(patches: [Patch], other: [u8], edges: [Int], path: Path) {
     first = Int(patch.first) % edges.size
     start = edges[first] + (patch.late_by else 0) % 16
     end = edges[min(first + 1 + patch.count % 4, edges.size - 1)] - (patch.early_by else 0) % 16
-    if other.slice(start, end) is some(part) { io.open_to_write(path).write_at(start, part) }
+    if other.slice(start, min(end, other.size)) is some(part) {
+      io.open_to_write(path).write_at(start, part)
+    }
   }
 }
 
