@@ -212,8 +212,6 @@ pub fn read_file_within(take file: io.File, limit: Size, calls: [Call]) {
   opened = Table.open(file, limit)
   var cursor = opened.cursor()
   for call in calls {
-    invariant identical(cursor.table(), opened)
-
     make_call(opened, edit cursor, call) catch _ {}
   }
 }

@@ -161,7 +161,6 @@ proof fn parse_reads_back(stored: [Stored], n: Int) {
 
   bytes = bytes_of(stored[n..])
   if n < stored.size {
-    prove stored[n..] == [stored[n]] + stored[n + 1..]
     prove bytes == stored[n].bytes() + bytes_of(stored[n + 1..])
     header_reads_back(stored[n], bytes)
 
@@ -236,7 +235,6 @@ pub proof fn gap_is_known(section: [u8], n: Int) {
   stored = stored_in(section)
 
   last_start_is_found(stored, n, stored.size)
-  if n > 0 { starts_rise(stored, 0, n) }
 }
 
 // A record's key is built on the one before it, and sorts after that.

@@ -144,7 +144,6 @@ pub fn Directory.decode(
   }
 
   proof if is_theirs and offsets.size - 1 < blocks.size {
-    file_layout.section_is_in_place(blocks, offsets.size - 1)
     file_layout.entry_reads_back(blocks, version, offsets.size - 1)
   }
 

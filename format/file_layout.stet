@@ -150,7 +150,6 @@ proof fn parse_reads_back(blocks: [DataBlock], version: Version, n: Int) {
 
   claim parse(entries_of(blocks[n..], version), sections_of(blocks[n..]), version) == blocks[n..]
 
-  unfold parse(entries_of(blocks[n..], version), sections_of(blocks[n..]), version)
   if n < blocks.size {
     prove blocks[n..] == [blocks[n]] + blocks[n + 1..]
     prove entries_of(blocks[n..], version)
@@ -198,8 +197,6 @@ pub proof fn section_is_in_place(blocks: [DataBlock], n: Int) {
   claim offset_of(blocks, n + 1) == offset_of(blocks, n) + blocks[n].section.size
   claim offset_of(blocks, n + 1) <= sections_of(blocks).size
   claim sections_of(blocks)[offset_of(blocks, n)..offset_of(blocks, n + 1)] == blocks[n].section
-
-  prove blocks == blocks[..n + 1] + blocks[n + 1..]
 }
 
 pub proof fn records_are_in_place(blocks: [DataBlock], n: Int) {

@@ -127,6 +127,7 @@ pub proof fn position_is_in_block(blocks: [DataBlock], key: [u8], n: Int, from_b
     block_is_before_key(blocks, from_block, n, key)
     position_is_in_block(blocks, key, n, from_block + 1)
   } else if records.find_where(record => not record.key.less(key)) is some(found) {
+    // A record starts inside its block.
     block_layout.gap_is_known(blocks[n].section, found)
   } else {
     unfold position_of(blocks, key, n + 1)
