@@ -4,8 +4,10 @@
 None.
 
 ## Rules that must always hold
-1. I read back exactly what I wrote: each key finds its value, and no other key finds anything.
-2. A lookup reads at most one data block.
+1. I read back exactly what I wrote: each key finds its value, and no other key finds anything,
+   nor does one that I deleted. An empty value is still a value.
+2. A lookup reads at most one data block from each table, and nothing from a stack's tables that
+   are older than the one that decides.
 3. Each separator sorts after everything to its left and no later than anything to its right, and
    no shorter one would do.
 4. Stepping backward gives the forward records in reverse, wherever I seek or turn around.
@@ -13,12 +15,22 @@ None.
    the table whose directory was read, even if parts of another table land in its file, before it's
    opened or after. A forged table may give any records, and one in the first version of the format
    can't tell another table's block from its own.
-6. A key that's out of order is refused, and leaves my table as it was.
+6. A key that's out of order is refused, even in a deletion, and leaves my table as it was.
 7. The bytes between two keys are always within the bounds that the estimate gives.
 8. A table that I wrote with an earlier version still reads, whatever its size.
-9. If I drain after each `add`, the writer keeps no finished block in memory.
-10. A scan in either direction takes time in proportion to the file's bytes, whatever my keys are.
+9. If I drain after each `add` or `delete`, the writer keeps no finished block in memory.
+10. A scan of a table in either direction takes time in proportion to the file's bytes, whatever my
+    keys are. A scan of a stack reads each block at most once, and its time for each stored record
+    grows only with the keys' length and the logarithm of the number of tables.
 11. With a limit, no directory or block larger than it is ever read or given room.
+12. A table with no deletion has the bytes that the release before deletions wrote. Earlier releases
+    refuse to open one that has a deletion.
+13. A stack never gives me a value that a newer table replaced or deleted, whatever fails.
+14. Stepping backward through a stack gives its forward records in reverse, wherever I seek or turn
+    around.
+15. Putting a compaction's tables in place of the neighboring tables that it read changes no key's
+    answer, provided that I keep deletions while older tables remain.
+16. A compaction never finishes a table that lacks one of its records, whatever fails.
 
 ## Other rules that a user would notice
 - Keys sort byte by byte, and a prefix sorts before a longer key. A key, a value and a whole table
@@ -33,7 +45,7 @@ None.
   single record that doesn't fit in one.
 - Opening a table reads no data block, so damage in one is only reported when it's read. The other
   blocks can still be used.
-- A table whose end is missing is `:not_a_table`, or `:damaged` if what's left ends in either
+- A table whose end is missing is `:not_a_table`, or `:damaged` if what's left ends in any
   version's magic, as a value may. One that shrinks while it's open is `:damaged`.
 - A cursor keeps the last block that it read, and doesn't read that one again while it stays there.
   `get` keeps nothing.
@@ -42,3 +54,15 @@ None.
 - If `drain`'s `write` fails, the same bytes are offered again by the next `drain` or `finish`. A
   caller whose write may have been partly done has to undo that part, or start the file again.
 - The estimate for a range whose `high` isn't after its `low` is 0.
+- A deletion of a key that no table has is a record like any other. It counts in estimates, and a
+  compaction keeps it while older tables remain.
+- The same table may be in a stack more than once.
+- A seek in a stack reads nothing from the tables that are older than the one that decides its key.
+  The step after it needs every table, so it may read, and fail, even if the seek found its key.
+- A stack's cursor seeks in each table when it turns around, or steps after a seek that failed. So
+  it may then read a block again.
+- A compaction's target counts only data blocks, and never cuts one short. A target of 0 is like 1.
+- A compaction reads the next table's first record before it finishes a table, so a failure to read
+  that record leaves the table unfinished.
+- A compaction that meets a table's keys out of order, as a forged table's may be, fails with
+  `:damaged` for that table.
