@@ -11,6 +11,7 @@ type Place = start | end | in_block(Size)
 //
 // A cursor rests between two records, or at one end. `next` and `previous` step over a record, and
 // `key` and `value` then give that record. So a step back after a step forward gives the same one.
+// A deletion is a record too, with an empty value.
 //
 // Each call reads at most one block, and none if it needs the one that the cursor read last. If a
 // read fails, or a block's checksum doesn't match, the cursor stays where it was.
@@ -51,12 +52,13 @@ internal spec fn Cursor.gap(self) -> Int {
   }
 }
 
-// Whether `key` and `value` give the table's record n.
+// Whether `key`, `value` and `is_deletion` give the table's record n.
 internal spec fn Cursor.is_holding(self, n: Int) -> Bool {
   @has_record
     and @of_table.records().get(n) is some(held)
     and @key() == held.key
     and @value() == held.value
+    and @is_deletion() == held.is_deletion
 }
 
 // Returns a cursor before the first record. A table can have any number of them.
@@ -79,6 +81,13 @@ pub fn Cursor.value(self) -> [u8] {
   require @has_record
 
   @records.value()
+}
+
+// Whether the record that the cursor has just stepped over is a deletion.
+pub fn Cursor.is_deletion(self) -> Bool {
+  require @has_record
+
+  @records.is_deletion()
 }
 
 // Steps over the record after the cursor, or returns false if there's none.

@@ -11,7 +11,8 @@ import ./sstable {
   BlockSize, Cursor, InMemory, OutOfOrder, ReadError, RestartInterval, Source, Table, Writer,
 }
 
-pub data Pair { key: List<u8>, value: List<u8> }
+// A key and its value, or none for its deletion.
+pub data Pair { key: List<u8>, value: List<u8>? }
 
 // Any way to write a table: its version, its records, its settings, and which records are followed
 // by a drain whose write fails, or by one that works.
@@ -27,7 +28,16 @@ pub data Plan {
 data DiskFull {}
 
 spec fn as_records(pairs: [Pair]) -> [Record] {
-  pairs.map(pair => Record { key: pair.key, value: pair.value })
+  pairs.map(pair => Record {
+    key: pair.key,
+    value: pair.value else [],
+    is_deletion: pair.value is none,
+  })
+}
+
+// The version of a table that was begun in `version`, and has these records.
+spec fn version_with(version: Version, pairs: [Pair]) -> Version {
+  if version == :second and pairs.any(pair => pair.value is none) { :third } else { version }
 }
 
 // Any records that are in order are taken, and make a table of just those records.
@@ -42,16 +52,16 @@ pub fn write_file(plan: Plan) -> List<u8> fails OutOfOrder {
     every block in blocks_in(result) { block.fits(plan.block_size) }
   }
 
-  claim if succeeds { version_of(result) == plan.version }
+  claim if succeeds { version_of(result) == version_with(plan.version, plan.pairs) }
 
   var writer = Writer.of_version(plan.version, plan.block_size, plan.restart_interval)
   var file = List<u8>()
   for n, pair in plan.pairs {
     invariant writer.records() == as_records(plan.pairs[..n]) and is_sorted(writer.records())
     invariant writer.handed_over() == file and writer.block_size() == plan.block_size
-    invariant writer.version() == plan.version
+    invariant writer.version() == version_with(plan.version, plan.pairs[..n])
 
-    writer.add(pair.key, pair.value)
+    if pair.value is some(value) { writer.add(pair.key, value) } else { writer.delete(pair.key) }
     if plan.failed_drains.has(n) {
       writer.drain(_ => fail DiskFull {}) catch _ {}
     }
@@ -70,7 +80,7 @@ pub fn write_and_open(plan: Plan) -> Table<InMemory> fails OutOfOrder | ReadErro
   }
 
   // The reader knows the checksum that each block was written with.
-  claim if succeeds and plan.version == :second {
+  claim if succeeds and plan.version != :first {
     every n in 0..result.blocks().size {
       result.checksum(n) is some(listed) and listed == checksum_in(result.blocks()[n].section)
     }
@@ -79,7 +89,7 @@ pub fn write_and_open(plan: Plan) -> Table<InMemory> fails OutOfOrder | ReadErro
   Table.open(InMemory { bytes: write_file(plan) })
 }
 
-// Each key finds its value, and no other key finds anything.
+// Each key finds its value, or none if it was deleted, and no other key finds anything.
 pub fn look_up(plan: Plan, key: [u8]) -> List<u8>? fails OutOfOrder | ReadError {
   claim succeeds == is_sorted(as_records(plan.pairs))
   claim if succeeds {
@@ -105,17 +115,23 @@ pub fn scan(plan: Plan) -> (List<Pair>, List<Pair>) fails OutOfOrder | ReadError
   while cursor.next() {
     invariant cursor.gap() == forward.size and forward.is_prefix_of(plan.pairs)
 
-    forward.push(Pair { key: cursor.key(), value: cursor.value() })
+    forward.push(pair_at(cursor))
   }
 
   while cursor.previous() {
     invariant 0 <= cursor.gap() == plan.pairs.size - backward.size
     invariant backward.is_prefix_of(plan.pairs.reversed())
 
-    backward.push(Pair { key: cursor.key(), value: cursor.value() })
+    backward.push(pair_at(cursor))
   }
 
   (forward, backward)
+}
+
+fn pair_at(cursor: Cursor<InMemory>) -> Pair {
+  require cursor.has_record
+
+  Pair { key: cursor.key(), value: if cursor.is_deletion() { none } else { cursor.value() } }
 }
 
 // Whether a string sorts after all the keys before `first`, and no later than any of the rest.
@@ -226,6 +242,6 @@ fn make_call<S: Source + Owned>(opened: Table<S>, edit cursor: Cursor<S>, call: 
     :seek_to_end => cursor.seek_to_end()
     :next => _ = cursor.next()
     :previous => _ = cursor.previous()
-    :record => if cursor.has_record { _ = (cursor.key(), cursor.value()) }
+    :record => if cursor.has_record { _ = (cursor.key(), cursor.value(), cursor.is_deletion()) }
   }
 }

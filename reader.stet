@@ -9,7 +9,7 @@ import ./format/file_order {
   block_is_there, one_block_decides, position_is_in_block, position_of, table_is_sound,
 }
 import ./format/footer { Footer, footer_size, read_footer }
-import ./format/record { value_is_at_gap, value_of }
+import ./format/record { record_is_at_gap, record_of, value_of }
 
 // Why a table's bytes were refused: `:not_a_table` if they don't end as a table does, as when one
 // was cut short, `:damaged(offset)` with the start of the section that's wrong, or
@@ -88,11 +88,28 @@ pub fn Table.open(take source: S, limit: Size? = none) -> Table<S> fails ReadErr
   Table { source, directory }
 }
 
-// Returns a key's value, or none if the table doesn't have the key. It reads at most one block.
+// Returns a key's value, or none if the table doesn't have the key or has its deletion. It reads at
+// most one block.
 pub fn Table.get(self, key: [u8]) -> List<u8>? fails ReadError | S.Failure {
   claim if @is_sound() { succeeds and result == value_of(@records(), key) }
 
-  number = try @directory.block_for(key)
+  :value(value) = @look_up(key) else return none
+  value
+}
+
+// What a table has for a key.
+type Found = no_record | deletion | value(List<u8>)
+
+fn Table.look_up(self, key: [u8]) -> Found fails ReadError | S.Failure {
+  claim if @is_sound() {
+    succeeds and match result {
+      :no_record => record_of(@records(), key) is none
+      :deletion => record_of(@records(), key) is some(found) and found.is_deletion
+      :value(value) => value_of(@records(), key) == value
+    }
+  }
+
+  number = @directory.block_for(key) else return :no_record
   var section = List<u8>(), block = Block()
   @read_block(number, edit section)
   block.load(edit section, @directory.offset(number))
@@ -102,11 +119,12 @@ pub fn Table.get(self, key: [u8]) -> List<u8>? fails ReadError | S.Failure {
     gap = block.gap_at(place.position)
     table_is_sound(@file())
     one_block_decides(@blocks(), number, gap, key)
-    value_is_at_gap(@records(), records_before(@blocks(), number) + gap, key)
+    record_is_at_gap(@records(), records_before(@blocks(), number) + gap, key)
   }
 
-  if not place.is_exact { return none }
-  copy block.value(block.entry_at(place.position))
+  if not place.is_exact { return :no_record }
+  entry = block.entry_at(place.position)
+  if block.is_deletion(entry) { :deletion } else { :value(copy block.value(entry)) }
 }
 
 // Whether these are the offset and the size of one of the directory's blocks.

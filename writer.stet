@@ -59,8 +59,8 @@ pub fn Writer.new(block_size: BlockSize = 4096, restart_interval: RestartInterva
   Writer.of_version(:second, block_size, restart_interval)
 }
 
-// Users only write the latest version. This lets proved.stet cover the tables that they wrote
-// before it too.
+// Users no longer write the first version. This lets proved.stet cover the tables that they wrote
+// in it too.
 internal fn Writer.of_version(
   version: Version,
   block_size: BlockSize,
@@ -74,12 +74,29 @@ fn Writer.is_empty(self) -> Bool { @block.is_empty() }
 
 // Adds a record. Keys sort byte by byte, and a prefix sorts before a longer key.
 pub fn Writer.add(edit self, key: [u8], value: [u8]) fails OutOfOrder {
+  @put(key, value, is_deletion: false)
+}
+
+// Adds a key's deletion in place of a value. In a `Stack`, it hides the key in older tables.
+pub fn Writer.delete(edit self, key: [u8]) fails OutOfOrder { @put(key, [], is_deletion: true) }
+
+inline fn Writer.put(edit self, key: [u8], value: [u8], is_deletion: Bool) fails OutOfOrder {
+  proved require value.is_empty() or not is_deletion
+
   claim fails == (not (old self).is_empty() and key <= old @last_key)
   claim if succeeds { not @is_empty() and @last_key == key } else { identical(self, old self) }
   claim fails == ((old self).records().last() is some(last) and not last.key.less(key))
-  claim if succeeds { @records() == (old self).records() + [Record { key, value }] }
+  claim if succeeds {
+    @records() == (old self).records() + [Record { key, value, is_deletion }]
+  }
+
   claim @handed_over() == (old self).handed_over() and @block_size() == (old self).block_size()
-  claim @version() == (old self).version()
+  claim @version()
+    == if succeeds and is_deletion and (old self).version() == :second {
+      :third
+    } else {
+      (old self).version()
+    }
 
   // A block is only finished when it's too full for the record.
   claim if @file.blocks_end != old @file.blocks_end {
@@ -100,22 +117,23 @@ pub fn Writer.add(edit self, key: [u8], value: [u8]) fails OutOfOrder {
   is_later = shared < key.size and (shared == @last_key.size or @last_key[shared] < key[shared])
   if not is_later and not @is_empty() { fail OutOfOrder {} }
 
-  if not @block.add(key, shared, value) {
+  if not @block.add(key, shared, value, is_deletion) {
     separator = shortest_separator(@last_key, key)
     @file.add(@separator, edit @block)
     prove @file.blocks == old @file.blocks + [@file.blocks[old @file.blocks.size]]
     prove @file.blocks[old @file.blocks.size].last_key() == @last_key
     @separator.clear()
     @separator.extend(separator)
-    _ = @block.add(key, shared, value)  // An empty block takes any record.
+    _ = @block.add(key, shared, value, is_deletion)  // An empty block takes any record.
   }
 
+  if is_deletion { @file.note_deletion() }
   @last_key.truncate(shared)
   @last_key.extend(key[shared..])
 }
 
 // Passes the bytes of the finished blocks to `write`, if there are any, and then forgets them. Call
-// it after each `add` to write a table that doesn't fit in memory. If `write` fails, they're kept.
+// it after each record to write a table that doesn't fit in memory. If `write` fails, they're kept.
 pub fn Writer.drain<E>(edit self, write: fn([u8]) fails E) fails E {
   claim @records() == (old self).records() and @block_size() == (old self).block_size()
   claim @version() == (old self).version()

@@ -2,7 +2,7 @@
 must only panic explicitly
 
 import leb128
-import ./block_builder { restart_size }
+import ./block_builder { deletion_mark, restart_size }
 import ./block_layout {
   Stored, can_begin_at, count_before, is_block, is_gap, key_before, past_varint, records_of,
   start_of, stored_in,
@@ -45,6 +45,7 @@ pub spec fn Block.has_entry(self, n: Int, entry: Entry) -> Bool {
     and entry.shared == @stored()[n].shared
     and @bytes[entry.suffix_start..entry.value_start] == @stored()[n].suffix()
     and @bytes[entry.value_start..entry.end] == @stored()[n].value
+    and @is_deletion(entry) == @stored()[n].is_deletion
 }
 
 // Where a record and its parts are in a block.
@@ -204,6 +205,14 @@ pub inline fn Block.value(self, entry: Entry) -> [u8] {
   require entry.end <= @records_size
 
   @bytes[entry.value_start..entry.end]
+}
+
+// A record's varints end where its suffix starts. The mark's first byte can't end one, so it's
+// never the end of the varint before.
+pub inline fn Block.is_deletion(self, entry: Entry) -> Bool {
+  require entry.end <= @records_size
+
+  entry.value_start == entry.end and @bytes[..entry.suffix_start].ends_with(deletion_mark)
 }
 
 // Returns the last restart whose key is no later than `key`, or else the first.

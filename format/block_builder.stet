@@ -5,6 +5,9 @@
 //
 // A record's key is the first `shared` bytes of the key before it, and then its suffix. A restart
 // is the offset of a record that has its whole key, where a reader can begin.
+//
+// A deletion has no value, and its `value_size` is a 0 that's padded to two bytes. No other varint
+// is padded. So a record says by itself that it's a deletion, whichever footer its file ends with.
 must only panic explicitly
 
 import leb128
@@ -16,6 +19,7 @@ import ./checksum { checksum_size, is_sealed, seal }
 import ./record { Record }
 
 pub const restart_size = 4
+pub const deletion_mark: [u8; 2] = [0x80, 0]
 
 // The upper limit comes from the format, in which a restart is a u32.
 pub type BlockSize = Int where 1 <= it <= 0xffff_ffff
@@ -56,16 +60,23 @@ pub fn BlockBuilder.is_empty(self) -> Bool { @records.is_empty() }
 
 // Adds a record whose key has `shared` bytes in common with the one before, or returns false if it
 // doesn't fit. An empty block takes a record of any size.
-pub fn BlockBuilder.add(edit self, key: [u8], shared: Size, value: [u8]) -> Bool {
+pub fn BlockBuilder.add(
+  edit self,
+  key: [u8],
+  shared: Size,
+  value: [u8],
+  is_deletion: Bool = false,
+) -> Bool {
   require shared <= key.size
+  proved require value.is_empty() or not is_deletion
 
   spec before = key_before(old @stored, old @stored.size)
   proved require @is_empty()
-    or (before.less(key) and Stored { key, value, shared }.can_follow(before))
+    or (before.less(key) and Stored { key, value, is_deletion, shared }.can_follow(before))
 
   claim @block_size == old @block_size
   claim if result {
-    records_of(@stored) == records_of(old @stored) + [Record { key, value }]
+    records_of(@stored) == records_of(old @stored) + [Record { key, value, is_deletion }]
   }
 
   claim if (old self).is_empty() { result }
@@ -78,7 +89,7 @@ pub fn BlockBuilder.add(edit self, key: [u8], shared: Size, value: [u8]) -> Bool
 
   record_size = varint_size(trimmed)
     + varint_size(suffix.size)
-    + varint_size(value.size)
+    + (if is_deletion { deletion_mark.size } else { varint_size(value.size) })
     + suffix.size
     + value.size
   trailer_size = (@restarts.size + Int(is_restart) + 1) * restart_size + checksum_size
@@ -92,11 +103,16 @@ pub fn BlockBuilder.add(edit self, key: [u8], shared: Size, value: [u8]) -> Bool
   @until_restart -= 1
   leb128.put(edit @records, u64(trimmed))
   leb128.put(edit @records, u64(suffix.size))
-  leb128.put(edit @records, u64(value.size))
+  if is_deletion {
+    @records.extend(deletion_mark)
+  } else {
+    leb128.put(edit @records, u64(value.size))
+  }
+
   @records.extend(suffix)
   @records.extend(value)
 
-  spec added = Stored { key, value, shared: trimmed }
+  spec added = Stored { key, value, is_deletion, shared: trimmed }
   prove @records == old @records + added.bytes() by { unfold added.bytes() }
   prove every restart in @restarts { block_layout.is_restart(@stored + [added], restart) } by {
     adding_keeps_restarts(@stored, added, restart)

@@ -40,3 +40,10 @@ test "each block starts with a whole key, however small the block size" {
   expect builder.add("cart", 3, "")
   expect finished(edit builder).starts_with(concat([[0, 4, 0], "cart"]))
 }
+
+test "a deletion is taken exactly when the finished block would fit" {
+  var exact = BlockBuilder(21, 2), tight = BlockBuilder(20, 2)
+  expect exact.add("a", 0, "") and exact.add("ab", 1, "", is_deletion: true)
+  expect tight.add("a", 0, "") and not tight.add("ab", 1, "", is_deletion: true)
+  expect finished(edit exact).size == 21
+}

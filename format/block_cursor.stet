@@ -34,9 +34,12 @@ pub spec fn BlockCursor.records(self) -> [Record] { records_of(@block.stored()) 
 // How many of the block's records are before it.
 pub spec fn BlockCursor.gap(self) -> Int { @block.gap_at(@position) }
 
-// Whether `key` and `value` give record n.
+// Whether `key`, `value` and `is_deletion` give record n.
 pub spec fn BlockCursor.is_holding(self, n: Int) -> Bool {
-  0 <= n < @records().size and @key == @records()[n].key and @value() == @records()[n].value
+  0 <= n < @records().size
+    and @key == @records()[n].key
+    and @value() == @records()[n].value
+    and @is_deletion() == @records()[n].is_deletion
 }
 
 pub fn BlockCursor.new() -> BlockCursor { BlockCursor {} }
@@ -100,6 +103,7 @@ pub fn BlockCursor.seek(edit self, key: [u8]) -> Bool fails ReadError {
 
 // The value of the record that it last stepped over.
 pub fn BlockCursor.value(self) -> [u8] { @block.value(@passed) }
+pub fn BlockCursor.is_deletion(self) -> Bool { @block.is_deletion(@passed) }
 
 // Steps over the record after the cursor, or returns false at the end of the block.
 pub fn BlockCursor.next(edit self) -> Bool fails ReadError {

@@ -4,9 +4,15 @@ import leb128
 import ./record { Record, is_sorted }
 
 // A record in a block, which leaves out the first `shared` bytes of its key.
-pub spec data Stored { key: List<u8>, value: List<u8>, shared: Int } where 0 <= shared <= key.size
+pub spec data Stored { key: List<u8>, value: List<u8>, is_deletion: Bool, shared: Int }
+  where 0 <= shared <= key.size and (value.size == 0 or not is_deletion)
 
 pub spec fn Stored.suffix(self) -> [u8] { @key[@shared..] }
+
+// The last of its three varints, which also says whether it's a deletion.
+pub spec fn Stored.value_size_bytes(self) -> [u8] {
+  if @is_deletion { [0x80, 0] } else { leb128.encoding(@value.size) }
+}
 
 pub spec fn Stored.bytes(self) -> [u8] {
   opaque
@@ -15,7 +21,7 @@ pub spec fn Stored.bytes(self) -> [u8] {
 
   leb128.encoding(@shared)
     + leb128.encoding(@suffix().size)
-    + leb128.encoding(@value.size)
+    + @value_size_bytes()
     + @suffix()
     + @value
 }
@@ -28,7 +34,7 @@ pub spec fn Stored.can_follow(self, before: [u8]) -> Bool {
 pub spec fn bytes_of(stored: [Stored]) -> [u8] { stored.flat_map(each => each.bytes()) }
 
 pub spec fn records_of(stored: [Stored]) -> [Record] {
-  stored.map(each => Record { key: each.key, value: each.value })
+  stored.map(each => Record { key: each.key, value: each.value, is_deletion: each.is_deletion })
 }
 
 // Where record n starts. For `stored.size`, it's where the last one ends.
@@ -124,7 +130,13 @@ spec fn parse_first(bytes: [u8], before: [u8]) -> Stored? {
   suffix_size = Int(leb128.first(after_shared))
   end = suffix_size + Int(leb128.first(after_suffix_size))
   if shared > before.size or end > body.size { return none }
-  Stored { key: before[..shared] + body[..suffix_size], value: body[suffix_size..end], shared }
+  is_deletion = end == suffix_size and leb128.end(after_suffix_size, 0) == 2
+  Stored {
+    key: before[..shared] + body[..suffix_size],
+    value: body[suffix_size..end],
+    is_deletion,
+    shared,
+  }
 }
 
 pub spec fn past_varint(bytes: [u8]) -> [u8] { bytes[leb128.end(bytes, 0)..] }
@@ -148,6 +160,7 @@ pub proof fn header_reads_back(stored: Stored, bytes: [u8]) {
   claim leb128.end(after_shared, 0) > 0 and leb128.first(after_shared) == stored.suffix().size
   claim leb128.end(after_suffix_size, 0) > 0
   claim leb128.first(after_suffix_size) == stored.value.size
+  claim stored.is_deletion == (stored.value.size == 0 and leb128.end(after_suffix_size, 0) == 2)
   claim past_varint(after_suffix_size)
     == stored.suffix() + stored.value + bytes[stored.bytes().size..]
 }

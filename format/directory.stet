@@ -8,8 +8,8 @@
 // block's left, so a block holds the keys from its own separator up to the next. The first block
 // has no neighbor there, and its separator is empty.
 //
-// In the first version, a label is just the separator. So the first label has 0 bytes in one
-// version and 4 in the other, and a directory is refused under the other version's footer.
+// In the first version, a label is just the separator. So the first label has 0 bytes in that
+// version and 4 in the later ones, and neither kind of directory opens under the other's footer.
 must only panic explicitly
 
 import leb128

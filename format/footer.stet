@@ -8,9 +8,10 @@ must only panic explicitly
 import ./checksum { ReadError, checksum_size, is_sealed, seal, unseal }
 import ./version { Version }
 
-// They differ in every byte, so that damage doesn't turn one into the other.
+// They differ in every byte, so that damage doesn't turn one into another.
 const first_magic = "SBTABLE1"
 const second_magic = "sbtable2"
+const third_magic = "DELETES3"
 
 const sealed_size = 8 + checksum_size
 pub const footer_size = sealed_size + first_magic.size
@@ -30,14 +31,17 @@ pub spec fn directory_offset_in(footer: [u8]) -> Int {
 pub spec fn version_in(footer: [u8]) -> Version {
   opaque
 
-  if footer.size == 20 and footer[12..] == "SBTABLE1".bytes { :first } else { :second }
+  if footer.size == 20 and footer[12..] == "SBTABLE1".bytes { return :first }
+  if footer.size == 20 and footer[12..] == "sbtable2".bytes { :second } else { :third }
 }
 
 // Whether these bytes are a sound footer for `offset` in the file.
 pub spec fn is_footer(footer: [u8], offset: Int) -> Bool {
   footer.size == 20
     and is_sealed(footer[..12], offset)
-    and (footer[12..] == "SBTABLE1".bytes or footer[12..] == "sbtable2".bytes)
+    and (footer[12..] == "SBTABLE1".bytes
+      or footer[12..] == "sbtable2".bytes
+      or footer[12..] == "DELETES3".bytes)
     and directory_offset_in(footer) <= offset
 }
 
@@ -55,6 +59,7 @@ pub fn put_footer(edit out: List<u8>, version: Version, directory_offset: Size, 
   out.extend(match version {
     :first => first_magic
     :second => second_magic
+    :third => third_magic
   })
 }
 
@@ -68,8 +73,15 @@ pub fn read_footer(footer: [u8], offset: Size) -> Footer fails ReadError {
   claim if succeeds { result.version == version_in(footer) }
 
   magic = footer[sealed_size..]
-  if magic != first_magic.bytes and magic != second_magic.bytes { fail :not_a_table }
-  version: Version = if magic == first_magic.bytes { :first } else { :second }
+  version: Version = if magic == first_magic.bytes {
+    :first
+  } else if magic == second_magic.bytes {
+    :second
+  } else if magic == third_magic.bytes {
+    :third
+  } else {
+    fail :not_a_table
+  }
 
   directory_offset = unseal(footer[..sealed_size], offset).load_le64(0)
   if directory_offset > u64(offset) { fail :damaged(offset) }

@@ -1,16 +1,26 @@
 // What a table means: a sorted list of records. This file is only for the proofs.
 
-pub spec data Record { key: List<u8>, value: List<u8> }
+// A deletion's value is empty.
+pub spec data Record { key: List<u8>, value: List<u8>, is_deletion: Bool }
 
 // Each key sorts after the one before it.
 pub spec fn is_sorted(records: [Record]) -> Bool {
   every n in 1..records.size { records[n - 1].key.less(records[n].key) }
 }
 
-pub spec fn value_of(records: [Record], key: [u8]) -> List<u8>? {
+// What a lookup of its key gives.
+pub spec fn Record.answer(self) -> List<u8>? {
+  if @is_deletion { none } else { @value }
+}
+
+pub spec fn record_of(records: [Record], key: [u8]) -> Record? {
   opaque
 
-  records.first_where(record => record.key == key)?.value
+  records.first_where(record => record.key == key)
+}
+
+pub spec fn value_of(records: [Record], key: [u8]) -> List<u8>? {
+  record_of(records, key)?.answer()
 }
 
 // Whether `key` belongs in the gap that has this many records before it: after the one on its left,
@@ -42,12 +52,12 @@ pub proof fn neighbors_decide(records: [Record], gap: Int, key: [u8]) {
   claim every n in gap + 1..records.size { key.less(records[n].key) }
 }
 
-pub proof fn value_is_at_gap(records: [Record], gap: Int, key: [u8]) {
+pub proof fn record_is_at_gap(records: [Record], gap: Int, key: [u8]) {
   require is_sorted(records), belongs_at(records, gap, key)
 
   claim if has_key_at(records, gap, key) {
-    value_of(records, key) == records[gap].value
+    record_of(records, key) == records[gap]
   } else {
-    value_of(records, key) is none
+    record_of(records, key) is none
   }
 }

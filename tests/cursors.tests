@@ -1,13 +1,9 @@
-import sstable { Cursor, InMemory, Source, Table, Writer }
+import sstable { Cursor, InMemory, Table, Writer }
 import ./plain { Record }
-import ./samples { Sample, in_each_version }
+import ./samples { Sample, current, in_each_version }
 import ./watched { Drive, FakeDrive, Unplugged, Watched, open_watched }
 
 with Drive = FakeDrive {}
-
-fn current<S: Source + Owned>(cursor: Cursor<S>) -> Record {
-  Record { key: cursor.key(), value: cursor.value() }
-}
 
 test "stepping backward gives the forward records in reverse" (sample: Sample) {
   opened = open_watched(sample.file())

@@ -4,19 +4,21 @@ import sstable { InMemory, Source, Table, Writer }
 import system { FakeDisk }
 import tasks
 import ./plain { Record }
-import ./samples { Sample, in_each_version }
+import ./samples { Sample, current, in_each_version }
 
 with Fs, Disk, FileInfo, FileControl = FakeDisk.new()
 
 // Several blocks, each with more than one restart. The test runs once for each version.
 fn small_sample() -> Sample {
   picks = List.filled_by(24, n => (u16(n * 5), u8(n % 3)))
+  (is_first_version, deletions) = each((true, 0), (false, 0), (false, 0x12))
   Sample {
     picks,
     block_size: 25,
     restart_interval: 2,
     long_keys: false,
-    is_first_version: each(false, true),
+    is_first_version,
+    deletions: u8(deletions),
   }
 }
 
@@ -24,19 +26,19 @@ fn small_sample() -> Sample {
 fn check_all<S: Source + Owned>(opened: Table<S>, records: [Record]) {
   for record in records {
     value = opened.get(record.key)
-    expect value == record.value
+    expect value == record.answer()
   }
 
   var cursor = opened.cursor(), gap = 0
   while cursor.next() {
-    expect cursor.key() == records[gap].key and cursor.value() == records[gap].value
+    expect current(cursor) == records[gap]
     gap += 1
   }
 
   expect gap == records.size
   while cursor.previous() {
     gap -= 1
-    expect cursor.key() == records[gap].key and cursor.value() == records[gap].value
+    expect current(cursor) == records[gap]
   }
 
   expect gap == 0

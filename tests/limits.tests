@@ -22,7 +22,7 @@ test "a table opens unless a section is over the limit, and the directory is bla
       expect Drive.reads.all(((at, _)) => at >= directory)
     } else {
       opened = open_watched(file, limit)
-      for record in sample.records() { expect opened.get(record.key) == record.value }
+      for record in sample.records() { expect opened.get(record.key) == record.answer() }
     }
 
     expect Drive.reads.all(((at, size)) => at == footer or size <= limit)

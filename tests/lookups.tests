@@ -15,7 +15,7 @@ test "a key finds its own value or nothing, in one block" (sample: Sample, other
   keys = records.map(record => record.key) + others.map(number => sample.key(number))
   for key in keys + blocks.map(block => block.separator) {
     Drive.reads.clear()
-    expect opened.get(key) == records.first_where(record => record.key == key)?.value
+    expect opened.get(key) == records.first_where(record => record.key == key)?.answer()
     expect Drive.reads.size <= 1
     expect Drive.reads.all(read => blocks.any(block => read == (block.offset, block.size)))
   }

@@ -2,8 +2,8 @@
 import io
 import sstable { InMemory, Table, Writer }
 import system { FakeDisk }
-import ./plain
-import ./samples { Sample, in_version }
+import ./plain { Record }
+import ./samples { Sample, in_version, put }
 
 with Fs, Disk, FileInfo, FileControl = FakeDisk.new()
 
@@ -77,10 +77,15 @@ fn Twin.file(self, sample: Sample) -> List<u8> {
   var writer = Writer(sample.max_block_size(), sample.interval())
   for record in sample.records() {
     key = record.key.map(byte => if @has_other_keys and byte < 0xff { byte + 1 } else { byte })
-    writer.add(key, record.value.map(byte => byte ^ @value_change))
+    put(edit writer, Record {
+      ..record,
+      key,
+      value: record.value.map(byte => byte ^ @value_change),
+    })
   }
 
-  in_version(writer.finish(), @is_first_version)
+  has_deletion = sample.records().any(record => record.is_deletion)
+  in_version(writer.finish(), @is_first_version and not has_deletion)
 }
 
 // The bytes from one section's start to another's, less a few at either end.
@@ -106,7 +111,7 @@ fn check_answers(opened: Table<io.File>, written: [u8], now: [u8]) {
     for stored in block.records {
       (key, value) = (stored.record.key, stored.record.value)
       if now[start..end] == written[start..end] {
-        expect opened.get(key) == value
+        expect opened.get(key) == stored.record.answer()
         expect cursor.seek(key) and cursor.next() and cursor.value() == value
       } else {
         expect opened.get(key) fails :damaged(start)

@@ -2,12 +2,17 @@
 // package, so that tests can hold the two against each other.
 import crc
 
-pub data Record { key: List<u8>, value: List<u8> }
+pub data Record { key: List<u8>, value: List<u8>, is_deletion: Bool = false }
 pub data StoredRecord { record: Record, shared: Int, offset: Int, is_restart: Bool }
 pub data StoredBlock { separator: List<u8>, offset: Int, size: Int, records: List<StoredRecord> }
 
+// What a lookup of its key gives.
+pub fn Record.answer(self) -> List<u8>? {
+  if @is_deletion { none } else { @value }
+}
+
 pub fn decode(file: [u8]) -> List<StoredBlock> {
-  lists_checksums = file.ends_with("sbtable2")
+  lists_checksums = file.ends_with("sbtable2") or file.ends_with("DELETES3")
   expect lists_checksums or file.ends_with("SBTABLE1")
   footer_offset = file.size - 20
   directory_offset = Int(section(file, footer_offset, file.size - 8).load_le64(0))
@@ -24,7 +29,8 @@ pub fn decode(file: [u8]) -> List<StoredBlock> {
     offset += size
   }
 
-  expect offset == directory_offset
+  has_deletion = blocks.any(block => block.records.any(stored => stored.record.is_deletion))
+  expect offset == directory_offset and has_deletion == file.ends_with("DELETES3")
   blocks
 }
 
@@ -65,9 +71,10 @@ fn decode_block(block: [u8]) -> List<StoredRecord> {
     offset = at
     shared = varint(block, edit at)
     suffix_size = varint(block, edit at)
+    is_deletion = block[at..].starts_with([0x80, 0])
     value_size = varint(block, edit at)
     key = key[..shared] + next_bytes(block, suffix_size, edit at)
-    record = Record { key, value: next_bytes(block, value_size, edit at) }
+    record = Record { key, value: next_bytes(block, value_size, edit at), is_deletion }
     records.push(StoredRecord { record, shared, offset, is_restart: restarts.has(offset) })
   }
 

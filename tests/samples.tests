@@ -1,17 +1,19 @@
 // Tables for tests, with few different bytes in their keys, so that keys often share a prefix.
 import codec
-import sstable { Source, Table, Writer }
+import sstable { Cursor, Source, Table, Writer }
 import ./plain { Record }
 
 const alphabet: [u8; 4] = [0, 'a', 'b', 0xff]
 
-// A record's number picks its key, and its byte is the size of its value.
+// A record's number picks its key, and its byte is the size of its value. Each bit of `deletions`
+// turns every eighth pick into a deletion, except in the first version, which had none.
 pub data Sample {
   picks: List<(u16, u8)>,
   block_size: u8,
   restart_interval: u8,
   long_keys: Bool,
   is_first_version: Bool,
+  deletions: u8 = 0,
 }
 
 // Each number gives a different key, and small numbers give short ones.
@@ -26,8 +28,11 @@ pub fn Sample.key(self, number: u16) -> List<u8> {
 }
 
 pub fn Sample.records(self) -> List<Record> {
-  var records = @picks.map(((number, size)) => {
-    Record { key: @key(number), value: List.filled_by(size, i => u8.wrap(Int(number) + i)) }
+  var records = List.filled_by(@picks.size, n => {
+    (number, size) = @picks[n]
+    is_deletion = not @is_first_version and ((@deletions >> (n % 8)) & 1) == 1
+    value = List.filled_by(if is_deletion { 0 } else { size }, i => u8.wrap(Int(number) + i))
+    Record { key: @key(number), value, is_deletion }
   })
 
   records.sort_by(record => record.key[..])
@@ -39,10 +44,28 @@ pub fn Sample.max_block_size(self) -> Int { 3 * Int(@block_size) + 1 }
 pub fn Sample.interval(self) -> Int { Int(@restart_interval) + 1 }
 
 // What a writer makes of it today, whatever `is_first_version` says.
-pub fn Sample.written(self) -> List<u8> {
-  var writer = Writer(@max_block_size(), @interval())
-  for record in @records() { writer.add(record.key, record.value) }
+pub fn Sample.written(self) -> List<u8> { file_of(@records(), @max_block_size(), @interval()) }
+
+pub fn file_of(records: [Record], block_size: Int = 4096, restart_interval: Int = 16) -> List<u8> {
+  var writer = Writer(block_size, restart_interval)
+  for record in records { put(edit writer, record) }
   writer.finish()
+}
+
+pub fn put(edit writer: Writer, record: Record) {
+  if record.is_deletion { writer.delete(record.key) } else { writer.add(record.key, record.value) }
+}
+
+// Reads records such as "a=1 b= -c", where b has an empty value and c is deleted.
+pub fn records_of(text: Str) -> List<Record> {
+  text.words().map(word => {
+    (key, value) = word.trim_prefix("-").cut('=')
+    Record { key: key.bytes, value: (value else "").bytes, is_deletion: word.starts_with("-") }
+  })
+}
+
+pub fn current<S: Source + Owned>(cursor: Cursor<S>) -> Record {
+  Record { key: cursor.key(), value: cursor.value(), is_deletion: cursor.is_deletion() }
 }
 
 pub fn Sample.file(self) -> List<u8> { in_version(@written(), @is_first_version) }
@@ -51,7 +74,7 @@ pub fn in_version(take file: List<u8>, is_first_version: Bool) -> List<u8> {
   if is_first_version { plain.in_first_version(file) } else { file }
 }
 
-// Runs the test once for each version of a table.
+// Runs the test once for each version that a table with no deletion can be in.
 pub fn in_each_version(take file: List<u8>) -> List<u8> { in_version(file, each(false, true)) }
 
 // An earlier release wrote this table, in the first version of the format.

@@ -1,7 +1,7 @@
 import codec
 import sstable { OutOfOrder, Writer }
 import ./plain
-import ./samples { Sample }
+import ./samples { Sample, put }
 
 test "a file holds the records that were added" (sample: Sample) {
   records =
@@ -46,7 +46,7 @@ test "long shared prefixes and long restart intervals are kept in full" {
 test "draining gives the same bytes, even if a write fails" (sample: Sample, refusals: u64) {
   var writer = Writer(sample.max_block_size(), sample.interval()), file = List<u8>()
   for n, record in sample.records() {
-    writer.add(record.key, record.value)
+    put(edit writer, record)
     writer.drain(bytes => {
       if ((refusals >> (n % 64)) & 1) == 1 { fail Full {} }
       file.extend(bytes)
@@ -62,7 +62,7 @@ test "draining hands over each block as soon as the next one begins" (sample: Sa
   var writer = Writer(sample.max_block_size(), sample.interval()), handed_over = 0
   for block in plain.decode(sample.written()) {
     for stored in block.records {
-      writer.add(stored.record.key, stored.record.value)
+      put(edit writer, stored.record)
       writer.drain(bytes => {
         expect not bytes.is_empty()
         handed_over += bytes.size
