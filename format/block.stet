@@ -104,6 +104,12 @@ pub inline fn Block.entry_at(self, start: Size) -> Entry fails ReadError {
 
   value_start = at + Int(suffix_size)
   end = value_start + Int(value_size)
+  proof if @has_record_at(start) {
+    stored = @stored()[@gap_at(start)]
+    block_layout.mark_reads_back(stored, @bytes[..start])
+    prove @bytes[..at] == @bytes[..start] + stored.bytes()[..at - start]
+  }
+
   Entry { start, shared: Int(shared), suffix_start: at, value_start, end }
 }
 

@@ -165,6 +165,24 @@ pub proof fn header_reads_back(stored: Stored, bytes: [u8]) {
     == stored.suffix() + stored.value + bytes[stored.bytes().size..]
 }
 
+// Only a deletion has no value, and the mark just before its suffix.
+pub proof fn mark_reads_back(stored: Stored, before: [u8]) {
+  spec header = stored.bytes()[..stored.bytes().size - stored.suffix().size - stored.value.size]
+  claim stored.is_deletion == (stored.value.size == 0 and (before + header).ends_with([0x80, 0]))
+
+  sizes = leb128.encoding(stored.shared) + leb128.encoding(stored.suffix().size)
+  prove header == sizes + stored.value_size_bytes() by { unfold stored.bytes() }
+  varint_ends_low(stored.suffix().size)
+}
+
+proof fn varint_ends_low(n: Int) {
+  require n >= 0
+
+  claim leb128.encoding(n)[leb128.encoding(n).size - 1] < 0x80
+
+  if n >= 128 { varint_ends_low(n / 128) }
+}
+
 proof fn parse_reads_back(stored: [Stored], n: Int) {
   require is_run(stored), 0 <= n <= stored.size
   require key_before(stored, n).size + bytes_of(stored[n..]).size < 1 << 64

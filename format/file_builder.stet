@@ -51,6 +51,7 @@ pub fn FileBuilder.add(edit self, separator: [u8], edit block: BlockBuilder) {
 // Moves on to the version for a table with a deletion. What has been written so far is the same in
 // that one.
 pub fn FileBuilder.note_deletion(edit self) {
+  proof file_layout.later_entries_are_same(@blocks)
   if @version == :second { @version = :third }
 }
 
