@@ -79,7 +79,7 @@ Sparse is Source {
   fn size(self) -> Size { hole_size + @footer.size }
 
   fn read_at(self, at: Size, edit into: [u8]) -> Size {
-    _ = Drive.allow(at, into.size)
+    _ = Drive.allow(at, into.size, 0)
     zeros = (hole_size - at).clamp(0, into.size)
     into[..zeros].fill(0)
     zeros + InMemory { bytes: @footer }.read_at(max(at - hole_size, 0), edit into[zeros..])
