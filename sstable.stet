@@ -12,4 +12,4 @@
 
 pub module
 
-part writer, source, reader, cursor, stack
+part writer, source, reader, cursor, stack, stack_cursor

@@ -1,4 +1,5 @@
 // Stacks for tests, and a plain model of what they hold.
+import sstable { Source, Stack }
 import ./plain { Record }
 import ./samples { Sample, file_of, in_version, records_of }
 
@@ -68,4 +69,15 @@ pub fn deciding(tables: [List<Record>]) -> List<Record> {
 
 pub fn visible(tables: [List<Record>]) -> List<Record> {
   deciding(tables).filter(record => not record.is_deletion)
+}
+
+// What a cursor gives, from one end of a stack to the other.
+pub fn scan<S: Source + Owned>(stack: Stack<S>, is_forward: Bool) -> List<Record> {
+  var cursor = stack.cursor(), records = List<Record>()
+  if not is_forward { cursor.seek_to_end() }
+  while (if is_forward { cursor.next() } else { cursor.previous() }) {
+    records.push(Record { key: cursor.key(), value: cursor.value() })
+  }
+
+  records
 }
