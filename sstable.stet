@@ -1,6 +1,6 @@
 // An immutable sorted file of keys and values, which are any bytes. A `Writer` takes records in
 // order, a `Table` looks them up with one block's read, and a `Cursor` steps through them both
-// ways.
+// ways. A `Stack` reads many tables as one, and a `Compaction` writes a stack out as new tables.
 //
 //     var writer = Writer()
 //     writer.add("apple", "red")
@@ -12,4 +12,4 @@
 
 pub module
 
-part writer, source, reader, cursor, stack, stack_cursor
+part writer, source, reader, cursor, stack, stack_cursor, compaction

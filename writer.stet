@@ -132,6 +132,13 @@ inline fn Writer.put(edit self, key: [u8], value: [u8], is_deletion: Bool) fails
   @last_key.extend(key[shared..])
 }
 
+// Whether this record would start a new block, after blocks that have `target` bytes or more.
+fn Writer.reaches_before(self, target: Size, key: [u8], value: [u8], is_deletion: Bool) -> Bool {
+  @file.blocks_end + @block.size() >= target
+    and @last_key < key
+    and not @block.has_room(key, @last_key.common_prefix(key).size, value, is_deletion)
+}
+
 // Passes the bytes of the finished blocks to `write`, if there are any, and then forgets them. Call
 // it after each record to write a table that doesn't fit in memory. If `write` fails, they're kept.
 pub fn Writer.drain<E>(edit self, write: fn([u8]) fails E) fails E {

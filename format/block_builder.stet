@@ -45,7 +45,7 @@ pub type BlockBuilder {
   claim @stored.size <= 1 or @records.size + 4 * @restarts.size + 8 <= @block_size
 
 // The size that the block would have if it were finished now.
-pub spec fn BlockBuilder.size(self) -> Int { @records.size + 4 * @restarts.size + 8 }
+pub fn BlockBuilder.size(self) -> Int { @records.size + 4 * @restarts.size + 8 }
 
 // The most that a record can add to a block: its whole key, its value, three varints and a restart.
 pub spec fn most_room_for(key: [u8], value: [u8]) -> Int { key.size + value.size + 3 * 9 + 4 }
@@ -57,6 +57,29 @@ pub fn BlockBuilder.new(block_size: BlockSize, restart_interval: RestartInterval
 }
 
 pub fn BlockBuilder.is_empty(self) -> Bool { @records.is_empty() }
+
+// Whether `add` would take this record.
+pub inline fn BlockBuilder.has_room(
+  self,
+  key: [u8],
+  shared: Size,
+  value: [u8],
+  is_deletion: Bool,
+) -> Bool {
+  require shared <= key.size
+
+  is_restart = @until_restart == 0
+  trimmed = if is_restart { 0 } else { shared }
+  suffix = key[trimmed..]
+
+  record_size = varint_size(trimmed)
+    + varint_size(suffix.size)
+    + (if is_deletion { deletion_mark.size } else { varint_size(value.size) })
+    + suffix.size
+    + value.size
+  trailer_size = (@restarts.size + Int(is_restart) + 1) * restart_size + checksum_size
+  @is_empty() or @records.size + record_size + trailer_size <= @block_size
+}
 
 // Adds a record whose key has `shared` bytes in common with the one before, or returns false if it
 // doesn't fit. An empty block takes a record of any size.
@@ -83,18 +106,11 @@ pub fn BlockBuilder.add(
   claim result or @size() + most_room_for(key, value) > @block_size
   claim if result { not @is_empty() } else { identical(self, old self) }
 
+  if not @has_room(key, shared, value, is_deletion) { return false }
+
   is_restart = @until_restart == 0
   trimmed = if is_restart { 0 } else { shared }
   suffix = key[trimmed..]
-
-  record_size = varint_size(trimmed)
-    + varint_size(suffix.size)
-    + (if is_deletion { deletion_mark.size } else { varint_size(value.size) })
-    + suffix.size
-    + value.size
-  trailer_size = (@restarts.size + Int(is_restart) + 1) * restart_size + checksum_size
-  if not @is_empty() and @records.size + record_size + trailer_size > @block_size { return false }
-
   if is_restart {
     @restarts.push(u32(@records.size))
     @until_restart = @restart_interval

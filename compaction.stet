@@ -1,0 +1,89 @@
+part of sstable
+
+// How far a compaction has got with its current table. `found` means that its cursor holds that
+// table's first record, and `written` that it holds the next table's, if there is one.
+type Stage = not_started | found | unfinished | written
+
+// Writes each key's deciding record in a stack to new tables, whose keys don't overlap.
+//
+//     var compaction = stack.compaction(target_size: 64 << 20), count = 0
+//     while compaction.next_table() {
+//       count += 1
+//       io.save_with("new-{count}.sbt", write => compaction.write_table(write))
+//     }
+pub type Compaction<S: Source + Owned> {
+  cursor: StackCursor<S>,
+  block_size: BlockSize,
+  restart_interval: RestartInterval,
+  target_size: Size?,
+  older_tables_remain: Bool,
+  stage: Stage = :not_started,
+  first_key: List<u8> = [],              // of the current table
+  pub readonly has_table: Bool = false,  // whether `next_table` last returned true
+}
+
+// Starts a compaction, and reads nothing yet.
+// - `target_size`: a table ends with the first data block that brings its data blocks to this many
+//   bytes or more. With none, there's one table.
+// - `older_tables_remain`: false drops the deletions. If an older table does remain, that brings
+//   its deleted values back.
+pub fn Stack.compaction(
+  self,
+  block_size: BlockSize = 4096,
+  restart_interval: RestartInterval = 16,
+  target_size: Size? = none,
+  older_tables_remain: Bool = true,
+) -> Compaction<S> {
+  Compaction { cursor: @cursor(), block_size, restart_interval, target_size, older_tables_remain }
+}
+
+// Moves on to the next table, or returns false if nothing is left to write. It stays at a table
+// until `write_table` has succeeded, so that a failure can't leave one out.
+pub fn Compaction.next_table(edit self) -> Bool fails StackError<S.Failure> {
+  if @stage is :found | :unfinished { return true }
+  if @stage == :not_started { @advance() }
+
+  @has_table = @cursor.has_record
+  if @has_table { (@stage, @first_key) = (:found, @cursor.key()) }
+  @has_table
+}
+
+// Passes the current table's bytes to `write`, a block at a time. If a read or a write fails, those
+// bytes never get their end. Each call starts from the table's first byte, so give it a new file.
+pub fn Compaction.write_table<S: Source + Owned, E>(edit self, write: fn([u8]) fails E)
+    fails StackError<S.Failure> | E {
+  require @has_table
+
+  if replace(edit @stage, :unfinished) != :found {
+    @cursor.seek(@first_key)
+    @advance()
+  }
+
+  var writer = Writer(@block_size, @restart_interval)
+  while @cursor.has_record {
+    (key, value, is_deletion) = (@cursor.key(), @cursor.value(), @cursor.is_deletion())
+    if @target_size is some(target) and writer.reaches_before(target, key, value, is_deletion) {
+      break
+    }
+
+    writer.put(key, value, is_deletion) catch OutOfOrder(_) { fail @cursor.damage() }
+    writer.drain(write)
+    @advance()
+  }
+
+  write(writer.finish())
+  @stage = :written
+}
+
+// Steps over the next record that's to be written, if there is one.
+fn Compaction.advance(edit self) fails StackError<S.Failure> {
+  _ = if @older_tables_remain { @cursor.pass(:forward) } else { @cursor.step(:forward) }
+}
+
+// Blames the block that the last record came from. Keys only come out of order if a table's do.
+fn StackCursor.damage(self) -> StackError<S.Failure> {
+  StackError {
+    position: @decider,
+    cause: :refused(:damaged(@cursors[@decider].records.block.offset)),
+  }
+}
