@@ -1,10 +1,11 @@
 import crc
 import io
-import sstable { InMemory, Source, Table, Writer }
+import sstable { InMemory, Source, Stack, StackError, Table, Writer }
 import system { FakeDisk }
 import tasks
+import ./layers { files_of, middle, newest, oldest, scan }
 import ./plain { Record }
-import ./samples { Sample, current, in_each_version }
+import ./samples { Sample, current, in_each_version, records_of }
 
 with Fs, Disk, FileInfo, FileControl = FakeDisk.new()
 
@@ -158,11 +159,7 @@ test "a read of memory stops at its end" {
 }
 
 // Someone who forges a table can make its checksums match. Then it may give any records.
-test "a forged table can't crash a reader or keep it going forever" (
-  edits: List<(u16, u8)>,
-  moves: List<u8>,
-) {
-  sample = small_sample()
+fn forge(sample: Sample, edits: [(u16, u8)]) -> List<u8> {
   var bytes = sample.file()
   blocks = plain.decode(bytes)
   size = bytes.size
@@ -174,6 +171,16 @@ test "a forged table can't crash a reader or keep it going forever" (
     bytes.store_le32(end, crc.crc32c(u32(start), bytes[start..end]))
   }
 
+  bytes
+}
+
+test "a forged table can't crash a reader or keep it going forever" (
+  edits: List<(u16, u8)>,
+  moves: List<u8>,
+) {
+  sample = small_sample()
+  bytes = forge(sample, edits)
+  size = bytes.size
   opened = Table.open(InMemory { bytes }) catch _ { return }
   var cursor = opened.cursor()
   for move in moves {
@@ -189,6 +196,33 @@ test "a forged table can't crash a reader or keep it going forever" (
   }
 }
 
+test "nor can it crash a stack's cursor or a compaction, or keep one going" (
+  edits: List<(u16, u8)>,
+  moves: List<u8>,
+) {
+  sample = small_sample()
+  files = [forge(sample, edits), sample.file(), forge(sample, edits.reversed())]
+  size = files.sum(file => file.size)
+  tables = files.map(bytes => Table.open(InMemory { bytes })) catch _ { return }
+  var cursor = Stack.of(tables).cursor()
+  for move in moves.first_items(8) {
+    _ = cursor.seek(sample.key(move / 2)) catch _ { false }
+
+    var steps = 0
+    while (if move % 2 == 0 { cursor.next() } else { cursor.previous() }) catch _ { false } {
+      steps += 1
+      expect steps < size and cursor.key().size + cursor.value().size < size
+    }
+  }
+
+  var compaction = Stack.of(tables).compaction(block_size: 40, target_size: 100), count = 0
+  while compaction.next_table() catch _ { false } {
+    count += 1
+    expect count < size
+    compaction.write_table(_ => {}) catch _ { return }
+  }
+}
+
 test "tasks share a table, on a disk that fails now and then" {
   sample = small_sample()
   io.save("t.sbt", sample.file())
@@ -200,4 +234,57 @@ test "tasks share a table, on a disk that fails now and then" {
   })
 
   _ = tasks.map([1, 2, 3], _ => check_all(opened, sample.records()))
+}
+
+fn check_stack(stack: Stack<io.File>) {
+  records = records_of("a=2 d=3 e= g=1")
+  for key in ["a", "b", "c", "d"] {
+    value = stack.get(key)
+    expect value == records.first_where(record => record.key == key.bytes)?.value
+  }
+
+  (forward, backward) = (scan(stack, is_forward: true), scan(stack, is_forward: false))
+  expect forward == records and backward == records.reversed()
+}
+
+fn saved_tables() -> List<Table<io.File>> {
+  files = files_of([newest, middle, oldest], block_size: 24)
+  List.filled_by(files.size, n => {
+    io.save("old-{n}.sbt", files[n])
+    Table.open(io.open("old-{n}.sbt"))
+  })
+}
+
+test "tasks share a stack, on a disk that fails now and then" {
+  tables = saved_tables()
+  stack = Stack.of(tables)
+  simulate(() => {
+    _ = tasks.map([1, 2, 3], _ => check_stack(stack) catch StackError(e) {
+      expect e.cause is :source(_)
+    })
+  })
+
+  _ = tasks.map([1, 2, 3], _ => check_stack(stack))
+}
+
+test "each of a compaction's files is whole or missing, on a disk that fails now and then" {
+  tables = saved_tables()
+  expected = files_of(["a=2 -b -c", "d=3 e= -f", "g=1"], block_size: 1)
+  var saved = 0, has_failed = false
+  simulate(() => {
+    var compaction = Stack.of(tables).compaction(block_size: 1, target_size: 40)
+    {
+      while compaction.next_table() {
+        io.save_with("new-{saved}.sbt", write => compaction.write_table(write))
+        saved += 1
+      }
+    } catch _ {
+      has_failed = true
+    }
+  })
+
+  expect has_failed or saved == expected.size
+  for n, file in expected {
+    if n < saved or io.exists("new-{n}.sbt") { expect io.read("new-{n}.sbt") == file }
+  }
 }

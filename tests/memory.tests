@@ -2,7 +2,7 @@
 // A list that doubles has room for up to twice its items, and three times while it moves. These
 // tests count all that's asked for, even if it's freed, which is up to four times.
 import sim
-import sstable { InMemory, Table, Writer }
+import sstable { InMemory, Stack, Table, Writer }
 import ./plain { add_section, varint_of }
 import ./samples { in_each_version }
 
@@ -51,4 +51,41 @@ test "a get takes just its block and its value" {
   limit = 100_017
   opened = Table.open(InMemory { bytes: in_each_version(writer.finish()) }, limit)
   expect sim.bytes_allocated(() => { _ = opened.get("") }) <= 2 * limit
+}
+
+// README.md's figure has 58 in place of 65, for the reason above.
+test "a stack's cursor takes what its tables' cursors do, and little more" {
+  (count, table_count) = (each(1, 4097), each(1, 65))
+  limit = 3 * count + 12
+  block = List.filled(3 * count + 4, u8(0)) + [1, 0, 0, 0]
+  opened = Table.open(InMemory { bytes: forged(block, 0) }, limit)
+  stack = Stack<InMemory>(List.filled_by(table_count, _ => opened))
+
+  asked = sim.bytes_allocated(() => {
+    var cursor = stack.cursor()
+    cursor.seek_to_end()
+    while cursor.previous() {}
+  })
+
+  expect asked <= table_count * (65 * limit + 1024)
+}
+
+// Each input has 4 MB. What's asked for is a few blocks, and the new table's directory.
+test "a compaction streams, and copies no table or value" {
+  value = List.filled(1000, u8('v'))
+  tables = List.filled_by(2, position => {
+    var writer = Writer()
+    for n in 0..4000 { writer.add((2 * n + position).zero_pad(4), value) }
+    Table.open(InMemory { bytes: writer.finish() })
+  })
+
+  var size = 0
+  asked = sim.bytes_allocated(() => {
+    var compaction = Stack.of(tables).compaction()
+    while compaction.next_table() {
+      compaction.write_table(bytes => { size += bytes.size })
+    }
+  })
+
+  expect size > 8_000_000 and asked < 200_000
 }

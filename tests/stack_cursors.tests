@@ -1,7 +1,7 @@
 import sstable { InMemory, Source, Stack, StackCursor, StackError, Table }
 import ./layers { Layers, files_of, middle, newest, oldest, scan, top_and_base, visible }
 import ./plain { Record }
-import ./samples { old_cars, records_of }
+import ./samples { file_of, old_cars, records_of }
 import ./watched { Drive, FakeDrive, Unplugged, Watched, open_all }
 
 with Drive = FakeDrive {}
@@ -165,4 +165,19 @@ test "a scan that tries a failed step again misses nothing, and repeats only the
 
   expect given == records_of(if is_forward { "a=2 m=2 z=2" } else { "z=2 m=2 a=2" })
   expect Drive.table_reads.size == 7
+}
+
+// A scan that looks at every table for each key passes the limit on a test's work.
+test "a scan of very many tables is quick, whether or not their keys interleave" {
+  (count, is_interleaved) = (40_000, each(true, false))
+  tables = List.filled_by(count, position => {
+    numbers =
+      List.filled_by(4, n => if is_interleaved { n * count + position } else { 4 * position + n })
+    records = numbers.map(n => Record { key: n.zero_pad(6).bytes, value: [] })
+    Table.open(InMemory { bytes: file_of(records + records_of("shared={position}")) })
+  })
+
+  records = scan(Stack.of(tables), is_forward: true)
+  expect records.size == 4 * count + 1 and records[4 * count].value == "0".bytes
+  expect scan(Stack.of(tables), is_forward: false) == records.reversed()
 }
