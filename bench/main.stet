@@ -1,9 +1,9 @@
-// Times a large table, in a file and in memory, and checks what it reads.
+// Times a large table, in a file and in memory, and stacks of its records. It checks what it reads.
 //
 //     bench RECORDS VALUE_SIZE
 import io
 import random
-import sstable { InMemory, Source, Table, Writer }
+import sstable { InMemory, Source, Stack, Table, Writer }
 
 const lookups = 1_000_000
 
@@ -28,7 +28,7 @@ fn timed<E>(name: Str, count: Int, work: fn() fails E) fails E {
   work()
   elapsed = Clock.monotonic() - start
   each_ns = 1000.0 * F64(elapsed.micros()) / F64(count)
-  Console.print("{name.pad_end(20)}{each_ns.to_fixed(1).pad_start(12)} ns each")
+  Console.print("{name.pad_end(22)}{each_ns.to_fixed(1).pad_start(12)} ns each")
 }
 
 fn write_table<E>(load: Load, write: fn([u8]) fails E) fails E | sstable.OutOfOrder {
@@ -100,6 +100,51 @@ fn time_reads<S: Source + Owned>(place: Str, opened: Table<S>, records: Size) {
   )
 }
 
+// Deals the records in turn into `count` tables in memory.
+fn dealt_tables(load: Load, count: Size) -> List<Table<InMemory>> {
+  var key = first_key(), value = List.filled(load.value_size, u8('v'))
+  List.filled_by(count, first => {
+    var writer = Writer()
+    for n in first..load.records by count {
+      set_key(edit key, n)
+      value.store_le64(0, u64(n))
+      writer.add(key, value)
+    }
+
+    Table.open(InMemory { bytes: writer.finish() })
+  })
+}
+
+fn time_stack(load: Load, count: Size) {
+  tables = dealt_tables(load, count)
+  var cursor = Stack.of(tables).cursor(), compaction = Stack.of(tables).compaction()
+  timed(
+    "{count} tables next",
+    load.records,
+    () => for n in 0..load.records {
+      if not cursor.next() { panic("record {n} is missing") }
+      check(cursor.value(), n)
+    },
+  )
+
+  timed(
+    "{count} tables previous",
+    load.records,
+    () => for n in reverse 0..load.records {
+      if not cursor.previous() { panic("record {n} is missing") }
+      check(cursor.value(), n)
+    },
+  )
+
+  timed(
+    "{count} tables compact",
+    load.records,
+    () => while compaction.next_table() {
+      compaction.write_table(_ => {})
+    },
+  )
+}
+
 fn main() {
   [records, value_size] = Env.args().map(arg => arg.to_int() else 0) else fail Usage {}
   if records < 8 or value_size < 8 { fail Usage {} }
@@ -116,4 +161,6 @@ fn main() {
     time_reads("file", Table.open(io.open(path)), records)
     time_reads("memory", Table.open(InMemory { bytes: io.read(path) }), records)
   })
+
+  for count in [1, 10, 1000] { time_stack(load, count) }
 }
