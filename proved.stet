@@ -5,10 +5,11 @@ import ./format/block { Block }
 import ./format/checksum { checksum_in }
 import ./format/file_layout { blocks_in, is_table, records_before, records_in, version_of }
 import ./format/file_order
+import ./format/layers { answer_of }
 import ./format/record { Record, is_sorted }
 import ./format/version { Version }
 import ./sstable {
-  BlockSize, Cursor, InMemory, OutOfOrder, ReadError, RestartInterval, Source, Table, Writer,
+  BlockSize, Stack, Cursor, InMemory, OutOfOrder, ReadError, RestartInterval, Source, Table, Writer,
 }
 
 // A key and its value, or none for its deletion.
@@ -244,4 +245,39 @@ fn make_call<S: Source + Owned>(opened: Table<S>, edit cursor: Cursor<S>, call: 
     :previous => _ = cursor.previous()
     :record => if cursor.has_record { _ = (cursor.key(), cursor.value(), cursor.is_deletion()) }
   }
+}
+
+spec fn as_layers(plans: [Plan]) -> [List<Record>] { plans.map(plan => as_records(plan.pairs)) }
+
+fn open_all(plans: [Plan]) -> List<Table<InMemory>> fails OutOfOrder | ReadError {
+  claim succeeds == every plan in plans { is_sorted(as_records(plan.pairs)) }
+  claim if succeeds {
+    result.size == plans.size and every n, opened in result {
+      opened.is_sound() and opened.records() == as_records(plans[n].pairs)
+    }
+  }
+
+  var tables = List<Table<InMemory>>()
+  for n, plan in plans {
+    invariant tables.size == n and every i, opened in tables {
+      opened.is_sound() and opened.records() == as_records(plans[i].pairs)
+    }
+
+    invariant every earlier in plans[..n] { is_sorted(as_records(earlier.pairs)) }
+
+    tables.push(write_and_open(plan))
+  }
+
+  tables
+}
+
+// The newest table that has a key decides it.
+pub fn look_up_in_stack(plans: [Plan], key: [u8]) -> List<u8>? {
+  claim succeeds == every plan in plans { is_sorted(as_records(plan.pairs)) }
+  claim if succeeds { result == answer_of(as_layers(plans), key) }
+
+  tables = open_all(plans)
+  stack = Stack.of(tables)
+  prove stack.layers() == as_layers(plans)
+  stack.get(key)
 }

@@ -1,5 +1,7 @@
 part of sstable
 
+import ./format/layers { answer_of, deciding, is_missing, newest_decides }
+
 // Why one of a stack's tables couldn't be read. `position` counts from 0, for the newest.
 pub data StackError<F> { position: Size, cause: Cause<F> }
 
@@ -19,6 +21,12 @@ StackError<F: Shown> is Shown {
 // deletion, the stack doesn't have the key. It only borrows them, and reading never changes it.
 pub type Stack<S: Source + Owned> { tables: List<read Table<S>> }
 
+internal spec fn Stack.is_sound(self) -> Bool {
+  every each in @tables { each.is_sound() }
+}
+
+internal spec fn Stack.layers(self) -> [List<Record>] { @tables.map(each => each.records()) }
+
 // Stacks some tables, newest first, as in `Stack<io.File>([newer, older])`. It reads nothing.
 pub fn Stack.new(take tables: List<read Table<S>>) -> Stack<S> { Stack { tables } }
 
@@ -28,7 +36,12 @@ pub fn Stack.of(tables: [Table<S>]) -> Stack<S> { Stack<S>(tables.map(each => ea
 // Returns a key's value, or none if the stack doesn't have the key. It reads at most one block from
 // each table, and nothing from those older than the one that decides.
 pub fn Stack.get(self, key: [u8]) -> List<u8>? fails StackError<S.Failure> {
+  claim if @is_sound() { succeeds and result == answer_of(@layers(), key) }
+
   for position, each in @tables {
+    invariant if @is_sound() { is_missing(@layers(), position, key) }
+
+    proof if @is_sound() { newest_decides(@layers(), position, key) }
     match in_table(position, () => each.look_up(key)) {
       :no_record => {}
       :deletion => return none
@@ -36,6 +49,7 @@ pub fn Stack.get(self, key: [u8]) -> List<u8>? fails StackError<S.Failure> {
     }
   }
 
+  proof if @is_sound() { newest_decides(@layers(), @tables.size, key) }
   none
 }
 
