@@ -9,7 +9,8 @@ import ./format/layers { answer_of }
 import ./format/record { Record, is_sorted }
 import ./format/version { Version }
 import ./sstable {
-  BlockSize, Stack, Cursor, InMemory, OutOfOrder, ReadError, RestartInterval, Source, Table, Writer,
+  BlockSize, Stack, StackCursor, Cursor, InMemory, OutOfOrder, ReadError, RestartInterval, Source,
+  Table, Writer,
 }
 
 // A key and its value, or none for its deletion.
@@ -280,4 +281,90 @@ pub fn look_up_in_stack(plans: [Plan], key: [u8]) -> List<u8>? {
   stack = Stack.of(tables)
   prove stack.layers() == as_layers(plans)
   stack.get(key)
+}
+
+// Whether these are all the keys that have an answer, each once and in order, with those answers.
+spec fn lists_answers(pairs: [Pair], plans: [Plan]) -> Bool {
+  are_answers(pairs, plans) and every key: List<u8> {
+    answer_of(as_layers(plans), key) is none or any pair in pairs { pair.key == key }
+  }
+}
+
+spec fn are_answers(pairs: [Pair], plans: [Plan]) -> Bool {
+  every n, pair in pairs {
+    pair.value is not none
+      and pair.value == answer_of(as_layers(plans), pair.key)
+      and every earlier in 0..n { pairs[earlier].key.less(pair.key) }
+  }
+}
+
+// Stepping forward through a stack gives each key that it has, with its newest value, and stepping
+// backward gives them in reverse.
+pub fn scan_stack(plans: [Plan]) -> (List<Pair>, List<Pair>) {
+  claim succeeds == every plan in plans { is_sorted(as_records(plan.pairs)) }
+  claim if succeeds {
+    lists_answers(result.0, plans) and result.1 == result.0.reversed()
+  }
+
+  tables = open_all(plans)
+  stack = Stack.of(tables)
+  prove stack.layers() == as_layers(plans)
+
+  var cursor = stack.cursor(), forward = List<Pair>(), backward = List<Pair>()
+  while cursor.next() {
+    invariant cursor.is_sound() and cursor.layers() == as_layers(plans)
+    invariant are_answers(forward, plans)
+    invariant every pair in forward { cursor.cut().has_on_left(pair.key) }
+    invariant every key: List<u8> {
+      if cursor.cut().has_on_left(key) and answer_of(as_layers(plans), key) is not none {
+        any pair in forward { pair.key == key }
+      }
+    }
+
+    forward.push(Pair { key: cursor.key(), value: cursor.value() })
+  }
+
+  prove lists_answers(forward, plans)
+  while cursor.previous() {
+    invariant cursor.is_sound() and cursor.layers() == as_layers(plans)
+    invariant backward.is_prefix_of(forward.reversed())
+    invariant every n, pair in forward {
+      cursor.cut().has_on_left(pair.key) == (n < forward.size - backward.size)
+    }
+
+    prove any pair in forward { pair.key == cursor.key() }
+    prove backward.size < forward.size
+    prove forward[forward.size - backward.size - 1].key == cursor.key()
+    backward.push(Pair { key: cursor.key(), value: cursor.value() })
+  }
+
+  prove backward.size == forward.size
+    or cursor.cut().has_on_left(forward[0].key)
+    or answer_of(as_layers(plans), forward[0].key) is not none
+  (forward, backward)
+}
+
+// No bytes and no order of calls can make a stack's lookup or cursor panic.
+pub fn read_stack(tables: [Table<InMemory>], calls: [Call]) {
+  claim never panics
+
+  stack = Stack.of(tables)
+  var cursor = stack.cursor()
+  for call in calls {
+    make_stack_call(stack, edit cursor, call) catch _ {}
+  }
+}
+
+fn make_stack_call<S: Source + Owned>(stack: Stack<S>, edit cursor: StackCursor<S>, call: Call) {
+  match call {
+    :get(key) => _ = stack.get(key)
+    :bytes_between(_, _) => {}
+    :seek(key) => cursor.seek(key)
+    :seek_after(key) => cursor.seek_after(key)
+    :seek_to_start => cursor.seek_to_start()
+    :seek_to_end => cursor.seek_to_end()
+    :next => _ = cursor.next()
+    :previous => _ = cursor.previous()
+    :record => if cursor.has_record { _ = (cursor.key(), cursor.value()) }
+  }
 }

@@ -16,6 +16,8 @@ pub spec fn Record.answer(self) -> List<u8>? {
 pub spec fn record_of(records: [Record], key: [u8]) -> Record? {
   opaque
 
+  claim if result is some(found) { found.key == key and records.has(found) }
+
   records.first_where(record => record.key == key)
 }
 
