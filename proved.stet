@@ -259,15 +259,7 @@ fn open_all(plans: [Plan]) -> List<Table<InMemory>> fails OutOfOrder | ReadError
   }
 
   var tables = List<Table<InMemory>>()
-  for n, plan in plans {
-    invariant tables.size == n and every i, opened in tables {
-      opened.is_sound() and opened.records() == as_records(plans[i].pairs)
-    }
-
-    invariant every earlier in plans[..n] { is_sorted(as_records(earlier.pairs)) }
-
-    tables.push(write_and_open(plan))
-  }
+  for plan in plans { tables.push(write_and_open(plan)) }
 
   tables
 }
@@ -279,7 +271,6 @@ pub fn look_up_in_stack(plans: [Plan], key: [u8]) -> List<u8>? {
 
   tables = open_all(plans)
   stack = Stack.of(tables)
-  prove stack.layers() == as_layers(plans)
   stack.get(key)
 }
 
@@ -308,7 +299,6 @@ pub fn scan_stack(plans: [Plan]) -> (List<Pair>, List<Pair>) {
 
   tables = open_all(plans)
   stack = Stack.of(tables)
-  prove stack.layers() == as_layers(plans)
 
   var cursor = stack.cursor(), forward = List<Pair>(), backward = List<Pair>()
   while cursor.next() {
@@ -327,20 +317,16 @@ pub fn scan_stack(plans: [Plan]) -> (List<Pair>, List<Pair>) {
   prove lists_answers(forward, plans)
   while cursor.previous() {
     invariant cursor.is_sound() and cursor.layers() == as_layers(plans)
-    invariant backward.is_prefix_of(forward.reversed())
+
+    // The keys on the cursor's left are just those that it hasn't given again.
     invariant every n, pair in forward {
       cursor.cut().has_on_left(pair.key) == (n < forward.size - backward.size)
     }
 
-    prove any pair in forward { pair.key == cursor.key() }
-    prove backward.size < forward.size
     prove forward[forward.size - backward.size - 1].key == cursor.key()
     backward.push(Pair { key: cursor.key(), value: cursor.value() })
   }
 
-  prove backward.size == forward.size
-    or cursor.cut().has_on_left(forward[0].key)
-    or answer_of(as_layers(plans), forward[0].key) is not none
   (forward, backward)
 }
 

@@ -173,7 +173,6 @@ fn StackCursor.find(edit self, key: [u8]) -> Bool fails StackError<S.Failure> {
     if is_found and in_table(position, () => cursor.next()) { return not cursor.is_deletion() }
   }
 
-  proof if (old self).is_sound() { newest_decides(layers, layers.size, key) }
   false
 }
 
@@ -184,7 +183,6 @@ fn StackCursor.step(edit self, direction: Direction) -> Bool fails StackError<S.
 
   spec before = @cut()
   loop {
-    invariant @layers() == (old self).layers()
     invariant if (old self).is_sound() {
       @is_sound() and every other: List<u8> {
         if @cut().faces(direction, other) != before.faces(direction, other) {
@@ -254,8 +252,6 @@ fn StackCursor.turn(edit self, direction: Direction) fails StackError<S.Failure>
   @ahead.clear()
   @waiting.clear()
   for position in 0..@cursors.size {
-    invariant @layers() == (old self).layers() and @waiting.size == position
-    invariant every n in 0..position { @waiting[n] == n }
     invariant every n in 0..@cursors.size { @waiting.count_of(n) == Int(n < position) }
     invariant if (old self).is_sound() {
       @is_sound() and every n in 0..position { @cursors[n].rests_at(@cut()) }

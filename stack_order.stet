@@ -89,8 +89,6 @@ proof fn first_is_nearest(positions: [Size], keys: [List<u8>], direction: Direct
   require is_queue(positions, keys, direction), every n in positions { n < keys.size }
 
   claim every n in positions { not goes_first(keys, direction, n, positions[0]) }
-
-  heap_root_is_minimum(positions, (a, b) => goes_first(keys, direction, a, b))
 }
 
 // A table's cursor that has sought a key, or the place just after it, rests there.
@@ -125,7 +123,6 @@ proof fn step_shows_next<S: Source + Owned>(
 
   table_is_sound(cursor.table().file())
   neighbors_decide(records, n, records[n].key)
-  record_is_at_gap(records, n, records[n].key)
 }
 
 // Once no table is waiting, the first in `ahead` has the nearest key's deciding record.

@@ -94,7 +94,6 @@ pub inline fn Block.entry_at(self, start: Size) -> Entry fails ReadError {
 
   shared = leb128.read(records, edit at) else fail :damaged(@offset)
   suffix_size = leb128.read(records, edit at) else fail :damaged(@offset)
-  prove records[at..] == past_varint(past_varint(records[start..]))
   value_size = leb128.read(records, edit at) else fail :damaged(@offset)
 
   room = u64(records.size - at)
@@ -107,7 +106,6 @@ pub inline fn Block.entry_at(self, start: Size) -> Entry fails ReadError {
   proof if @has_record_at(start) {
     stored = @stored()[@gap_at(start)]
     block_layout.mark_reads_back(stored, @bytes[..start])
-    prove @bytes[..at] == @bytes[..start] + stored.bytes()[..at - start]
   }
 
   Entry { start, shared: Int(shared), suffix_start: at, value_start, end }

@@ -129,7 +129,7 @@ pub fn BlockBuilder.add(
   @records.extend(value)
 
   spec added = Stored { key, value, is_deletion, shared: trimmed }
-  prove @records == old @records + added.bytes() by { unfold added.bytes() }
+  prove @records == old @records + added.bytes()
   prove every restart in @restarts { block_layout.is_restart(@stored + [added], restart) } by {
     adding_keeps_restarts(@stored, added, restart)
   }

@@ -170,8 +170,6 @@ pub proof fn mark_reads_back(stored: Stored, before: [u8]) {
   spec header = stored.bytes()[..stored.bytes().size - stored.suffix().size - stored.value.size]
   claim stored.is_deletion == (stored.value.size == 0 and (before + header).ends_with([0x80, 0]))
 
-  sizes = leb128.encoding(stored.shared) + leb128.encoding(stored.suffix().size)
-  prove header == sizes + stored.value_size_bytes() by { unfold stored.bytes() }
   varint_ends_low(stored.suffix().size)
 }
 

@@ -78,6 +78,7 @@ pub fn Directory.decode(
   claim if is_theirs { succeeds and result.lists(blocks) }
   claim if succeeds { is_sealed(section, offset) and result.version == version }
 
+  // The blocks start at 0, and end where the directory starts.
   proof file_layout.ends_are_known(blocks)
   contents = unseal(section, offset)
   var offsets: List<Size> = [0], bounds: List<Size> = [0], separators = List<u8>()

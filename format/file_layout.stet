@@ -132,10 +132,7 @@ pub proof fn later_entries_are_same(blocks: [DataBlock]) {
 
   claim entries_of(blocks, :second) == entries_of(blocks, :third)
 
-  if blocks.last() is some(last) {
-    prove last.entry(:second) == last.entry(:third)
-    later_entries_are_same(blocks[..blocks.size - 1])
-  }
+  if blocks.last() is some(last) { later_entries_are_same(blocks[..blocks.size - 1]) }
 }
 
 // The two numbers at the start of an entry read back, and its label follows them.
