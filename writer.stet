@@ -43,6 +43,11 @@ internal spec fn Writer.records(self) -> [Record] {
   all_records(@file.blocks) + records_of(@block.stored)
 }
 
+// Whether a key sorts after the last one that it took.
+internal spec fn Writer.takes(self, key: [u8]) -> Bool {
+  if @records().last() is some(last) { last.key.less(key) }
+}
+
 // The bytes that `drain` has passed on so far.
 internal spec fn Writer.handed_over(self) -> [u8] { @file.handed_over }
 
@@ -74,11 +79,23 @@ fn Writer.is_empty(self) -> Bool { @block.is_empty() }
 
 // Adds a record. Keys sort byte by byte, and a prefix sorts before a longer key.
 pub fn Writer.add(edit self, key: [u8], value: [u8]) fails OutOfOrder {
+  claim (old self).takes(key) == succeeds and if fails { identical(self, old self) }
+  claim if succeeds {
+    @records() == (old self).records() + [Record { key, value, is_deletion: false }]
+  }
+
   @put(key, value, is_deletion: false)
 }
 
 // Adds a key's deletion in place of a value. In a `Stack`, it hides the key in older tables.
-pub fn Writer.delete(edit self, key: [u8]) fails OutOfOrder { @put(key, [], is_deletion: true) }
+pub fn Writer.delete(edit self, key: [u8]) fails OutOfOrder {
+  claim (old self).takes(key) == succeeds and if fails { identical(self, old self) }
+  claim if succeeds {
+    @records() == (old self).records() + [Record { key, value: [], is_deletion: true }]
+  }
+
+  @put(key, [], is_deletion: true)
+}
 
 inline fn Writer.put(edit self, key: [u8], value: [u8], is_deletion: Bool) fails OutOfOrder {
   proved require value.is_empty() or not is_deletion
@@ -134,7 +151,7 @@ inline fn Writer.put(edit self, key: [u8], value: [u8], is_deletion: Bool) fails
 
 // Whether this record would start a new block, after blocks that have `target` bytes or more.
 fn Writer.reaches_before(self, target: Size, key: [u8], value: [u8], is_deletion: Bool) -> Bool {
-  @file.blocks_end + @block.size() >= target
+  @file.blocks_end + @block.finished_size() >= target
     and @last_key < key
     and not @block.has_room(key, @last_key.common_prefix(key).size, value, is_deletion)
 }

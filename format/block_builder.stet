@@ -45,7 +45,13 @@ pub type BlockBuilder {
   claim @stored.size <= 1 or @records.size + 4 * @restarts.size + 8 <= @block_size
 
 // The size that the block would have if it were finished now.
-pub fn BlockBuilder.size(self) -> Int { @records.size + 4 * @restarts.size + 8 }
+pub spec fn BlockBuilder.size(self) -> Int { @records.size + 4 * @restarts.size + 8 }
+
+pub fn BlockBuilder.finished_size(self) -> Int {
+  claim result == @size()
+
+  @records.size + (@restarts.size + 1) * restart_size + checksum_size
+}
 
 // The most that a record can add to a block: its whole key, its value, three varints and a restart.
 pub spec fn most_room_for(key: [u8], value: [u8]) -> Int { key.size + value.size + 3 * 9 + 4 }
