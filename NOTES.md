@@ -57,6 +57,7 @@ None.
 - A deletion of a key that no table has is a record like any other. It counts in estimates, and a
   compaction keeps it while older tables remain.
 - The same table may be in a stack more than once.
+- A stack's estimate is a `Size` like a table's, so it panics if it would pass 2^56 bytes.
 - A seek in a stack reads nothing from the tables that are older than the one that decides its key.
   The step after it needs every table, so it may read, and fail, even if the seek found its key.
 - A stack's cursor seeks in each table when it turns around, or steps after a seek that failed. So
