@@ -1,7 +1,10 @@
 # Notes
 
 ## Open questions about the spec
-None.
+- What should an expired value leave behind while older tables remain? None of the ticket's cases
+  has one. Leaving nothing would bring back the value that it replaced, against rule 13. So the
+  compaction writes the key's deletion, which a later one drops once no older table remains. That's
+  also what the default settings do, even if every value has expired.
 
 ## Rules that must always hold
 1. I read back exactly what I wrote: each key finds its value, and no other key finds anything,
@@ -29,8 +32,10 @@ None.
 14. Stepping backward through a stack gives its forward records in reverse, wherever I seek or turn
     around.
 15. Putting a compaction's tables in place of the neighboring tables that it read changes no key's
-    answer, provided that I keep deletions while older tables remain.
+    answer, provided that I keep deletions while older tables remain. The one exception is a key
+    whose deciding value has expired, which then has no answer, and never an older table's.
 16. A compaction never finishes a table that lacks one of its records, whatever fails.
+17. No new table has a value that my compaction's test calls expired.
 
 ## Other rules that a user would notice
 - Keys sort byte by byte, and a prefix sorts before a longer key. A key, a value and a whole table
@@ -66,4 +71,8 @@ None.
 - A compaction reads the next table's first record before it finishes a table, so a failure to read
   that record leaves the table unfinished.
 - A compaction that meets a table's keys out of order, as a forged table's may be, fails with
-  `:damaged` for that table.
+  `:damaged` for that table, even if their values have expired. With no test, it doesn't check the
+  deletions that it drops.
+- A deletion that takes an expired value's place counts toward the target, like any other.
+- Either of a compaction's calls may read many blocks to pass expired values. `write_table` passes
+  those that follow its table too, and asks about the next table's first value.
