@@ -4,6 +4,10 @@ part of sstable
 // table's first record, and `written` that it holds the next table's, if there is one.
 type Stage = not_started | found | unfinished | written
 
+// Says whether a key's value has expired. It's a named function, which may be stored with data of
+// your own, as in `is_before(_, _, cutoff)`.
+pub type ExpiryTest = fn(key: [u8], value: [u8]) -> Bool
+
 // Writes each key's deciding record in a stack to new tables, whose keys don't overlap.
 //
 //     var compaction = stack.compaction(target_size: 64 << 20), count = 0
@@ -17,7 +21,9 @@ pub type Compaction<S: Source + Owned> {
   restart_interval: RestartInterval,
   target_size: Size?,
   older_tables_remain: Bool,
+  is_expired: ExpiryTest?,
   stage: Stage = :not_started,
+  holds_expired: Bool = false,           // the test's answer for the cursor's record
   first_key: List<u8> = [],              // of the current table
   pub readonly has_table: Bool = false,  // whether `next_table` last returned true
 }
@@ -27,14 +33,24 @@ pub type Compaction<S: Source + Owned> {
 //   bytes or more. With none, there's one table.
 // - `older_tables_remain`: false drops the deletions. If an older table does remain, that brings
 //   its deleted values back.
+// - `is_expired`: is asked once about each deciding value, in order. One that has expired is
+//   treated as its key's deletion, so that it can't uncover a value in an older table.
 pub fn Stack.compaction(
   self,
   block_size: BlockSize = 4096,
   restart_interval: RestartInterval = 16,
   target_size: Size? = none,
   older_tables_remain: Bool = true,
+  take is_expired: ExpiryTest? = none,
 ) -> Compaction<S> {
-  Compaction { cursor: @cursor(), block_size, restart_interval, target_size, older_tables_remain }
+  Compaction {
+    cursor: @cursor(),
+    block_size,
+    restart_interval,
+    target_size,
+    older_tables_remain,
+    is_expired,
+  }
 }
 
 // Moves on to the next table, or returns false if nothing is left to write. It stays at a table
@@ -61,7 +77,8 @@ pub fn Compaction.write_table<S: Source + Owned, E>(edit self, write: fn([u8]) f
 
   var writer = Writer(@block_size, @restart_interval)
   while @cursor.has_record {
-    (key, value, is_deletion) = (@cursor.key(), @cursor.value(), @cursor.is_deletion())
+    (key, is_deletion) = (@cursor.key(), @holds_deletion())
+    value: [u8] = if is_deletion { [] } else { @cursor.value() }
     if @target_size is some(target) and writer.reaches_before(target, key, value, is_deletion) {
       break
     }
@@ -77,7 +94,20 @@ pub fn Compaction.write_table<S: Source + Owned, E>(edit self, write: fn([u8]) f
 
 // Steps over the next record that's to be written, if there is one.
 fn Compaction.advance(edit self) fails StackError<S.Failure> {
-  _ = if @older_tables_remain { @cursor.pass(:forward) } else { @cursor.step(:forward) }
+  while @cursor.pass(:forward) {
+    if @is_expired is some(is_expired) {
+      @holds_expired = not @cursor.is_deletion() and is_expired(@cursor.key(), @cursor.value())
+    }
+
+    if @older_tables_remain or not @holds_deletion() { return }
+  }
+}
+
+// Whether the cursor's record is a deletion, or is to be treated as one.
+fn Compaction.holds_deletion(self) -> Bool {
+  require @cursor.has_record
+
+  @holds_expired or @cursor.is_deletion()
 }
 
 // Blames the block that the last record came from. Keys only come out of order if a table's do.

@@ -8,13 +8,13 @@ import ./watched { Drive, FakeDrive, Unplugged, Watched, open_all }
 
 with Drive = FakeDrive {}, Fs, Disk, FileInfo, FileControl = FakeDisk.new()
 
-fn table_bytes(edit compaction: Compaction<Watched>) -> List<u8> {
+pub fn table_bytes(edit compaction: Compaction<Watched>) -> List<u8> {
   var file = List<u8>()
   compaction.write_table(bytes => file.extend(bytes))
   file
 }
 
-fn outputs(take compaction: Compaction<Watched>) -> List<List<u8>> {
+pub fn outputs(take compaction: Compaction<Watched>) -> List<List<u8>> {
   var running = take compaction, files = List<List<u8>>()
   while running.next_table() { files.push(table_bytes(edit running)) }
   expect not running.next_table() and not running.has_table

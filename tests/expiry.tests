@@ -1,0 +1,63 @@
+import sstable { Stack }
+import ./compaction { outputs }
+import ./layers { files_of, scan }
+import ./samples { records_of }
+import ./watched { Drive, FakeDrive, open_all }
+
+with Drive = FakeDrive {}
+
+const new_and_old: [Str; 2] = ["a=40 -b d=", "a=10 b=10 c=20 e=30"]
+const seven_keys = "a=1 b=1 c=1 d=1 e=1 f=1 g=1"
+
+fn is_before(_key: [u8], value: [u8], cutoff: Str) -> Bool { value < cutoff.bytes }
+fn has_prefix(key: [u8], _value: [u8], prefix: Str) -> Bool { key.starts_with(prefix) }
+fn is_one_of(key: [u8], _value: [u8], letters: Str) -> Bool { letters.has(key[0]) }
+
+test "a compaction leaves out expired values, and the stack still has them" {
+  tables = open_all(files_of(["a=10 b=30 c=20 d=40"]))
+  stack = Stack.of(tables)
+  compaction = stack.compaction(older_tables_remain: false, is_expired: is_before(_, _, "25"))
+  expect outputs(compaction) == files_of(["b=30 d=40"])
+
+  expect scan(stack, is_forward: true) == records_of("a=10 b=30 c=20 d=40")
+  for record in records_of("a=10 b=30 c=20 d=40") { expect stack.get(record.key) == record.value }
+}
+
+test "only a key's deciding value counts, even if it's empty" {
+  tables = open_all(files_of(new_and_old))
+  compaction =
+    Stack.of(tables).compaction(older_tables_remain: false, is_expired: is_before(_, _, "25"))
+  expect outputs(compaction) == files_of(["a=40 e=30"])
+}
+
+test "a test may go by the key, and no table is made if nothing is left" {
+  tables = open_all(files_of(["log/1=1 tmp/1=1 tmp/2=1 user/1=1"]))
+  (prefix, expected) = each(("tmp/", files_of(["log/1=1 user/1=1"])), ("", files_of([])))
+  compaction =
+    Stack.of(tables).compaction(older_tables_remain: false, is_expired: has_prefix(_, _, prefix))
+  expect outputs(compaction) == expected
+}
+
+test "a test that calls nothing expired changes no byte" {
+  tables = open_all(files_of(new_and_old))
+  compacted = outputs(Stack.of(tables).compaction(is_expired: is_before(_, _, "")))
+  expect compacted == outputs(Stack.of(tables).compaction())
+  expect compacted == files_of(["a=40 -b c=20 d= e=30"])
+}
+
+test "a target counts only what's written" {
+  tables = open_all(files_of([seven_keys]))
+  (target_size, parts) = each((34, "a=1 c=1, d=1 e=1"), (35, "a=1 c=1 d=1, e=1"))
+  compaction = Stack.of(tables).compaction(1, 16, target_size, false, is_one_of(_, _, "bfg"))
+  expect outputs(compaction) == files_of(parts.split(',').list(), block_size: 1)
+}
+
+test "while older tables remain, an expired value becomes a deletion, and still hides theirs" {
+  files = files_of(["a=10 b=30", "a=90 b=90 c=10"])
+  tables = open_all(files)
+  compacted = outputs(Stack.of(tables[..1]).compaction(is_expired: is_before(_, _, "25")))
+  expect compacted == files_of(["-a b=30"])
+
+  replaced = open_all(compacted + files[1..])
+  expect scan(Stack.of(replaced), is_forward: true) == records_of("b=30 c=10")
+}
