@@ -6,12 +6,12 @@ import ./watched { Drive, FakeDrive, open_all }
 
 with Drive = FakeDrive {}
 
-const new_and_old: [Str; 2] = ["a=40 -b d=", "a=10 b=10 c=20 e=30"]
-const seven_keys = "a=1 b=1 c=1 d=1 e=1 f=1 g=1"
+pub const new_and_old: [Str; 2] = ["a=40 -b d=", "a=10 b=10 c=20 e=30"]
+pub const seven_keys = "a=1 b=1 c=1 d=1 e=1 f=1 g=1"
 
-fn is_before(_key: [u8], value: [u8], cutoff: Str) -> Bool { value < cutoff.bytes }
+pub fn is_before(_key: [u8], value: [u8], cutoff: Str) -> Bool { value < cutoff.bytes }
 fn has_prefix(key: [u8], _value: [u8], prefix: Str) -> Bool { key.starts_with(prefix) }
-fn is_one_of(key: [u8], _value: [u8], letters: Str) -> Bool { letters.has(key[0]) }
+pub fn is_one_of(key: [u8], _value: [u8], letters: Str) -> Bool { letters.has(key[0]) }
 
 test "a compaction leaves out expired values, and the stack still has them" {
   tables = open_all(files_of(["a=10 b=30 c=20 d=40"]))
@@ -36,6 +36,13 @@ test "a test may go by the key, and no table is made if nothing is left" {
   compaction =
     Stack.of(tables).compaction(older_tables_remain: false, is_expired: has_prefix(_, _, prefix))
   expect outputs(compaction) == expected
+}
+
+test "a stack of no tables makes none" {
+  tables = open_all([])
+  expect outputs(
+    Stack.of(tables).compaction(older_tables_remain: false, is_expired: is_before(_, _, "25"))
+  ).is_empty()
 }
 
 test "a test that calls nothing expired changes no byte" {
