@@ -1,7 +1,7 @@
 import io
-import sstable { Compaction, InMemory, Source, Stack, StackError, Table }
+import sstable { Compaction, ExpiryTest, InMemory, Source, Stack, StackError, Table }
 import system { FakeDisk }
-import ./layers { Layers, deciding, files_of, middle, newest, oldest, scan, top_and_base, visible }
+import ./layers { Layers, deciding, files_of, middle, newest, oldest, scan, top_and_base }
 import ./plain { Record }
 import ./samples { file_of, in_version, old_cars, records_of }
 import ./watched { Drive, FakeDrive, Unplugged, Watched, open_all }
@@ -79,7 +79,24 @@ test "each table is saved to its own file" {
   expect files == [numbered(0, 4680, 1), numbered(4680, 9360, 1), numbered(9360, 10_000, 1)]
 }
 
-data Settings { block_size: u8, restart_interval: u8, target_size: u8?, older_tables_remain: Bool }
+data Settings {
+  block_size: u8,
+  restart_interval: u8,
+  target_size: u8?,
+  older_tables_remain: Bool,
+  expired: u8?,
+}
+
+// Each bit of `expired` stands for about an eighth of the records, by both their keys and values.
+fn is_picked(key: [u8], value: [u8], expired: u8) -> Bool {
+  ((expired >> (concat([key, value]).sum(byte => Int(byte) + 1) % 8)) & 1) == 1
+}
+
+fn Settings.test(self) -> ExpiryTest? { is_picked(_, _, try @expired) }
+
+fn Settings.calls_expired(self, record: Record) -> Bool {
+  not record.is_deletion and is_picked(record.key, record.value, @expired else 0)
+}
 
 fn Settings.start(self, stack: Stack<Watched>) -> Compaction<Watched> {
   stack.compaction(
@@ -87,13 +104,22 @@ fn Settings.start(self, stack: Stack<Watched>) -> Compaction<Watched> {
     Int(@restart_interval) + 1,
     @target_size.map(n => Int(n)),
     @older_tables_remain,
+    @test(),
   )
 }
 
 // The model writes all that's left as one table, and keeps its blocks up to the target.
 fn Settings.expected(self, tables: [List<Record>]) -> List<List<u8>> {
   (block_size, interval) = (@block_size % 100 + 1, Int(@restart_interval) + 1)
-  var left = if @older_tables_remain { deciding(tables) } else { visible(tables) }
+  var left = deciding(tables).map(record => {
+    if @calls_expired(record) {
+      Record { key: record.key, value: [], is_deletion: true }
+    } else {
+      record
+    }
+  })
+
+  left.retain(record => @older_tables_remain or not record.is_deletion)
   var files = List<List<u8>>()
   while not left.is_empty() {
     var count = 0
@@ -118,7 +144,7 @@ test "its tables have a writer's bytes for the deciding records, and no block is
   expect Set.of(Drive.table_reads).size == Drive.table_reads.size
 }
 
-test "putting its tables in place of the neighbors that it read changes no answer" (
+test "putting its tables in place of the neighbors that it read loses only the expired answers" (
   layers: Layers,
   settings: Settings,
   edges: (u8, u8),
@@ -133,7 +159,16 @@ test "putting its tables in place of the neighbors that it read changes no answe
     outputs(Settings { ..settings, older_tables_remain }.start(Stack.of(tables[first..end])))
   replaced = open_all(files[..first] + compacted + files[end..])
   for key in layers.keys() {
-    expect Stack.of(replaced).get(key) == Stack.of(tables).get(key)
+    is_compacted = not deciding(layers.records()[..first]).any(record => record.key == key)
+    has_expired = is_compacted
+      and deciding(layers.records()[first..end])
+        .any(record => record.key == key and settings.calls_expired(record))
+    expected = if has_expired { none } else { Stack.of(tables).get(key) }
+    expect Stack.of(replaced).get(key) == expected
+  }
+
+  for block in compacted.flat_map(file => plain.decode(file)) {
+    expect not block.records.any(stored => settings.calls_expired(stored.record))
   }
 }
 
@@ -152,7 +187,7 @@ test "damage is reported, however often it's tried, and no table is finished" {
   }
 }
 
-data Full {}
+pub data Full {}
 
 test "after a failed read or write, the table has no end, and is written again in full" (
   layers: Layers,

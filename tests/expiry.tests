@@ -1,5 +1,5 @@
 import sstable { Stack }
-import ./compaction { outputs }
+import ./compaction { Full, outputs, table_bytes }
 import ./layers { files_of, scan }
 import ./samples { records_of }
 import ./watched { Drive, FakeDrive, open_all }
@@ -67,4 +67,46 @@ test "while older tables remain, an expired value becomes a deletion, and still 
 
   replaced = open_all(compacted + files[1..])
   expect scan(Stack.of(replaced), is_forward: true) == records_of("b=30 c=10")
+}
+
+// It makes seven reads and four writes. With the second test, `next_table` does some of the
+// reading.
+test "a failed read or write can be tried again, and the tables are the same" {
+  tables = open_all(files_of([seven_keys], block_size: 1))
+  (expired, parts) = each(("bfg", "a=1 c=1, d=1 e=1"), ("abg", "c=1 d=1, e=1 f=1"))
+  failing = each(0..11)
+  if failing < 7 { Drive.failing = [failing] }
+
+  var compaction = Stack.of(tables).compaction(1, 16, 34, false, is_one_of(_, _, expired))
+  var files = List<List<u8>>(), writes = 0, failures = 0
+  loop {
+    var file = List<u8>()
+    {
+      if not compaction.next_table() { break }
+      compaction.write_table(bytes => {
+        writes += 1
+        if 6 + writes == failing { fail Full {} }
+        file.extend(bytes)
+      })
+
+      files.push(file)
+    } catch _ {
+      failures += 1
+    }
+  }
+
+  expect failures == 1 and files == files_of(parts.split(',').list(), block_size: 1)
+}
+
+test "a table that's written a second time leaves out the same values" {
+  tables = open_all(files_of([seven_keys]))
+  (older_tables_remain, parts) = each((false, "c=1 e=1, f=1"), (true, "-a -b, c=1 -d, e=1 f=1, -g"))
+  var compaction =
+    Stack.of(tables).compaction(1, 16, 34, older_tables_remain, is_one_of(_, _, "abdg"))
+  for file in files_of(parts.split(',').list(), block_size: 1) {
+    expect compaction.next_table()
+    for _ in 0..2 { expect table_bytes(edit compaction) == file }
+  }
+
+  expect not compaction.next_table()
 }
