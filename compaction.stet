@@ -25,6 +25,7 @@ pub type Compaction<S: Source + Owned> {
   stage: Stage = :not_started,
   holds_expired: Bool = false,           // the test's answer for the cursor's record
   first_key: List<u8> = [],              // of the current table
+  last_key: List<u8> = [],               // only for `pass_in_order`, which reuses its room
   pub readonly has_table: Bool = false,  // whether `next_table` last returned true
 }
 
@@ -94,11 +95,13 @@ pub fn Compaction.write_table<S: Source + Owned, E>(edit self, write: fn([u8]) f
 
 // Steps over the next record that's to be written, if there is one.
 fn Compaction.advance(edit self) fails StackError<S.Failure> {
-  while @cursor.pass(:forward) {
-    if @is_expired is some(is_expired) {
-      @holds_expired = not @cursor.is_deletion() and is_expired(@cursor.key(), @cursor.value())
-    }
+  is_expired = @is_expired else {
+    _ = if @older_tables_remain { @cursor.pass(:forward) } else { @cursor.step(:forward) }
+    return
+  }
 
+  while @cursor.pass_in_order(edit @last_key) {
+    @holds_expired = not @cursor.is_deletion() and is_expired(@cursor.key(), @cursor.value())
     if @older_tables_remain or not @holds_deletion() { return }
   }
 }
@@ -108,6 +111,23 @@ fn Compaction.holds_deletion(self) -> Bool {
   require @cursor.has_record
 
   @holds_expired or @cursor.is_deletion()
+}
+
+// Passes the next key, and checks its order, since no writer sees a key that's left out. If that
+// fails, it goes back to the start, so that another try can't carry on past the damage.
+fn StackCursor.pass_in_order(edit self, edit last_key: List<u8>) -> Bool
+    fails StackError<S.Failure> {
+  has_passed_one = @side == :after_key
+  last_key.clear()
+  last_key.extend(@at_key)
+  if not @pass(:forward) { return false }
+
+  if has_passed_one and @key() <= last_key {
+    @seek_to_start()
+    fail @damage()
+  }
+
+  true
 }
 
 // Blames the block that the last record came from. Keys only come out of order if a table's do.

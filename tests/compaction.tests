@@ -234,11 +234,14 @@ test "a table can be written again after it was finished" {
   expect not compaction.next_table()
 }
 
-// In the first version, another table's block passes for the table's own.
-test "a table whose keys are out of order is damaged" {
+// A table of b, then a. In the first version, another table's block passes for the table's own.
+pub fn out_of_order() -> List<u8> {
   [own, other] = files_of(["b=1 c=1", "0=1 a=1"], block_size: 1) else never
-  mixed = concat([own[..17], other[17..34], in_version(own, true)[34..]])
-  tables = open_all(files_of(["z=2"]) + [mixed])
+  concat([own[..17], other[17..34], in_version(own, true)[34..]])
+}
+
+test "a table whose keys are out of order is damaged" {
+  tables = open_all(files_of(["z=2"]) + [out_of_order()])
   expect outputs(
     Stack.of(tables).compaction(block_size: 1, target_size: each(none, 1))
   ) fails StackError { position: 1, cause: :refused(:damaged(17)) }

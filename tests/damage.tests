@@ -1,6 +1,6 @@
 import crc
 import io
-import sstable { InMemory, Source, Stack, StackError, Table, Writer }
+import sstable { ExpiryTest, InMemory, Source, Stack, StackError, Table, Writer }
 import system { FakeDisk }
 import tasks
 import ./layers { files_of, middle, newest, oldest, scan }
@@ -196,6 +196,8 @@ test "a forged table can't crash a reader or keep it going forever" (
   }
 }
 
+fn has_odd_size(key: [u8], value: [u8]) -> Bool { (key.size + value.size) % 2 == 1 }
+
 test "nor can it crash a stack's cursor or a compaction, or keep one going" (
   edits: List<(u16, u8)>,
   moves: List<u8>,
@@ -215,7 +217,9 @@ test "nor can it crash a stack's cursor or a compaction, or keep one going" (
     }
   }
 
-  var compaction = Stack.of(tables).compaction(block_size: 40, target_size: 100), count = 0
+  is_expired: ExpiryTest? = if each(false, true) { has_odd_size } else { none }
+  var compaction = Stack.of(tables).compaction(40, 16, 100, each(true, false), is_expired)
+  var count = 0
   while compaction.next_table() catch _ { false } {
     count += 1
     expect count < size

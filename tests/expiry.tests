@@ -1,8 +1,8 @@
-import sstable { Stack }
-import ./compaction { Full, outputs, table_bytes }
+import sstable { Compaction, Stack, StackError }
+import ./compaction { Full, out_of_order, outputs, table_bytes }
 import ./layers { files_of, scan }
 import ./samples { records_of }
-import ./watched { Drive, FakeDrive, open_all }
+import ./watched { Drive, FakeDrive, Watched, open_all }
 
 with Drive = FakeDrive {}
 
@@ -109,4 +109,21 @@ test "a table that's written a second time leaves out the same values" {
   }
 
   expect not compaction.next_table()
+}
+
+fn write_next(edit compaction: Compaction<Watched>) {
+  if compaction.next_table() { _ = table_bytes(edit compaction) }
+}
+
+// No writer sees the keys that are left out.
+test "keys that are out of order are damage even if they've expired, however often it's tried" {
+  tables = open_all([out_of_order()] + files_of([each("", "a=0")]))
+  is_expired = is_one_of(_, _, each("a", "b", "ab"))
+  var compaction = Stack.of(tables).compaction(1, 16, none, each(false, true), is_expired)
+  for _ in 0..3 {
+    expect write_next(edit compaction) fails StackError {
+      position: 0,
+      cause: :refused(:damaged(17)),
+    }
+  }
 }
