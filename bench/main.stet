@@ -115,6 +115,8 @@ fn dealt_tables(load: Load, count: Size) -> List<Table<InMemory>> {
   })
 }
 
+fn is_odd(_key: [u8], value: [u8]) -> Bool { value.load_le64(0) % 2 == 1 }
+
 fn time_stack(load: Load, count: Size) {
   tables = dealt_tables(load, count)
   var cursor = Stack.of(tables).cursor(), compaction = Stack.of(tables).compaction()
@@ -141,6 +143,15 @@ fn time_stack(load: Load, count: Size) {
     load.records,
     () => while compaction.next_table() {
       compaction.write_table(_ => {})
+    },
+  )
+
+  var expiring = Stack.of(tables).compaction(older_tables_remain: false, is_expired: is_odd)
+  timed(
+    "{count} tables expire",
+    load.records,
+    () => while expiring.next_table() {
+      expiring.write_table(_ => {})
     },
   )
 }

@@ -108,8 +108,30 @@ fn check_compaction(stack: Stack<Counted>) {
   check(file == writer.finish(), "a compaction writes what a writer would")
 }
 
+fn is_before(_key: [u8], value: [u8], cutoff: Str) -> Bool { value < cutoff.bytes }
+
+fn check_expired() {
+  var all = Writer(), kept = Writer()
+  for n in 0..key_count { all.add(key_of(n), "10") }
+  all.add("z", "30")
+  kept.add("z", "30")
+  tables = [open(0, all)]
+
+  var compaction =
+    Stack.of(tables).compaction(older_tables_remain: false, is_expired: is_before(_, _, "25"))
+  var file = List<u8>()
+  with Reads = Blocks {} {
+    check(compaction.next_table(), "a compaction passes the expired values")
+    compaction.write_table(bytes => file.extend(bytes))
+    check(not compaction.next_table(), "it makes one table")
+  }
+
+  check(file.size == 48 and file == kept.finish(), "its table has just the value that's left")
+}
+
 fn main() {
   check_deleted()
+  check_expired()
   tables = dealt_tables()
   check_scans(Stack.of(tables))
   check_compaction(Stack.of(tables))

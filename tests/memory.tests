@@ -3,6 +3,7 @@
 // tests count all that's asked for, even if it's freed, which is up to four times.
 import sim
 import sstable { InMemory, Stack, Table, Writer }
+import ./expiry { is_before }
 import ./plain { add_section, varint_of }
 import ./samples { in_each_version }
 
@@ -88,4 +89,23 @@ test "a compaction streams, and copies no table or value" {
   })
 
   expect size > 8_000_000 and asked < 200_000
+}
+
+test "a compaction keeps nothing of the expired values that it passes" {
+  set_time_limit(120s)
+  var writer = Writer()
+  for n in 0..1_000_000 { writer.add("key{n.zero_pad(7)}", "10") }
+  writer.add("z", "30")
+  tables = [Table.open(InMemory { bytes: writer.finish() })]
+
+  var size = 0
+  asked = sim.bytes_allocated(() => {
+    var compaction =
+      Stack.of(tables).compaction(older_tables_remain: false, is_expired: is_before(_, _, "25"))
+    while compaction.next_table() {
+      compaction.write_table(bytes => { size += bytes.size })
+    }
+  })
+
+  expect size == 48 and asked < 5 * 4096
 }
