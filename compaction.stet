@@ -23,7 +23,7 @@ pub type Compaction<S: Source + Owned> {
   older_tables_remain: Bool,
   is_expired: ExpiryTest?,
   stage: Stage = :not_started,
-  holds_expired: Bool = false,           // the test's answer for the cursor's record
+  holds_deletion: Bool = false,          // whether the cursor's record is one, or has expired
   first_key: List<u8> = [],              // of the current table
   last_key: List<u8> = [],               // only for `pass_in_order`, which reuses its room
   pub readonly has_table: Bool = false,  // whether `next_table` last returned true
@@ -78,7 +78,7 @@ pub fn Compaction.write_table<S: Source + Owned, E>(edit self, write: fn([u8]) f
 
   var writer = Writer(@block_size, @restart_interval)
   while @cursor.has_record {
-    (key, is_deletion) = (@cursor.key(), @holds_deletion())
+    (key, is_deletion) = (@cursor.key(), @holds_deletion)
     value: [u8] = if is_deletion { [] } else { @cursor.value() }
     if @target_size is some(target) and writer.reaches_before(target, key, value, is_deletion) {
       break
@@ -95,22 +95,17 @@ pub fn Compaction.write_table<S: Source + Owned, E>(edit self, write: fn([u8]) f
 
 // Steps over the next record that's to be written, if there is one.
 fn Compaction.advance(edit self) fails StackError<S.Failure> {
-  is_expired = @is_expired else {
-    _ = if @older_tables_remain { @cursor.pass(:forward) } else { @cursor.step(:forward) }
-    return
+  loop {
+    if @is_expired is some(is_expired) {
+      if not @cursor.pass_in_order(edit @last_key) { return }
+      @holds_deletion = @cursor.is_deletion() or is_expired(@cursor.key(), @cursor.value())
+    } else {
+      if not @cursor.pass(:forward) { return }
+      @holds_deletion = @cursor.is_deletion()
+    }
+
+    if @older_tables_remain or not @holds_deletion { return }
   }
-
-  while @cursor.pass_in_order(edit @last_key) {
-    @holds_expired = not @cursor.is_deletion() and is_expired(@cursor.key(), @cursor.value())
-    if @older_tables_remain or not @holds_deletion() { return }
-  }
-}
-
-// Whether the cursor's record is a deletion, or is to be treated as one.
-fn Compaction.holds_deletion(self) -> Bool {
-  require @cursor.has_record
-
-  @holds_expired or @cursor.is_deletion()
 }
 
 // Passes the next key, and checks its order, since no writer sees a key that's left out. If that
