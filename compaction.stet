@@ -95,17 +95,51 @@ pub fn Compaction.write_table<S: Source + Owned, E>(edit self, write: fn([u8]) f
 
 // Steps over the next record that's to be written, if there is one.
 fn Compaction.advance(edit self) fails StackError<S.Failure> {
-  loop {
-    if @is_expired is some(is_expired) {
-      if not @cursor.pass_in_order(edit @last_key) { return }
-      @holds_deletion = @cursor.is_deletion() or is_expired(@cursor.key(), @cursor.value())
-    } else {
-      if not @cursor.pass(:forward) { return }
-      @holds_deletion = @cursor.is_deletion()
-    }
-
+  while @decide_next() {
     if @older_tables_remain or not @holds_deletion { return }
   }
+}
+
+// Steps over the next key that any table has, and asks the test about its value, if it has one.
+fn Compaction.decide_next(edit self) -> Bool fails StackError<S.Failure> {
+  spec before = (old @cursor).cut()
+  spec layers = (old @cursor).layers()
+  claim if succeeds { @cursor.has_record == result }
+  claim if (old @cursor).is_sound() { succeeds and @cursor.is_sound() }
+
+  // No key is missed, and none comes twice.
+  claim if (old @cursor).is_sound() and @cursor.has_record {
+    before.faces(:forward, @cursor.key()) and @cursor.cut() == past(:forward, @cursor.key())
+  }
+
+  claim if (old @cursor).is_sound() {
+    every other: List<u8> {
+      if before.faces(:forward, other) and (if @cursor.has_record { other.less(@cursor.key()) }) {
+        deciding(layers, other) is none
+      }
+    }
+  }
+
+  // A key keeps its answer unless that has expired, and it never gets another.
+  claim if (old @cursor).is_sound() and @cursor.has_record {
+    (key, value) = (@cursor.key(), @cursor.value())
+    if answer_of(layers, key) is none {
+      @holds_deletion
+    } else {
+      answer_of(layers, key) == value
+        and @holds_deletion == (@is_expired is some(is_expired) and is_expired(key, value))
+    }
+  }
+
+  if @is_expired is some(is_expired) {
+    if not @cursor.pass_in_order(edit @last_key) { return false }
+    @holds_deletion = @cursor.is_deletion() or is_expired(@cursor.key(), @cursor.value())
+  } else {
+    if not @cursor.pass(:forward) { return false }
+    @holds_deletion = @cursor.is_deletion()
+  }
+
+  true
 }
 
 // Passes the next key, and checks its order, since no writer sees a key that's left out. If that
