@@ -58,3 +58,71 @@ README.md or NOTES.md names each of these, so they aren't bugs. I saw each one h
   500,000 keys. I changed the block size, the target and `older_tables_remain` in turn. Each run took
   0.17 to 0.32 s, even the one that made a million tables.
 - A value of 4.4 GB, written to a real file and read back, and README.md's three examples.
+
+## 2027-01-07, at d2c3550
+I looked where the review above didn't, from programs that added the package, and found one more
+bug. The code hasn't changed since that review, so its bug is still open.
+
+### Bug: a compaction that's tried again after `:damaged` can succeed, and lose sound records
+It needs a table whose keys are out of order. A table in the first version gets that way by accident,
+when a copy over it stops partway. In the second version, I only saw it with a forged table.
+
+**Input.** These 83 bytes are a first-version table of a, b and c, each with "1" and its own block.
+Its first block has been overwritten with that of a table of z "1". `get` still finds b and c.
+
+    0001017a310000000001000000769d9bd7
+    000101623100000000010000004285312f
+    000101633100000000010000008d9128b0
+    11001101621101632e664e73
+    33000000000000003d340eef53425441424c4531
+
+1. Compact a stack of that table, with the default settings. `next_table` returns true, and
+   `write_table` fails with `:damaged(17)`, which is right.
+2. Call `write_table` again with a new file, as README.md says to after a failure.
+
+**Right answer.** The same failure, however often it's tried. NOTES.md says that a compaction that
+meets keys out of order fails, and rule 16 that it never finishes a table that lacks one of its
+records, whatever fails. The ticket says that no new table is empty. The first version's known
+weakness lets z be read as the table's own, but b and c are in blocks that nothing touched.
+
+**What it did.** The second call succeeded, with an empty table of 24 bytes, and `next_table` then
+returned false. A caller that now removes the old table, as README.md's store does, loses b and c.
+
+It happens at an ordinary size too. OLD has key000000 to key009999, each with "old", written by the
+first release (0f98552). Put the first 4,096 bytes of another such table of 10,000 keys over it.
+Compact with a target of 32,768, and try a failed `io.save_with` once more. Each run below failed
+once with `:damaged(4093)`, and then ended normally, with or without an `is_expired`. These count
+the keys that gave "old" before the compaction, and something else after it:
+
+| The other table starts at | The stack is OLD alone | OLD is over a table of the same keys with "was" |
+|-|-|-|
+| key005000 | 4,480 are gone | 4,160 give "was" |
+| key100000 | 9,480 are gone, and the one new table is empty | 8,840 give "was" |
+
+So values that were replaced come back too, against rules 13 and 15.
+
+### For the owner to decide
+README.md or NOTES.md names both of these, so they aren't bugs. I saw each one happen.
+- **A `limit` doesn't bound a compaction's memory,** which includes the new table's directory. Take
+  100,000 keys, each of 16,384 "p"s and six digits, with empty values, and write them with a block
+  size and a restart interval of 1 << 20. That's 628 KB, and opens with a limit of 1 MiB. Compacting
+  it with the defaults took 3.1 GiB of memory, and wrote 3.3 GB. With a target of 64 MiB it took
+  129 MiB. Should README.md tell those who compact a stranger's file to give a target?
+- **Draining again after a write that was partly done spoils the whole table.** I let the third
+  write store 100 bytes and fail, and carried on. Every later call succeeded, and opening the file
+  gave `:damaged`. Only NOTES.md warns of this, and users read README.md.
+
+### What else I tried, and found right
+- 400 random tables, each written by the real code of 0f98552, a200d3b, 44aae09 and today. Today's
+  code read them all as their own releases did, and the last three wrote the same bytes. They had
+  keys that share up to 16 KB, and the smallest and largest settings.
+- One stack of real files, shared by eight jobs through `cores.map`, and then compacted over its own
+  files with `io.save_with`. The open stack and the new one both gave the right answers.
+- A table reached through a link, and as standard input. A pipe, a folder, /dev/null and a table
+  joined to itself were each refused.
+- A table stored in chunks inside another, read through a source of my own that fails with
+  `ReadError`. Damage to the outer one came back as `:source`, and the other keys still read.
+  `stet prove` passes in a program that has that source.
+- Scans both ways and compactions of a million records: in one block, in a block each, with one
+  restart, beside a key of 20 MB, and tied across 10,000 tables. Each took under 0.3 s. With one
+  restart, seeking and turning around took 10 ms, which NOTES.md warns of.
