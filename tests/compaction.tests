@@ -2,8 +2,8 @@ import io
 import sstable { Compaction, ExpiryTest, InMemory, Source, Stack, StackError, Table }
 import system { FakeDisk }
 import ./layers { Layers, deciding, files_of, middle, newest, oldest, scan, top_and_base }
-import ./plain { Record }
-import ./samples { file_of, in_version, old_cars, records_of }
+import ./plain { Record, in_version }
+import ./samples { file_of, old_cars, records_of }
 import ./watched { Drive, FakeDrive, Unplugged, Watched, open_all }
 
 with Drive = FakeDrive {}, Fs, Disk, FileInfo, FileControl = FakeDisk.new()
@@ -236,8 +236,9 @@ test "a table can be written again after it was finished" {
 
 // A table of b, then a. In the first version, another table's block passes for the table's own.
 pub fn out_of_order() -> List<u8> {
-  [own, other] = files_of(["b=1 c=1", "0=1 a=1"], block_size: 1) else never
-  concat([own[..17], other[17..34], in_version(own, true)[34..]])
+  [own, other] =
+    files_of(["b=1 c=1", "0=1 a=1"], block_size: 1).map(file => in_version(file, :first)) else never
+  concat([own[..17], other[17..34], own[34..]])
 }
 
 test "a table whose keys are out of order is damaged" {

@@ -132,7 +132,7 @@ test "any move but a step takes the record away" {
     block_size: 99,
     restart_interval: 9,
     long_keys: false,
-    is_first_version: each(false, true),
+    version: each(plain.Version.all),
   }
 
   opened = open_watched(sample.file())

@@ -4,7 +4,7 @@ import sstable { ExpiryTest, InMemory, Source, Stack, StackError, Table, Writer 
 import system { FakeDisk }
 import tasks
 import ./layers { files_of, middle, newest, oldest, scan }
-import ./plain { Record }
+import ./plain { Record, Version }
 import ./samples { Sample, current, in_each_version, records_of }
 
 with Fs, Disk, FileInfo, FileControl = FakeDisk.new()
@@ -12,13 +12,13 @@ with Fs, Disk, FileInfo, FileControl = FakeDisk.new()
 // Several blocks, each with more than one restart. The test runs once for each version.
 fn small_sample() -> Sample {
   picks = List.filled_by(24, n => (u16(n * 5), u8(n % 3)))
-  (is_first_version, deletions) = each((true, 0), (false, 0), (false, 0x12))
+  (version, deletions) = each((Version.first, 0), (Version.second, 0), (Version.second, 0x12))
   Sample {
     picks,
     block_size: 25,
     restart_interval: 2,
     long_keys: false,
-    is_first_version,
+    version,
     deletions: u8(deletions),
   }
 }

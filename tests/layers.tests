@@ -1,7 +1,7 @@
 // Stacks for tests, and a plain model of what they hold.
 import sstable { Source, Stack }
-import ./plain { Record }
-import ./samples { Sample, file_of, in_version, records_of }
+import ./plain { Record, in_version }
+import ./samples { Sample, file_of, records_of }
 
 pub const newest = "-b d=3 e="
 pub const middle = "a=2 -c -d -f"
@@ -29,7 +29,7 @@ pub fn Layers.key(self, number: Int) -> List<u8> {
     block_size: 0,
     restart_interval: 0,
     long_keys: @long_keys,
-    is_first_version: false,
+    version: :second,
   }
 
   sample.key(u16(number % (key_count + 2)))
@@ -53,7 +53,7 @@ pub fn Layers.files(self) -> List<List<u8>> {
   List.filled_by(tables.size, position => {
     sample = @samples[position]
     file = file_of(tables[position], sample.max_block_size() % 100 + 1, sample.interval())
-    in_version(file, sample.is_first_version)
+    in_version(file, sample.version)
   })
 }
 

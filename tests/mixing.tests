@@ -2,8 +2,8 @@
 import io
 import sstable { InMemory, Table, Writer }
 import system { FakeDisk }
-import ./plain { Record }
-import ./samples { Sample, in_version, put }
+import ./plain { Record, Version, in_version }
+import ./samples { Sample, put }
 
 with Fs, Disk, FileInfo, FileControl = FakeDisk.new()
 
@@ -71,7 +71,7 @@ test "a footer of the first version doesn't turn the check off" {
 }
 
 // How another table differs from a sample. It has the same shape, so that their blocks line up.
-data Twin { has_other_keys: Bool, value_change: u8, is_first_version: Bool }
+data Twin { has_other_keys: Bool, value_change: u8, version: Version }
 
 fn Twin.file(self, sample: Sample) -> List<u8> {
   var writer = Writer(sample.max_block_size(), sample.interval())
@@ -85,7 +85,7 @@ fn Twin.file(self, sample: Sample) -> List<u8> {
   }
 
   has_deletion = sample.records().any(record => record.is_deletion)
-  in_version(writer.finish(), @is_first_version and not has_deletion)
+  in_version(writer.finish(), if has_deletion and @version == :first { :second } else { @version })
 }
 
 // The bytes from one section's start to another's, less a few at either end.

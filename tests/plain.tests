@@ -2,6 +2,9 @@
 // package, so that tests can hold the two against each other.
 import crc
 
+// A table in the second version is in the third if it has a deletion.
+pub type Version = first | second
+
 pub data Record { key: List<u8>, value: List<u8>, is_deletion: Bool = false }
 pub data StoredRecord { record: Record, shared: Int, offset: Int, is_restart: Bool }
 pub data StoredBlock { separator: List<u8>, offset: Int, size: Int, records: List<StoredRecord> }
@@ -29,25 +32,33 @@ pub fn decode(file: [u8]) -> List<StoredBlock> {
     offset += size
   }
 
-  has_deletion = blocks.any(block => block.records.any(stored => stored.record.is_deletion))
-  expect offset == directory_offset and has_deletion == file.ends_with("DELETES3")
+  expect offset == directory_offset and has_deletion(blocks) == file.ends_with("DELETES3")
   blocks
 }
 
-// The same table in the first version of the format, as an earlier release would have written it.
-pub fn in_first_version(file: [u8]) -> List<u8> {
+// The same table, as the releases that wrote that version of the format would have written it.
+pub fn in_version(file: [u8], version: Version) -> List<u8> {
   blocks = decode(file)
-  var entries = List<u8>()
+  var rewritten = List<u8>(), entries = List<u8>()
   for block in blocks {
-    entries += varint_of(block.size) + varint_of(block.separator.size) + block.separator
+    add_section(edit rewritten, file[block.offset..block.offset + block.size - 4])
+    label = rewritten.last_items(if version == :first { 0 } else { 4 }) + block.separator
+    entries += varint_of(block.size) + varint_of(label.size) + label
   }
 
-  directory_offset = blocks.sum(block => block.size)
-  var rewritten = copy file[..directory_offset]
+  directory_offset = rewritten.size
   add_section(edit rewritten, entries)
   add_section(edit rewritten, u64(directory_offset).le_bytes())
-  rewritten.extend("SBTABLE1")
+  rewritten.extend(match version {
+    :first => "SBTABLE1"
+    :second => if has_deletion(blocks) { "DELETES3" } else { "sbtable2" }
+  })
+
   rewritten
+}
+
+fn has_deletion(blocks: [StoredBlock]) -> Bool {
+  blocks.any(block => block.records.any(stored => stored.record.is_deletion))
 }
 
 pub fn add_section(edit file: List<u8>, contents: [u8]) {

@@ -1,7 +1,7 @@
 // Tables for tests, with few different bytes in their keys, so that keys often share a prefix.
 import codec
 import sstable { Cursor, Source, Table, Writer }
-import ./plain { Record }
+import ./plain { Record, Version, in_version }
 
 const alphabet: [u8; 4] = [0, 'a', 'b', 0xff]
 
@@ -12,7 +12,7 @@ pub data Sample {
   block_size: u8,
   restart_interval: u8,
   long_keys: Bool,
-  is_first_version: Bool,
+  version: Version,
   deletions: u8 = 0,
 }
 
@@ -30,7 +30,7 @@ pub fn Sample.key(self, number: u16) -> List<u8> {
 pub fn Sample.records(self) -> List<Record> {
   var records = List.filled_by(@picks.size, n => {
     (number, size) = @picks[n]
-    is_deletion = not @is_first_version and ((@deletions >> (n % 8)) & 1) == 1
+    is_deletion = @version != :first and ((@deletions >> (n % 8)) & 1) == 1
     value = List.filled_by(if is_deletion { 0 } else { size }, i => u8.wrap(Int(number) + i))
     Record { key: @key(number), value, is_deletion }
   })
@@ -43,7 +43,7 @@ pub fn Sample.records(self) -> List<Record> {
 pub fn Sample.max_block_size(self) -> Int { 3 * Int(@block_size) + 1 }
 pub fn Sample.interval(self) -> Int { Int(@restart_interval) + 1 }
 
-// What a writer makes of it today, whatever `is_first_version` says.
+// What a writer makes of it today, whatever `version` says.
 pub fn Sample.written(self) -> List<u8> { file_of(@records(), @max_block_size(), @interval()) }
 
 pub fn file_of(records: [Record], block_size: Int = 4096, restart_interval: Int = 16) -> List<u8> {
@@ -68,14 +68,10 @@ pub fn current<S: Source + Owned>(cursor: Cursor<S>) -> Record {
   Record { key: cursor.key(), value: cursor.value(), is_deletion: cursor.is_deletion() }
 }
 
-pub fn Sample.file(self) -> List<u8> { in_version(@written(), @is_first_version) }
-
-pub fn in_version(take file: List<u8>, is_first_version: Bool) -> List<u8> {
-  if is_first_version { plain.in_first_version(file) } else { file }
-}
+pub fn Sample.file(self) -> List<u8> { in_version(@written(), @version) }
 
 // Runs the test once for each version that a table with no deletion can be in.
-pub fn in_each_version(take file: List<u8>) -> List<u8> { in_version(file, each(false, true)) }
+pub fn in_each_version(file: [u8]) -> List<u8> { in_version(file, each(Version.all)) }
 
 // An earlier release wrote this table, in the first version of the format.
 pub fn old_cars() -> List<u8> {

@@ -10,5 +10,5 @@ test "a table that an earlier release wrote still reads" {
 test "the other tests' tables in the first version are those that an earlier release wrote" {
   var writer = Writer(block_size: 24)
   for n, key in ["car", "cart", "cattle"] { writer.add(key, "{n + 1}") }
-  expect plain.in_first_version(writer.finish()) == old_cars()
+  expect plain.in_version(writer.finish(), :first) == old_cars()
 }
