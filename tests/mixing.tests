@@ -1,9 +1,12 @@
 // Parts of one table land in another's file, as when a copy over it stops partway.
+import codec
+import crc
 import io
-import sstable { InMemory, Table, Writer }
+import sstable { InMemory, Stack, StackError, Table, Writer }
 import system { FakeDisk }
+import xxh
 import ./plain { Record, Version, in_version }
-import ./samples { Sample, put }
+import ./samples { Sample, file_of, put }
 
 with Fs, Disk, FileInfo, FileControl = FakeDisk.new()
 
@@ -68,6 +71,63 @@ test "a footer of the first version doesn't turn the check off" {
   file = three_keys("1")
   bytes = concat([three_keys("2")[..51], file[51..file.size - 8], "SBTABLE1"])
   expect Table.open(InMemory { bytes }) fails :damaged(51)
+}
+
+// How a key or a value may carry a check of its own.
+type Wrapping = crc32c | crc32 | crc64 | xxh64 | half_of_xxh64 | in_table(Version)
+
+fn Wrapping.around(self, bytes: [u8]) -> List<u8> {
+  match self {
+    :crc32c => bytes + crc.crc32c(0, bytes).le_bytes()
+    :crc32 => bytes + crc.crc32(0, bytes).le_bytes()
+    :crc64 => bytes + crc.crc64(0, bytes).le_bytes()
+    :xxh64 => bytes + xxh.xxh64(bytes).le_bytes()
+    :half_of_xxh64 => bytes + u32.wrap(xxh.xxh64(bytes)).le_bytes()
+    :in_table(version) => in_version(file_of([Record { key: "name".bytes, value: bytes }]), version)
+  }
+}
+
+test "a table that's overwritten is damaged, even if its values end in their own CRC-32C" {
+  [old_value, new_value] =
+    ["6f6c640401baff", "6e65772efc43d7"].map(text => codec.from_hex(text) else never) else never
+  io.save("t.sbt", file_of([Record { key: "a".bytes, value: old_value }]))
+  opened = Table.open(io.open("t.sbt"))
+  io.open_to_write("t.sbt").write_at(0, file_of([Record { key: "a".bytes, value: new_value }]))
+  expect opened.get("a") fails :damaged(0)
+  expect Table.open(io.open("t.sbt")).get("a") == new_value
+}
+
+fn wrapped_records(word: Str, wrapping: Wrapping) -> List<Record> {
+  List.filled_by(10_000, n => Record {
+    key: "key{n.zero_pad(6)}".bytes,
+    value: wrapping.around("{word}{n.zero_pad(6)}"),
+  })
+}
+
+test "a copy that stops after 4,096 bytes spoils the first block, and can't be compacted" {
+  ending = [Record { key: "z".bytes, value: [], is_deletion: true }][..each(0, 1)]
+  records = wrapped_records("old", :crc32c) + ending
+  other = file_of(wrapped_records("new", :crc32c) + ending)
+  tables = [Table.open(overlaid(file_of(records), other, 0, 4096))]
+  for record in records[..228] { expect tables[0].get(record.key) fails :damaged(0) }
+  for record in records[228..] { expect tables[0].get(record.key) == record.answer() }
+
+  var compaction = Stack.of(tables).compaction()
+  expect compaction.next_table() fails StackError { position: 0, cause: :refused(:damaged(0)) }
+}
+
+test "nor does that copy give its values, if they're tables or end in another check" {
+  set_time_limit(120s)
+  checks: List<Wrapping> = [:crc32, :crc64, :xxh64, :half_of_xxh64]
+  wrapping = each(checks + Version.all.map(version => Wrapping.in_table(version)))
+  records = wrapped_records("old", wrapping)
+  opened =
+    Table.open(overlaid(file_of(records), file_of(wrapped_records("new", wrapping)), 0, 4096))
+  expect opened.get("key000000") fails :damaged(0)
+  for record in records {
+    value = opened.get(record.key) catch :damaged(_) { continue }
+    expect value == record.value
+  }
 }
 
 // How another table differs from a sample. It has the same shape, so that their blocks line up.
