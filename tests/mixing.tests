@@ -6,7 +6,7 @@ import sstable { InMemory, Stack, StackError, Table, Writer }
 import system { FakeDisk }
 import xxh
 import ./plain { Record, Version, in_version }
-import ./samples { Sample, file_of, put }
+import ./samples { Sample, file_of }
 
 with Fs, Disk, FileInfo, FileControl = FakeDisk.new()
 
@@ -133,20 +133,34 @@ test "nor does that copy give its values, if they're tables or end in another ch
 // How another table differs from a sample. It has the same shape, so that their blocks line up.
 data Twin { has_other_keys: Bool, value_change: u8, version: Version }
 
-fn Twin.file(self, sample: Sample) -> List<u8> {
-  var writer = Writer(sample.max_block_size(), sample.interval())
-  for record in sample.records() {
-    key = record.key.map(byte => if @has_other_keys and byte < 0xff { byte + 1 } else { byte })
-    put(edit writer, Record {
-      ..record,
-      key,
-      value: record.value.map(byte => byte ^ @value_change),
-    })
-  }
+// The checks that both tables carry: around each value, and around a byte that begins each key.
+data Wrappings { of_keys: Wrapping? = none, of_values: Wrapping? = none }
 
-  has_deletion = sample.records().any(record => record.is_deletion)
-  in_version(writer.finish(), if has_deletion and @version == :first { :second } else { @version })
+fn Twin.file(self, sample: Sample, wrappings: Wrappings) -> List<u8> {
+  records = sample.records().map(record => {
+    key = if wrappings.of_keys is some(wrapping) {
+      wrapping.around([u8(@has_other_keys)]) + record.key
+    } else {
+      record.key.map(byte => if @has_other_keys and byte < 0xff { byte + 1 } else { byte })
+    }
+
+    var value = record.value.map(byte => byte ^ @value_change)
+    if wrappings.of_values is some(wrapping) and not record.is_deletion {
+      value = wrapping.around(value)
+    }
+
+    Record { ..record, key, value }
+  })
+
+  has_deletion = records.any(record => record.is_deletion)
+  in_version(
+    file_of(records, sample.max_block_size(), sample.interval()),
+    if has_deletion and @version == :first { :second } else { @version },
+  )
 }
+
+// The sample itself, as a writer writes it today.
+const no_change = Twin { has_other_keys: false, value_change: 0, version: :second }
 
 // The bytes from one section's start to another's, less a few at either end.
 data Patch { first: u8, count: u8, late_by: u8?, early_by: u8? }
@@ -181,13 +195,7 @@ fn check_answers(opened: Table<io.File>, written: [u8], now: [u8]) {
   }
 }
 
-test "every answer is that of the table whose directory was read, whatever lands in its file" (
-  sample: Sample,
-  twin: Twin,
-  before_opening: List<Patch>,
-  after_opening: List<Patch>,
-) {
-  (own, other) = (sample.written(), twin.file(sample))
+fn check_mix(own: [u8], other: [u8], before_opening: [Patch], after_opening: [Patch]) {
   blocks = plain.decode(own)
   (directory, footer) = (blocks.sum(block => block.size), own.size - 20)
   edges = blocks.map(block => block.offset) + [directory, footer, own.size]
@@ -205,4 +213,44 @@ test "every answer is that of the table whose directory was read, whatever lands
   check_answers(opened, written, mixed)
   land(after_opening.first_items(3), other, edges, "t.sbt")
   check_answers(opened, written, io.read("t.sbt"))
+}
+
+test "every answer is that of the table whose directory was read, whatever lands in its file" (
+  sample: Sample,
+  twin: Twin,
+  before_opening: List<Patch>,
+  after_opening: List<Patch>,
+) {
+  check_mix(sample.written(), twin.file(sample, Wrappings {}), before_opening, after_opening)
+}
+
+test "a new table gives its own records or an error, whatever checks its keys and values carry" (
+  sample: Sample,
+  twin: Twin,
+  wrappings: Wrappings,
+  before_opening: List<Patch>,
+  after_opening: List<Patch>,
+) {
+  (own, other) = (no_change.file(sample, wrappings), twin.file(sample, wrappings))
+  check_mix(own, other, before_opening, after_opening)
+}
+
+// A separator holds a part of a key, so a key's own check can be in the directory.
+test "no part of another table's directory passes for its own" (wrapping: Wrapping) {
+  [own, other] = ["old", "new"].map(
+    word => file_of(
+      ["a", "b"].map(last => Record { key: wrapping.around(word) + last.bytes, value: [] }),
+      block_size: 1,
+    )
+  ) else never
+
+  (directory, footer) = (plain.decode(own).sum(block => block.size), own.size - 20)
+  for start in directory..footer {
+    for end in start..=footer {
+      mixed = overlaid(own, other, start, end)
+      if [own, other].all(file => file[directory..] != mixed.bytes[directory..]) {
+        expect Table.open(mixed) fails :damaged(directory)
+      }
+    }
+  }
 }
