@@ -218,7 +218,8 @@ fn Cursor.enter(edit self, number: Size) {
 
   if @loaded != number {
     @of_table.read_block(number, edit @spare)
-    @records.load(edit @spare, @of_table.directory.offset(number))
+    algorithm = @of_table.directory.version.algorithm()
+    @records.load(edit @spare, @of_table.directory.offset(number), algorithm)
   }
 
   (@loaded, @place) = (number, :in_block(number))

@@ -23,7 +23,10 @@ internal spec fn Table.file(self) -> [u8] { @source.known_bytes() else [] }
 
 // Whether its bytes are known to be laid out as a writer's are, and it has their directory.
 internal spec fn Table.is_sound(self) -> Bool {
-  @source.known_bytes() is some(file) and is_table(file) and @directory.lists(blocks_in(file))
+  @source.known_bytes() is some(file)
+    and is_table(file)
+    and @directory.lists(blocks_in(file))
+    and @directory.version == version_of(file)
 }
 
 internal spec fn Table.blocks(self) -> [DataBlock] { blocks_in(@file()) }
@@ -112,7 +115,7 @@ fn Table.look_up(self, key: [u8]) -> Found fails ReadError | S.Failure {
   number = @directory.block_for(key) else return :no_record
   var section = List<u8>(), block = Block()
   @read_block(number, edit section)
-  block.load(edit section, @directory.offset(number))
+  block.load(edit section, @directory.offset(number), @directory.version.algorithm())
 
   place = block.find(key)
   proof if @is_sound() {
@@ -152,7 +155,7 @@ fn Table.read_block(self, number: Size, edit section: List<u8>) {
     succeeds
       and section == @blocks()[number].section
       and is_block(section)
-      and is_sealed(section, @directory.offset(number))
+      and is_sealed(section, @directory.offset(number), @directory.version.algorithm())
   }
 
   proof if @is_sound() { block_is_there(@file(), number) }

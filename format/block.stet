@@ -7,7 +7,7 @@ import ./block_layout {
   Stored, can_begin_at, count_before, is_block, is_gap, key_before, past_varint, records_of,
   start_of, stored_in,
 }
-import ./checksum { ReadError, is_sealed, unseal }
+import ./checksum { Algorithm, ReadError, is_sealed, unseal }
 import ./record { belongs_at, has_key_at }
 
 // A block whose checksum has matched. That doesn't show that a Writer made it, so each record is
@@ -60,12 +60,16 @@ pub data Entry {
 pub fn Block.new() -> Block { Block {} }
 
 // Becomes the block in `section`, and leaves its old buffer there for the next read.
-pub fn Block.load(edit self, edit section: List<u8>, offset: Size) fails ReadError {
+pub fn Block.load(edit self, edit section: List<u8>, offset: Size, algorithm: Algorithm)
+    fails ReadError {
   claim if succeeds { @records_size > 0 } else { identical(self, old self) }
-  claim if succeeds { @bytes == old section and is_sealed(@bytes, offset) }
-  claim if is_block(old section) and is_sealed(old section, offset) { succeeds }
+  claim if succeeds {
+    @bytes == old section and is_sealed(@bytes, offset, algorithm)
+  }
 
-  contents = unseal(section, offset)
+  claim if is_block(old section) and is_sealed(old section, offset, algorithm) { succeeds }
+
+  contents = unseal(section, offset, algorithm)
   restart_count = Int(contents.le32(contents.size - restart_size) else fail :damaged(offset))
   records_size = contents.size - (restart_count + 1) * restart_size
   if restart_count == 0 or records_size <= 0 or contents.load_le32(records_size) != 0 {

@@ -15,7 +15,7 @@ import ./block_layout {
   Stored, adding_keeps_restarts, bytes_of, is_block, is_run, key_before, records_of, restart_in,
   stored_in, stored_reads_back,
 }
-import ./checksum { checksum_size, is_sealed, seal }
+import ./checksum { Algorithm, checksum_size, is_sealed, seal }
 import ./record { Record }
 
 pub const restart_size = 4
@@ -145,13 +145,13 @@ pub fn BlockBuilder.add(
 }
 
 // Appends the block to `out`, sealed for `offset` in the file, and starts an empty one.
-pub fn BlockBuilder.finish(edit self, edit out: List<u8>, offset: Size) {
+pub fn BlockBuilder.finish(edit self, edit out: List<u8>, offset: Size, algorithm: Algorithm) {
   proved require not @is_empty()
 
   claim @is_empty() and @block_size == old @block_size
   claim out.size == old out.size + (old self).size() and out[..old out.size] == old out
   claim is_block(out[old out.size..]) and stored_in(out[old out.size..]) == old @stored
-  claim is_sealed(out[old out.size..], offset)
+  claim is_sealed(out[old out.size..], offset, algorithm)
   claim out.size - old out.size <= @block_size or old @stored.size == 1
 
   start = out.size
@@ -163,7 +163,7 @@ pub fn BlockBuilder.finish(edit self, edit out: List<u8>, offset: Size) {
   }
 
   out.put_le32(u32(@restarts.size))
-  seal(edit out, start, offset)
+  seal(edit out, start, offset, algorithm)
 
   proof {
     written = out[start..]

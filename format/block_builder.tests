@@ -1,6 +1,6 @@
 fn finished(edit builder: BlockBuilder) -> List<u8> {
   var out = List<u8>()
-  builder.finish(edit out, 0)
+  builder.finish(edit out, 0, :xxh64)
   out
 }
 

@@ -3,7 +3,7 @@ must only panic explicitly
 
 import ./block { Block, Entry }
 import ./block_layout { gap_is_known, is_block, is_gap, key_before, record_follows, records_of }
-import ./checksum { ReadError, is_sealed }
+import ./checksum { Algorithm, ReadError, is_sealed }
 import ./record { Record, belongs_at, has_key_at }
 import ./trail { Trail }
 
@@ -46,12 +46,13 @@ pub fn BlockCursor.new() -> BlockCursor { BlockCursor {} }
 
 // Moves to the start of the block in `section`, and leaves a spare buffer there. If the block is
 // refused, the cursor stays where it was.
-pub fn BlockCursor.load(edit self, edit section: List<u8>, offset: Size) fails ReadError {
+pub fn BlockCursor.load(edit self, edit section: List<u8>, offset: Size, algorithm: Algorithm)
+    fails ReadError {
   claim if fails { identical(self, old self) }
   claim if succeeds { @block.bytes == old section }
-  claim if is_block(old section) and is_sealed(old section, offset) { succeeds }
+  claim if is_block(old section) and is_sealed(old section, offset, algorithm) { succeeds }
 
-  @block.load(edit section, offset)
+  @block.load(edit section, offset, algorithm)
   proof if @block.is_sound() { gap_is_known(@block.bytes, 0) }
 
   @position = 0

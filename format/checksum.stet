@@ -2,8 +2,13 @@
 must only panic explicitly
 
 import crc
+import xxh
 
 pub const checksum_size = 4
+
+// A CRC is linear, so bytes that end in their own CRC add the same to it whatever they are. That
+// makes it unfit to tell apart sections that hold a user's keys and values. XXH64 isn't linear.
+pub type Algorithm = crc32c | xxh64
 
 // Why a table's bytes were refused.
 // - `not_a_table`: they don't end as a table does. That includes a table that was cut short.
@@ -22,7 +27,7 @@ ReadError is Shown {
 }
 
 // Whether a section ends with the checksum that it should have at `offset` in the file.
-pub spec fn is_sealed(section: [u8], offset: Int) -> Bool {
+pub spec fn is_sealed(section: [u8], offset: Int, algorithm: Algorithm) -> Bool {
   opaque
 
   claim if result { section.size >= checksum_size }
@@ -30,7 +35,10 @@ pub spec fn is_sealed(section: [u8], offset: Int) -> Bool {
   size = section.size - 4
   size >= 0
     and offset >= 0
-    and little_endian(section[size..]) == crc.crc32c_of(u32(offset % (1 << 32)), section[..size])
+    and little_endian(section[size..]) == match algorithm {
+      :crc32c => Int(crc.crc32c_of(u32(offset % (1 << 32)), section[..size]))
+      :xxh64 => Int(xxh.xxh64_spec(section[..size], u64(offset % (1 << 64)))) % (1 << 32)
+    }
 }
 
 // The checksum that a section ends with.
@@ -39,23 +47,23 @@ pub spec fn checksum_in(section: [u8]) -> Int {
 }
 
 // Appends the checksum of `out[start..]`, a section that will be at `offset` in the file.
-pub fn seal(edit out: List<u8>, start: Size, offset: Size) {
+pub fn seal(edit out: List<u8>, start: Size, offset: Size, algorithm: Algorithm) {
   require start <= out.size
 
   claim out.size == old out.size + checksum_size and out[..old out.size] == old out
-  claim is_sealed(out[start..], offset)
+  claim is_sealed(out[start..], offset, algorithm)
 
-  out.put_le32(checksum(out[start..], offset))
+  out.put_le32(checksum(out[start..], offset, algorithm))
 }
 
 // Returns a section without its checksum, or fails if that doesn't match.
-pub fn unseal(section: [u8], offset: Size) -> [u8] fails ReadError {
-  claim succeeds == is_sealed(section, offset)
+pub fn unseal(section: [u8], offset: Size, algorithm: Algorithm) -> [u8] fails ReadError {
+  claim succeeds == is_sealed(section, offset, algorithm)
   claim if succeeds { result.size == section.size - checksum_size }
   claim if succeeds { result == section[..result.size] }
 
   size = section.size - checksum_size
-  if size < 0 or section.load_le32(size) != checksum(section[..size], offset) {
+  if size < 0 or section.load_le32(size) != checksum(section[..size], offset, algorithm) {
     fail :damaged(offset)
   }
 
@@ -63,4 +71,9 @@ pub fn unseal(section: [u8], offset: Size) -> [u8] fails ReadError {
 }
 
 // The offset seeds the checksum, so that a sound block in the wrong place is refused too.
-fn checksum(contents: [u8], offset: Size) -> u32 { crc.crc32c(u32.wrap(offset), contents) }
+fn checksum(contents: [u8], offset: Size, algorithm: Algorithm) -> u32 {
+  match algorithm {
+    :crc32c => crc.crc32c(u32.wrap(offset), contents)
+    :xxh64 => u32.wrap(xxh.xxh64(contents, u64(offset)))
+  }
+}

@@ -76,11 +76,13 @@ pub fn Directory.decode(
     and is_directory_of(section, blocks, version)
     and offset == sections_of(blocks).size
   claim if is_theirs { succeeds and result.lists(blocks) }
-  claim if succeeds { is_sealed(section, offset) and result.version == version }
+  claim if succeeds {
+    is_sealed(section, offset, version.algorithm()) and result.version == version
+  }
 
   // The blocks start at 0, and end where the directory starts.
   proof file_layout.ends_are_known(blocks)
-  contents = unseal(section, offset)
+  contents = unseal(section, offset, version.algorithm())
   var offsets: List<Size> = [0], bounds: List<Size> = [0], separators = List<u8>()
   var checksums = List<u32>()
   var at = 0, blocks_end: Size = 0, before = contents[..0]

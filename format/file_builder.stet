@@ -4,7 +4,8 @@ import ./block_layout { records_of }
 import ./checksum { seal }
 import ./directory { put_entry }
 import ./file_layout {
-  DataBlock, are_in_order, blocks_in, entries_of, is_table, sections_of, separates, version_of,
+  DataBlock, are_in_order, are_sealed, blocks_in, entries_of, is_table, sections_of, separates,
+  version_of,
 }
 import ./footer { put_footer }
 import ./version { Version }
@@ -17,7 +18,8 @@ pub type FileBuilder {
   pub readonly handed_over: ProofOnly<List<u8>> = proof_only([]),
   pub readonly blocks: ProofOnly<List<DataBlock>> = proof_only([]),
 }
-  claim are_in_order(@blocks) and @directory == entries_of(@blocks, @version)
+  claim are_in_order(@blocks) and are_sealed(@blocks, @version.algorithm())
+  claim @directory == entries_of(@blocks, @version)
   claim @handed_over + @ready == sections_of(@blocks) and @blocks_end == sections_of(@blocks).size
 
 pub fn FileBuilder.new(version: Version) -> FileBuilder {
@@ -38,7 +40,7 @@ pub fn FileBuilder.add(edit self, separator: [u8], edit block: BlockBuilder) {
   claim @blocks[count].fits(block.block_size) and @version == old @version
 
   start = @ready.size
-  block.finish(edit @ready, @blocks_end)
+  block.finish(edit @ready, @blocks_end, @version.algorithm())
   size = @ready.size - start
   put_entry(edit @directory, size, @ready.last_items(@version.listed_size()), separator)
   @blocks_end += size
@@ -48,8 +50,8 @@ pub fn FileBuilder.add(edit self, separator: [u8], edit block: BlockBuilder) {
   @blocks = proof_only(@blocks + [added])
 }
 
-// Moves on to the version for a table with a deletion. What has been written so far is the same in
-// that one.
+// Moves on from the second version, which has no deletions, to the third. What has been written so
+// far is the same in that one.
 pub fn FileBuilder.note_deletion(edit self) {
   proof file_layout.later_entries_are_same(@blocks)
   if @version == :second { @version = :third }
@@ -73,7 +75,7 @@ pub fn FileBuilder.finish(take self) -> List<u8> {
   var out = take ready
   start = out.size
   out.extend(entries)
-  seal(edit out, start, directory_offset)
+  seal(edit out, start, directory_offset, version.algorithm())
   put_footer(edit out, version, directory_offset, directory_offset + out.size - start)
   proof file_layout.blocks_read_back(before + out, blocks)
   out

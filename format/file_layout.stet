@@ -2,7 +2,7 @@
 // writer claims to write such files, and the readers claim to read them.
 import leb128
 import ./block_layout { is_block, past_varint, records_of, stored_in }
-import ./checksum { is_sealed }
+import ./checksum { Algorithm, is_sealed }
 import ./footer { directory_offset_in, is_footer, version_in }
 import ./record { Record }
 import ./separator { is_shortest_separator }
@@ -57,9 +57,7 @@ pub spec fn separates(earlier: [DataBlock], separator: [u8], key: [u8]) -> Bool 
 
 // Whether a file that begins with `earlier` may go on with this block.
 pub spec fn DataBlock.can_follow(self, earlier: [DataBlock]) -> Bool {
-  is_block(@section)
-    and is_sealed(@section, sections_of(earlier).size)
-    and separates(earlier, @separator, @first_key())
+  is_block(@section) and separates(earlier, @separator, @first_key())
 }
 
 pub spec fn are_in_order(blocks: [DataBlock]) -> Bool {
@@ -69,8 +67,17 @@ pub spec fn are_in_order(blocks: [DataBlock]) -> Bool {
   are_in_order(blocks[..blocks.size - 1]) and last.can_follow(blocks[..blocks.size - 1])
 }
 
+// Whether each block has the checksum that it should have where it is.
+pub spec fn are_sealed(blocks: [DataBlock], algorithm: Algorithm) -> Bool {
+  opaque
+
+  last = blocks.last() else return true
+  earlier = blocks[..blocks.size - 1]
+  are_sealed(earlier, algorithm) and is_sealed(last.section, sections_of(earlier).size, algorithm)
+}
+
 pub spec fn is_directory_of(section: [u8], blocks: [DataBlock], version: Version) -> Bool {
-  is_sealed(section, sections_of(blocks).size)
+  is_sealed(section, sections_of(blocks).size, version.algorithm())
     and section[..section.size - 4] == entries_of(blocks, version)
 }
 
@@ -82,6 +89,7 @@ pub spec fn is_file_of(file: [u8], blocks: [DataBlock]) -> Bool {
   directory_offset <= footer_offset
     and file[..directory_offset] == sections_of(blocks)
     and are_in_order(blocks)
+    and are_sealed(blocks, version_of(file).algorithm())
     and is_directory_of(file[directory_offset..footer_offset], blocks, version_of(file))
     and is_footer(file[footer_offset..], footer_offset)
     and directory_offset_in(file[footer_offset..]) == directory_offset
@@ -221,7 +229,7 @@ pub proof fn block_is_in_order(blocks: [DataBlock], n: Int) {
   require are_in_order(blocks), 0 <= n < blocks.size
   decreases blocks.size
 
-  claim is_block(blocks[n].section) and is_sealed(blocks[n].section, offset_of(blocks, n))
+  claim is_block(blocks[n].section)
   claim if n == 0 {
     blocks[n].separator.size == 0
   } else {
@@ -229,6 +237,16 @@ pub proof fn block_is_in_order(blocks: [DataBlock], n: Int) {
   }
 
   if n < blocks.size - 1 { block_is_in_order(blocks[..blocks.size - 1], n) }
+}
+
+// What `are_sealed` says of one block.
+pub proof fn block_is_sealed(blocks: [DataBlock], algorithm: Algorithm, n: Int) {
+  require are_sealed(blocks, algorithm), 0 <= n < blocks.size
+  decreases blocks.size
+
+  claim is_sealed(blocks[n].section, offset_of(blocks, n), algorithm)
+
+  if n < blocks.size - 1 { block_is_sealed(blocks[..blocks.size - 1], algorithm, n) }
 }
 
 pub proof fn separators_rise(blocks: [DataBlock], n: Int) {

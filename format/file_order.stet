@@ -77,13 +77,15 @@ pub proof fn block_is_there(file: [u8], n: Int) {
   require is_table(file), 0 <= n < blocks_in(file).size
 
   spec blocks = blocks_in(file)
+  spec algorithm = file_layout.version_of(file).algorithm()
   claim offset_of(blocks, n) < offset_of(blocks, n + 1) <= file.size
   claim file[offset_of(blocks, n)..offset_of(blocks, n + 1)] == blocks[n].section
   claim block_layout.is_block(blocks[n].section)
-  claim checksum.is_sealed(blocks[n].section, offset_of(blocks, n))
+  claim checksum.is_sealed(blocks[n].section, offset_of(blocks, n), algorithm)
 
   unfold is_table(file)
   block_is_in_order(blocks, n)
+  file_layout.block_is_sealed(blocks, algorithm, n)
 }
 
 // The keys that sort before a block's separator are exactly those of the blocks before it.

@@ -2,7 +2,8 @@
 //
 //     footer = directory_offset: u64  checksum: u32  magic
 //
-// The magic says which version the file is in. Fixed-size numbers are little-endian throughout.
+// The magic says which version the file is in. Fixed-size numbers are little-endian throughout. A
+// footer holds none of a user's bytes, so its checksum is a CRC in every version.
 must only panic explicitly
 
 import ./checksum { ReadError, checksum_size, is_sealed, seal, unseal }
@@ -12,6 +13,7 @@ import ./version { Version }
 const first_magic = "SBTABLE1"
 const second_magic = "sbtable2"
 const third_magic = "DELETES3"
+const fourth_magic = "xxhashv4"
 
 const sealed_size = 8 + checksum_size
 pub const footer_size = sealed_size + first_magic.size
@@ -32,16 +34,18 @@ pub spec fn version_in(footer: [u8]) -> Version {
   opaque
 
   if footer.size == 20 and footer[12..] == "SBTABLE1".bytes { return :first }
-  if footer.size == 20 and footer[12..] == "sbtable2".bytes { :second } else { :third }
+  if footer.size == 20 and footer[12..] == "sbtable2".bytes { return :second }
+  if footer.size == 20 and footer[12..] == "DELETES3".bytes { :third } else { :fourth }
 }
 
 // Whether these bytes are a sound footer for `offset` in the file.
 pub spec fn is_footer(footer: [u8], offset: Int) -> Bool {
   footer.size == 20
-    and is_sealed(footer[..12], offset)
+    and is_sealed(footer[..12], offset, :crc32c)
     and (footer[12..] == "SBTABLE1".bytes
       or footer[12..] == "sbtable2".bytes
-      or footer[12..] == "DELETES3".bytes)
+      or footer[12..] == "DELETES3".bytes
+      or footer[12..] == "xxhashv4".bytes)
     and directory_offset_in(footer) <= offset
 }
 
@@ -55,11 +59,12 @@ pub fn put_footer(edit out: List<u8>, version: Version, directory_offset: Size, 
 
   start = out.size
   out.put_le64(u64(directory_offset))
-  seal(edit out, start, offset)
+  seal(edit out, start, offset, :crc32c)
   out.extend(match version {
     :first => first_magic
     :second => second_magic
     :third => third_magic
+    :fourth => fourth_magic
   })
 }
 
@@ -79,11 +84,13 @@ pub fn read_footer(footer: [u8], offset: Size) -> Footer fails ReadError {
     :second
   } else if magic == third_magic.bytes {
     :third
+  } else if magic == fourth_magic.bytes {
+    :fourth
   } else {
     fail :not_a_table
   }
 
-  directory_offset = unseal(footer[..sealed_size], offset).load_le64(0)
+  directory_offset = unseal(footer[..sealed_size], offset, :crc32c).load_le64(0)
   if directory_offset > u64(offset) { fail :damaged(offset) }
   Footer { version, directory_offset: Int(directory_offset) }
 }

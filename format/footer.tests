@@ -2,8 +2,12 @@ import codec
 
 // The checksum was worked out bit by bit, by a program that shares no code with this one.
 test "a footer far into a file, byte for byte" {
-  (version, magic) =
-    each((Version.first, "SBTABLE1"), (Version.second, "sbtable2"), (Version.third, "DELETES3"))
+  (version, magic) = each(
+    (Version.first, "SBTABLE1"),
+    (Version.second, "sbtable2"),
+    (Version.third, "DELETES3"),
+    (Version.fourth, "xxhashv4"),
+  )
   var footer = List<u8>()
   put_footer(edit footer, version, 0x00f1_e2d3_c4b5_a697, 0x00f1_e2d3_c4b5_a700)
   expect codec.hex(footer) == "97a6b5c4d3e2f100" + "c0421469" + codec.hex(magic)
