@@ -1,10 +1,7 @@
 # Notes
 
 ## Open questions about the spec
-- What should an expired value leave behind while older tables remain? None of the ticket's cases
-  has one. Leaving nothing would bring back the value that it replaced, against rule 13. So the
-  compaction writes the key's deletion, which a later one drops once no older table remains. That's
-  also what the default settings do, even if every value has expired.
+None.
 
 ## Rules that must always hold
 1. I read back exactly what I wrote: each key finds its value, and no other key finds anything,
@@ -16,8 +13,8 @@
 4. Stepping backward gives the forward records in reverse, wherever I seek or turn around.
 5. A damaged file gives me an error, and never a wrong record or a crash. Every answer is that of
    the table whose directory was read, even if parts of another table land in its file, before it's
-   opened or after. A forged table may give any records, and one in the first version of the format
-   can't tell another table's block from its own.
+   opened or after. That holds whatever my keys and values are. A forged table may give any records,
+   and one in the first three versions of the format keeps the weakness that README.md gives it.
 6. A key that's out of order is refused, even in a deletion, and leaves my table as it was.
 7. The bytes between two keys are always within the bounds that the estimate gives.
 8. A table that I wrote with an earlier version still reads, whatever its size.
@@ -26,8 +23,8 @@
     keys are. A scan of a stack reads each block at most once, and its time for each stored record
     grows only with the keys' length and the logarithm of the number of tables.
 11. With a limit, no directory or block larger than it is ever read or given room.
-12. A table with no deletion has the bytes that the release before deletions wrote. Earlier releases
-    refuse to open one that has a deletion.
+12. The same records and settings always give the same bytes, and data blocks have the offsets and
+    sizes that they had in earlier versions. Earlier releases refuse to open a new table.
 13. A stack never gives me a value that a newer table replaced or deleted, whatever fails.
 14. Stepping backward through a stack gives its forward records in reverse, wherever I seek or turn
     around.

@@ -2,7 +2,11 @@ import ./tests/samples { Sample }
 
 test "the proofs and the tests are about the same bytes, in each version" (sample: Sample) {
   plan = Plan {
-    version: if sample.version == :first { :first } else { :second },
+    version: match sample.version {
+      :first => :first
+      :second => :second
+      :fourth => :fourth
+    },
     pairs: sample.records().map(record => Pair { key: record.key, value: record.answer() }),
     block_size: sample.max_block_size(),
     restart_interval: sample.interval(),

@@ -3,8 +3,8 @@ part of sstable
 import io
 
 // Where a table's bytes are. An `io.File` and an `InMemory` are sources, and a type of your own can
-// be one. A block that changes while the table is open is damaged, though the first version of the
-// format can't tell if it became another table's.
+// be one. A block that changes while the table is open is damaged, though the first three versions
+// of the format may not notice if it became another table's.
 pub trait Source {
   type Failure
 

@@ -59,13 +59,13 @@ internal spec fn Writer.version(self) -> Version { @file.version }
 
 pub fn Writer.new(block_size: BlockSize = 4096, restart_interval: RestartInterval = 16) -> Writer {
   claim result.is_empty() and result.records().size == 0 and result.handed_over().size == 0
-  claim result.block_size() == block_size and result.version() == :second
+  claim result.block_size() == block_size and result.version() == :fourth
 
-  Writer.of_version(:second, block_size, restart_interval)
+  Writer.of_version(:fourth, block_size, restart_interval)
 }
 
-// Users no longer write the first version. This lets proved.stet cover the tables that they wrote
-// in it too.
+// Users no longer write the earlier versions. This lets proved.stet cover the tables that they
+// wrote in those too.
 internal fn Writer.of_version(
   version: Version,
   block_size: BlockSize,

@@ -4,6 +4,7 @@ import crc
 import io
 import leb128
 import sstable { Table, Writer }
+import xxh
 
 const value_size = 1 << 20
 const record_count = 4110
@@ -32,8 +33,8 @@ fn write_table() -> Tail {
     // Adding a record finishes the block before it.
     writer.drain(block => {
       end = block.size - 4
-      seed = u32.wrap(tail.size())
-      check(block.load_le32(end) == crc.crc32c(seed, block[..end]), "the offset is the seed")
+      hash = xxh.xxh64(block[..end], u64(tail.size()))
+      check(block.load_le32(end) == u32.wrap(hash), "the offset is the seed")
       if n <= first_kept { tail.start += block.size } else { tail.bytes.extend(block) }
     })
 
@@ -45,23 +46,29 @@ fn write_table() -> Tail {
   tail
 }
 
-// The same table as an earlier release would have written it, with no checksums in its entries.
-fn Tail.in_first_version(self) -> Tail {
+// The same table as an earlier release would have written it, with CRCs. Each entry has
+// `listed_size` bytes of its block's, which are only right for the blocks that are kept.
+fn Tail.in_earlier_version(self, listed_size: Size, magic: Str) -> Tail {
   directory_offset = @bytes.load_le64(@bytes.size - 20)
-  blocks = @bytes[..Int(directory_offset) - @start]
-  var entries = List<u8>(), at: Int = blocks.size
+  var tail = Tail { start: @start, bytes: [] }, entries = List<u8>()
+  var at = Int(directory_offset) - @start, offset = 0
   while at < @bytes.size - 24 {
-    leb128.put(edit entries, leb128.read(@bytes, edit at) else panic("an entry has no size"))
-    label_size = leb128.read(@bytes, edit at) else panic("an entry has no label")
-    leb128.put(edit entries, label_size - 4)
-    entries.extend(@bytes[at + 4..at + Int(label_size)])
-    at += Int(label_size)
+    size = Int(leb128.read(@bytes, edit at) else panic("an entry has no size"))
+    label_size = Int(leb128.read(@bytes, edit at) else panic("an entry has no label"))
+    if offset >= @start { tail.add_section(@bytes[offset - @start..][..size - 4]) }
+
+    checksum = tail.bytes.le32(tail.bytes.size - 4) else 0
+    leb128.put(edit entries, u64(size))
+    leb128.put(edit entries, u64(label_size - 4 + listed_size))
+    entries.extend(checksum.le_bytes()[..listed_size])
+    entries.extend(@bytes[at + 4..at + label_size])
+    at += label_size
+    offset += size
   }
 
-  var tail = Tail { start: @start, bytes: blocks }
   tail.add_section(entries)
   tail.add_section(directory_offset.le_bytes())
-  tail.bytes.extend("SBTABLE1")
+  tail.bytes.extend(magic)
   tail
 }
 
@@ -102,5 +109,6 @@ fn check_file(tail: Tail) {
 fn main() {
   tail = write_table()
   check_file(tail)
-  check_file(tail.in_first_version())
+  check_file(tail.in_earlier_version(0, "SBTABLE1"))
+  check_file(tail.in_earlier_version(4, "sbtable2"))
 }

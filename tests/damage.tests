@@ -1,4 +1,3 @@
-import crc
 import io
 import sstable { ExpiryTest, InMemory, Source, Stack, StackError, Table, Writer }
 import system { FakeDisk }
@@ -12,7 +11,8 @@ with Fs, Disk, FileInfo, FileControl = FakeDisk.new()
 // Several blocks, each with more than one restart. The test runs once for each version.
 fn small_sample() -> Sample {
   picks = List.filled_by(24, n => (u16(n * 5), u8(n % 3)))
-  (version, deletions) = each((Version.first, 0), (Version.second, 0), (Version.second, 0x12))
+  (version, deletions) =
+    each((Version.first, 0), (Version.second, 0), (Version.second, 0x12), (Version.fourth, 0x12))
   Sample {
     picks,
     block_size: 25,
@@ -168,7 +168,8 @@ fn forge(sample: Sample, edits: [(u16, u8)]) -> List<u8> {
   for (at, byte) in edits.first_items(4) { bytes[Int(at) * 7 % (size - 8)] = byte }
   for n in 1..starts.size {
     (start, end) = (starts[n - 1], starts[n] - 4)
-    bytes.store_le32(end, crc.crc32c(u32(start), bytes[start..end]))
+    version = if start == size - 20 { Version.first } else { sample.version }
+    bytes.store_le32(end, plain.checksum(bytes[start..end], start, version))
   }
 
   bytes

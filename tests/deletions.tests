@@ -2,7 +2,7 @@
 import codec
 import sstable { InMemory, OutOfOrder, Table, Writer }
 import ./plain
-import ./samples { current, file_of, records_of }
+import ./samples { current, file_of, in_later_versions, records_of }
 
 test "a deletion is a record, under the same rules of order" {
   block_size = each(1, 4096)
@@ -17,7 +17,7 @@ test "a deletion is a record, under the same rules of order" {
   bytes = writer.finish()
   expect bytes == file_of(records, block_size)
 
-  opened = Table.open(InMemory { bytes })
+  opened = Table.open(InMemory { bytes: in_later_versions(bytes) })
   expect opened.get("a")?.utf8_lossy() == "1" and opened.get("b") is none
   expect opened.get("c") == List<u8>()
 
@@ -28,7 +28,7 @@ test "a deletion is a record, under the same rules of order" {
   expect not cursor.previous() and cursor.seek("b") and cursor.seek_after("b")
 }
 
-test "a deletion that's refused doesn't change the table's version" {
+test "a deletion that's refused doesn't change the table" {
   var writer = Writer()
   writer.add("b", "1")
   expect writer.delete(each("a", "b")) fails OutOfOrder {}
@@ -36,7 +36,7 @@ test "a deletion that's refused doesn't change the table's version" {
 }
 
 test "a table's only record may be a deletion of the empty key" {
-  opened = Table.open(InMemory { bytes: file_of(records_of("-")) })
+  opened = Table.open(InMemory { bytes: in_later_versions(file_of(records_of("-"))) })
   var cursor = opened.cursor()
   expect cursor.next() and cursor.key().is_empty() and cursor.value().is_empty()
   expect cursor.is_deletion() and not cursor.next() and opened.get("") is none
@@ -49,7 +49,7 @@ fn open_and_step(bytes: [u8]) -> Bool {
 }
 
 test "any other value of any byte is noticed" {
-  file = file_of(records_of(each("a=1 -b c=", "-")))
+  file = in_later_versions(file_of(records_of(each("a=1 -b c=", "-"))))
   for at in 0..file.size {
     for change in 1..=255 {
       var bytes = copy file
@@ -67,26 +67,25 @@ test "no value is taken for a deletion, whatever bytes are near its size" {
   writer.add(key, value)
   writer.add(key + [0], "")
 
-  opened = Table.open(InMemory { bytes: writer.finish() })
+  opened = Table.open(InMemory { bytes: in_later_versions(writer.finish()) })
   expect opened.get(key) == value.list() and opened.get(key + [0]) == List<u8>()
 }
 
 test "a deletion is still one under the footer of a table that has none" {
-  file = file_of(records_of("-a"))
+  file = plain.in_version(file_of(records_of("-a")), :second)
   opened = Table.open(InMemory { bytes: concat([file[..file.size - 8], "sbtable2"]) })
   expect opened.get("a") is none
 }
 
-// Earlier releases open only what ends in "SBTABLE1" or "sbtable2". The checksums were worked out
-// bit by bit, by another program.
+// The checksums were worked out by another program.
 test "a whole file with a deletion, byte for byte" {
   sections = [
     "0001016131",                                // a "1"
     "0001800062",                                // b deleted
     "00010063",                                  // c ""
-    "00000000010000008fa1dcdb",                  // the block's restart, count and checksum
-    "1a048fa1dcdb88eb7c67",                      // the directory
-    "1a000000000000005ea200f444454c4554455333",  // the footer
+    "00000000010000006d5b8929",                  // the block's restart, count and checksum
+    "1a046d5b8929263c267c",                      // the directory
+    "1a000000000000005ea200f47878686173687634",  // the footer
   ]
 
   expect codec.hex(file_of(records_of("a=1 -b c="))) == sections.join("")

@@ -29,7 +29,7 @@ pub fn Layers.key(self, number: Int) -> List<u8> {
     block_size: 0,
     restart_interval: 0,
     long_keys: @long_keys,
-    version: :second,
+    version: :fourth,
   }
 
   sample.key(u16(number % (key_count + 2)))

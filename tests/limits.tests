@@ -64,8 +64,8 @@ test "damage to the footer, or to a directory within the limit, is still reporte
 
 test "a directory that goes wrong after a block that's over the limit is damaged" {
   var file = List.filled(100, u8(0))
-  plain.add_section(edit file, [50, 0, 49, 1, 'a'])
-  plain.add_section(edit file, u64(100).le_bytes())
+  plain.add_section(edit file, [50, 0, 49, 1, 'a'], :first)
+  plain.add_section(edit file, u64(100).le_bytes(), :first)
   file.extend("SBTABLE1")
   expect open_watched(file, 20) fails :damaged(100)
 }
@@ -89,7 +89,7 @@ Sparse is Source {
 test "a forged directory of 2 GB isn't read or given room" {
   var footer = List.filled(8, u8(0))
   footer.put_le32(crc.crc32c(hole_size, footer))
-  footer.extend(each("SBTABLE1", "sbtable2"))
+  footer.extend(each("SBTABLE1", "sbtable2", "xxhashv4"))
 
   allocated = sim.bytes_allocated(() => {
     expect Table.open(Sparse { footer }, limit: 1_048_576) fails :too_large(0)

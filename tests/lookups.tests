@@ -67,7 +67,13 @@ test "a table is saved to a file and read back"
 }
 
 test "other files aren't taken for tables" {
-  text = each("", "SBTABLE1", "sbtable2", "This is long enough to end in a footer, but doesn't.")
+  text = each(
+    "",
+    "SBTABLE1",
+    "sbtable2",
+    "xxhashv4",
+    "This is long enough to end in a footer, but doesn't.",
+  )
   expect Table.open(InMemory { bytes: text.bytes }) fails :not_a_table
 }
 

@@ -4,20 +4,24 @@
 import sim
 import sstable { InMemory, Stack, Table, Writer }
 import ./expiry { is_before }
-import ./plain { add_section, varint_of }
+import ./plain { Version, add_section, varint_of }
 import ./samples { in_each_version }
 
 // A table of one block, and then `empty_count` more that have no bytes at all.
 fn forged(block: [u8], empty_count: Int) -> List<u8> {
-  (listed_size, magic) = each((0, "SBTABLE1"), (4, "sbtable2"))
+  (version, listed_size, magic) = each(
+    (Version.first, 0, "SBTABLE1"),
+    (Version.second, 4, "sbtable2"),
+    (Version.fourth, 4, "xxhashv4"),
+  )
   var file = List<u8>()
-  add_section(edit file, block)
+  add_section(edit file, block, version)
   (size, checksum) = (file.size, file.last_items(listed_size).list())
 
   var entries = varint_of(size) + varint_of(listed_size) + checksum
   for n in 0..empty_count { entries += [0, u8(listed_size + 1)] + checksum + [u8(n)] }
-  add_section(edit file, entries)
-  add_section(edit file, u64(size).le_bytes())
+  add_section(edit file, entries, version)
+  add_section(edit file, u64(size).le_bytes(), :first)
   file.extend(magic)
   file
 }

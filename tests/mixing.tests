@@ -6,21 +6,21 @@ import sstable { InMemory, Stack, StackError, Table, Writer }
 import system { FakeDisk }
 import xxh
 import ./plain { Record, Version, in_version }
-import ./samples { Sample, file_of }
+import ./samples { Sample, file_of, in_later_versions }
 
 with Fs, Disk, FileInfo, FileControl = FakeDisk.new()
 
 fn ten_thousand_keys(first: Int, value: Str) -> List<u8> {
   var writer = Writer()
   for n in first..first + 10_000 { writer.add("key{n.zero_pad(6)}", value) }
-  writer.finish()
+  in_later_versions(writer.finish())
 }
 
 // Each of its blocks has 17 bytes.
 fn three_keys(value: Str) -> List<u8> {
   var writer = Writer(block_size: 1)
   for key in ["a", "b", "c"] { writer.add(key, value) }
-  writer.finish()
+  in_later_versions(writer.finish())
 }
 
 fn overlaid(file: [u8], other: [u8], start: Size, end: Size) -> InMemory {
@@ -130,6 +130,12 @@ test "nor does that copy give its values, if they're tables or end in another ch
   }
 }
 
+test "a table in an earlier version doesn't take a new table's block either" {
+  own = in_version(file_of(wrapped_records("old", :crc32c)), each(Version.first, :second))
+  opened = Table.open(overlaid(own, file_of(wrapped_records("new", :crc32c)), 0, 4096))
+  expect opened.get("key000000") fails :damaged(0)
+}
+
 // How another table differs from a sample. It has the same shape, so that their blocks line up.
 data Twin { has_other_keys: Bool, value_change: u8, version: Version }
 
@@ -160,7 +166,7 @@ fn Twin.file(self, sample: Sample, wrappings: Wrappings) -> List<u8> {
 }
 
 // The sample itself, as a writer writes it today.
-const no_change = Twin { has_other_keys: false, value_change: 0, version: :second }
+const no_change = Twin { has_other_keys: false, value_change: 0, version: :fourth }
 
 // The bytes from one section's start to another's, less a few at either end.
 data Patch { first: u8, count: u8, late_by: u8?, early_by: u8? }
@@ -221,7 +227,12 @@ test "every answer is that of the table whose directory was read, whatever lands
   before_opening: List<Patch>,
   after_opening: List<Patch>,
 ) {
-  check_mix(sample.written(), twin.file(sample, Wrappings {}), before_opening, after_opening)
+  check_mix(
+    in_later_versions(sample.written()),
+    twin.file(sample, Wrappings {}),
+    before_opening,
+    after_opening,
+  )
 }
 
 test "a new table gives its own records or an error, whatever checks its keys and values carry" (

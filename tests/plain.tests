@@ -1,9 +1,10 @@
 // A slow and obvious reader, written from the format's description. It shares no code with the
 // package, so that tests can hold the two against each other.
 import crc
+import xxh
 
 // A table in the second version is in the third if it has a deletion.
-pub type Version = first | second
+pub type Version = first | second | fourth
 
 pub data Record { key: List<u8>, value: List<u8>, is_deletion: Bool = false }
 pub data StoredRecord { record: Record, shared: Int, offset: Int, is_restart: Bool }
@@ -15,11 +16,18 @@ pub fn Record.answer(self) -> List<u8>? {
 }
 
 pub fn decode(file: [u8]) -> List<StoredBlock> {
-  lists_checksums = file.ends_with("sbtable2") or file.ends_with("DELETES3")
-  expect lists_checksums or file.ends_with("SBTABLE1")
+  version = if file.ends_with("xxhashv4") {
+    Version.fourth
+  } else if file.ends_with("SBTABLE1") {
+    :first
+  } else {
+    :second
+  }
+
+  lists_checksums = version != :first
   footer_offset = file.size - 20
-  directory_offset = Int(section(file, footer_offset, file.size - 8).load_le64(0))
-  entries = section(file, directory_offset, footer_offset)
+  directory_offset = Int(section(file, footer_offset, file.size - 8, :first).load_le64(0))
+  entries = section(file, directory_offset, footer_offset, version)
 
   var blocks = List<StoredBlock>(), at = 0, offset = 0
   while at < entries.size {
@@ -27,12 +35,13 @@ pub fn decode(file: [u8]) -> List<StoredBlock> {
     label = next_bytes(entries, varint(entries, edit at), edit at)
     if lists_checksums { expect label[..4] == file[offset + size - 4..offset + size] }
     separator = label[if lists_checksums { 4 } else { 0 }..]
-    records = decode_block(section(file, offset, offset + size))
+    records = decode_block(section(file, offset, offset + size, version))
     blocks.push(StoredBlock { separator, offset, size, records })
     offset += size
   }
 
-  expect offset == directory_offset and has_deletion(blocks) == file.ends_with("DELETES3")
+  expect offset == directory_offset and file.ends_with(magic(version, blocks))
+  expect version != :first or not has_deletion(blocks)
   blocks
 }
 
@@ -41,30 +50,41 @@ pub fn in_version(file: [u8], version: Version) -> List<u8> {
   blocks = decode(file)
   var rewritten = List<u8>(), entries = List<u8>()
   for block in blocks {
-    add_section(edit rewritten, file[block.offset..block.offset + block.size - 4])
+    add_section(edit rewritten, file[block.offset..block.offset + block.size - 4], version)
     label = rewritten.last_items(if version == :first { 0 } else { 4 }) + block.separator
     entries += varint_of(block.size) + varint_of(label.size) + label
   }
 
   directory_offset = rewritten.size
-  add_section(edit rewritten, entries)
-  add_section(edit rewritten, u64(directory_offset).le_bytes())
-  rewritten.extend(match version {
+  add_section(edit rewritten, entries, version)
+  add_section(edit rewritten, u64(directory_offset).le_bytes(), :first)
+  rewritten.extend(magic(version, blocks))
+  rewritten
+}
+
+fn magic(version: Version, blocks: [StoredBlock]) -> Str {
+  match version {
     :first => "SBTABLE1"
     :second => if has_deletion(blocks) { "DELETES3" } else { "sbtable2" }
-  })
-
-  rewritten
+    :fourth => "xxhashv4"
+  }
 }
 
 fn has_deletion(blocks: [StoredBlock]) -> Bool {
   blocks.any(block => block.records.any(stored => stored.record.is_deletion))
 }
 
-pub fn add_section(edit file: List<u8>, contents: [u8]) {
-  checksum = crc.crc32c(u32(file.size), contents)
-  file.extend(contents)
-  file.put_le32(checksum)
+// A footer's checksum is always the first version's.
+pub fn checksum(contents: [u8], offset: Int, version: Version) -> u32 {
+  if version == :fourth {
+    u32.wrap(xxh.xxh64(contents, u64(offset)))
+  } else {
+    crc.crc32c(u32.wrap(offset), contents)
+  }
+}
+
+pub fn add_section(edit file: List<u8>, contents: [u8], version: Version) {
+  file += contents + checksum(contents, file.size, version).le_bytes()
 }
 
 pub fn varint_of(n: Int) -> List<u8> {
@@ -93,8 +113,8 @@ fn decode_block(block: [u8]) -> List<StoredRecord> {
   records
 }
 
-fn section(file: [u8], start: Int, end: Int) -> [u8] {
-  expect file.load_le32(end - 4) == crc.crc32c(u32(start), file[start..end - 4])
+fn section(file: [u8], start: Int, end: Int, version: Version) -> [u8] {
+  expect file.load_le32(end - 4) == checksum(file[start..end - 4], start, version)
   file[start..end - 4]
 }
 

@@ -73,6 +73,9 @@ pub fn Sample.file(self) -> List<u8> { in_version(@written(), @version) }
 // Runs the test once for each version that a table with no deletion can be in.
 pub fn in_each_version(file: [u8]) -> List<u8> { in_version(file, each(Version.all)) }
 
+// The same, for those that list each block's checksum, and may have a deletion.
+pub fn in_later_versions(file: [u8]) -> List<u8> { in_version(file, each(Version.second, :fourth)) }
+
 // An earlier release wrote this table, in the first version of the format.
 pub fn old_cars() -> List<u8> {
   sections = [

@@ -110,7 +110,8 @@ test "a key that's out of order is refused, and changes nothing" {
   expect records.map(stored => stored.record.value.utf8_lossy()) == ["first", "second", "third"]
 }
 
-// Files outlive the code that wrote them, so these bytes must never change.
+// Files outlive the code that wrote them, so these bytes must never change. The checksums were
+// worked out by another program.
 test "a whole file, byte for byte" {
   var writer = Writer(block_size: 24)
   writer.add("car", "1")
@@ -118,10 +119,10 @@ test "a whole file, byte for byte" {
   writer.add("cattle", "3")
 
   sections = [
-    "0003016361723103010174320000000001000000c2f1b0fa",  // car, cart
-    "000601636174746c65330000000001000000ce6bebda",      // cattle
-    "1804c2f1b0fa1607ce6bebda636174b5446195",            // the directory, with the separator "cat"
-    "2e00000000000000ff1d4a2373627461626c6532",          // the footer
+    "000301636172310301017432000000000100000052e91cff",  // car, cart
+    "000601636174746c65330000000001000000adabb816",      // cattle
+    "180452e91cff1607adabb8166361741dace19a",            // the directory, with the separator "cat"
+    "2e00000000000000ff1d4a237878686173687634",          // the footer
   ]
 
   expect codec.hex(writer.finish()) == sections.join("")
