@@ -107,11 +107,12 @@ fn Compaction.decide_next(edit self) -> Bool fails StackError<S.Failure> {
   claim if succeeds { @cursor.has_record == result }
   claim if (old @cursor).is_sound() { succeeds and @cursor.is_sound() }
 
-  // No key is missed, and none comes twice.
-  claim if (old @cursor).is_sound() and @cursor.has_record {
+  // Whatever the tables hold, each key sorts after the last, even one that won't be written.
+  claim if @cursor.has_record {
     before.faces(:forward, @cursor.key()) and @cursor.cut() == past(:forward, @cursor.key())
   }
 
+  // No key is missed.
   claim if (old @cursor).is_sound() {
     every other: List<u8> {
       if before.faces(:forward, other) and (if @cursor.has_record { other.less(@cursor.key()) }) {

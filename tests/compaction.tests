@@ -79,7 +79,7 @@ test "each table is saved to its own file" {
   expect files == [numbered(0, 4680, 1), numbered(4680, 9360, 1), numbered(9360, 10_000, 1)]
 }
 
-data Settings {
+pub data Settings {
   block_size: u8,
   restart_interval: u8,
   target_size: u8?,
@@ -98,7 +98,7 @@ fn Settings.calls_expired(self, record: Record) -> Bool {
   not record.is_deletion and is_picked(record.key, record.value, @expired else 0)
 }
 
-fn Settings.start(self, stack: Stack<Watched>) -> Compaction<Watched> {
+pub fn Settings.start(self, stack: Stack<Watched>) -> Compaction<Watched> {
   stack.compaction(
     @block_size % 100 + 1,
     Int(@restart_interval) + 1,
@@ -109,7 +109,7 @@ fn Settings.start(self, stack: Stack<Watched>) -> Compaction<Watched> {
 }
 
 // The model writes all that's left as one table, and keeps its blocks up to the target.
-fn Settings.expected(self, tables: [List<Record>]) -> List<List<u8>> {
+pub fn Settings.expected(self, tables: [List<Record>]) -> List<List<u8>> {
   (block_size, interval) = (@block_size % 100 + 1, Int(@restart_interval) + 1)
   var left = deciding(tables).map(record => {
     if @calls_expired(record) {

@@ -1,9 +1,9 @@
 // Compacts tables whose keys are out of order, as a mixed or a forged table's may be.
 import codec
 import sstable { Compaction, ExpiryTest, Stack, StackError }
-import ./compaction { Full, table_bytes }
+import ./compaction { Full, Settings, table_bytes }
 import ./expiry { is_before }
-import ./layers { files_of }
+import ./layers { Layers, files_of }
 import ./plain { Record, in_version }
 import ./samples { file_of }
 import ./watched { Drive, FakeDrive, Watched, open_all }
@@ -85,5 +85,70 @@ test "nor does it bring back an older table's values" {
       position: 0,
       cause: :refused(:damaged(4093)),
     }
+  }
+}
+
+// Which of a stack's tables has had some keys changed, and which of its records got which key.
+data Disorder { position: u8, changes: List<(u8, u8)> }
+
+// How a caller tries a table: with a write that fails after some others, in full but to no use, or
+// for good.
+type Try = fail_after(u8) | discard | keep
+
+test "no compaction ends over keys out of order, or with other tables, however it's tried" (
+  layers: Layers,
+  disorder: Disorder,
+  settings: Settings,
+  tries: List<Try>,
+  failing_reads: List<u8>,
+) {
+  var files = layers.files(), records = layers.records()
+  if files.is_empty() { return }
+  position = disorder.position % files.size
+
+  var blocks = plain.decode(files[position])
+  if blocks.is_empty() { return }
+  for (at, number) in disorder.changes.first_items(3) {
+    edit stored = blocks[at % blocks.size].records
+    stored[Int(at) / blocks.size % stored.size].record.key = layers.key(number)
+  }
+
+  files[position] = plain.forge(blocks, layers.samples[position].version)
+  records[position] = blocks.flat_map(block => block.records.map(stored => stored.record))
+  keys = records[position].map(record => record.key)
+  is_in_order = keys.is_sorted() and Set.of(keys).size == keys.size
+
+  tables = open_all(files)
+  Drive.failing = failing_reads.first_items(4).map(n => n % 32)
+  var compaction = settings.start(Stack.of(tables)), kept = List<List<u8>>()
+  var left = tries.first_items(12).reversed(), is_kept = true, refusals = 0
+  while refusals < 5 {
+    {
+      if is_kept and not compaction.next_table() { break }
+      is_kept = false
+      this_try = left.pop() else :keep
+      var file = List<u8>(), writes = 0
+      compaction.write_table(bytes => {
+        if this_try is :fail_after(count) and writes == count % 4 { fail Full {} }
+        writes += 1
+        file.extend(bytes)
+      })
+
+      if this_try == :keep { (is_kept, kept) = (true, kept + [file]) }
+    } catch e {
+      if e is StackError(error) and error.cause is :refused(refusal) {
+        expect error.position == position and refusal is :damaged(_)
+        refusals += 1
+      }
+    }
+  }
+
+  // Keys that are in order may still be in blocks where another try's seek can't find them.
+  if refusals == 0 {
+    expect is_in_order and kept == settings.expected(records)
+  } else {
+    expect refusals == 5
+    is_tried_again = not failing_reads.is_empty() or tries.any(each => each != :keep)
+    expect not is_in_order or (is_tried_again and not disorder.changes.is_empty())
   }
 }

@@ -48,18 +48,38 @@ pub fn decode(file: [u8]) -> List<StoredBlock> {
 // The same table, as the releases that wrote that version of the format would have written it.
 pub fn in_version(file: [u8], version: Version) -> List<u8> {
   blocks = decode(file)
-  var rewritten = List<u8>(), entries = List<u8>()
+  assemble(blocks, version, block => copy file[block.offset..block.offset + block.size - 4])
+}
+
+// A table of these blocks' records and separators, in any order. No key is trimmed.
+pub fn forge(blocks: [StoredBlock], version: Version) -> List<u8> {
+  assemble(blocks, version, block => {
+    var contents = List<u8>(), restarts = List<u8>()
+    for stored in block.records {
+      Record { key, value, is_deletion } = stored.record
+      if stored.is_restart { restarts.put_le32(u32(contents.size)) }
+      value_size: List<u8> = if is_deletion { [0x80, 0] } else { varint_of(value.size) }
+      contents += varint_of(0) + varint_of(key.size) + value_size + key + value
+    }
+
+    contents + restarts + u32(restarts.size / 4).le_bytes()
+  })
+}
+
+fn assemble(blocks: [StoredBlock], version: Version, contents_of: fn(StoredBlock) -> List<u8>) -> List<u8> {
+  var file = List<u8>(), entries = List<u8>()
   for block in blocks {
-    add_section(edit rewritten, file[block.offset..block.offset + block.size - 4], version)
-    label = rewritten.last_items(if version == :first { 0 } else { 4 }) + block.separator
-    entries += varint_of(block.size) + varint_of(label.size) + label
+    start = file.size
+    add_section(edit file, contents_of(block), version)
+    label = file.last_items(if version == :first { 0 } else { 4 }) + block.separator
+    entries += varint_of(file.size - start) + varint_of(label.size) + label
   }
 
-  directory_offset = rewritten.size
-  add_section(edit rewritten, entries, version)
-  add_section(edit rewritten, u64(directory_offset).le_bytes(), :first)
-  rewritten.extend(magic(version, blocks))
-  rewritten
+  directory_offset = file.size
+  add_section(edit file, entries, version)
+  add_section(edit file, u64(directory_offset).le_bytes(), :first)
+  file.extend(magic(version, blocks))
+  file
 }
 
 fn magic(version: Version, blocks: [StoredBlock]) -> Str {
