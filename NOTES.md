@@ -33,6 +33,8 @@ None.
     whose deciding value has expired, which then has no answer, and never an older table's.
 16. A compaction never finishes a table that lacks one of its records, whatever fails.
 17. No new table has a value that my compaction's test calls expired.
+18. If any table's keys are out of order, a compaction fails as damage in that table, and never
+    reports that nothing is left, whatever it drops and however I try its calls again.
 
 ## Other rules that a user would notice
 - Keys sort byte by byte, and a prefix sorts before a longer key. A key, a value and a whole table
@@ -67,9 +69,9 @@ None.
 - A compaction's target counts only data blocks, and never cuts one short. A target of 0 is like 1.
 - A compaction reads the next table's first record before it finishes a table, so a failure to read
   that record leaves the table unfinished.
-- A compaction that meets a table's keys out of order, as a forged table's may be, fails with
-  `:damaged` for that table, even if their values have expired. With no test, it doesn't check the
-  deletions that it drops.
+- A mixed or forged table may have a key that's in order, but where a seek can't find it. A
+  compaction copies that key. If it has to write that new table again, it may fail with `:damaged`
+  for the table that it read, and never gives other records.
 - A deletion that takes an expired value's place counts toward the target, like any other.
 - Either of a compaction's calls may read many blocks to pass expired values. `write_table` passes
   those that follow its table too, and asks about the next table's first value.

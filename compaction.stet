@@ -22,10 +22,10 @@ pub type Compaction<S: Source + Owned> {
   target_size: Size?,
   older_tables_remain: Bool,
   is_expired: ExpiryTest?,
+  marks: Marks,  // from when the cursor held the current table's first record
   stage: Stage = :not_started,
   holds_deletion: Bool = false,          // whether the cursor's record is one, or has expired
   first_key: List<u8> = [],              // of the current table
-  last_key: List<u8> = [],               // only for `pass_in_order`, which reuses its room
   pub readonly has_table: Bool = false,  // whether `next_table` last returned true
 }
 
@@ -51,6 +51,7 @@ pub fn Stack.compaction(
     target_size,
     older_tables_remain,
     is_expired,
+    marks: Marks(@tables.size),
   }
 }
 
@@ -61,7 +62,11 @@ pub fn Compaction.next_table(edit self) -> Bool fails StackError<S.Failure> {
   if @stage == :not_started { @advance() }
 
   @has_table = @cursor.has_record
-  if @has_table { (@stage, @first_key) = (:found, @cursor.key()) }
+  if @has_table {
+    (@stage, @first_key) = (:found, @cursor.key())
+    @marks.clear()
+  }
+
   @has_table
 }
 
@@ -71,10 +76,7 @@ pub fn Compaction.write_table<S: Source + Owned, E>(edit self, write: fn([u8]) f
     fails StackError<S.Failure> | E {
   require @has_table
 
-  if replace(edit @stage, :unfinished) != :found {
-    @cursor.seek(@first_key)
-    @advance()
-  }
+  if replace(edit @stage, :unfinished) != :found { @go_back() }
 
   var writer = Writer(@block_size, @restart_interval)
   while @cursor.has_record {
@@ -84,7 +86,7 @@ pub fn Compaction.write_table<S: Source + Owned, E>(edit self, write: fn([u8]) f
       break
     }
 
-    writer.put(key, value, is_deletion) catch OutOfOrder(_) { fail @cursor.damage() }
+    writer.put(key, value, is_deletion) catch OutOfOrder(_) { panic("a key wasn't checked") }
     writer.drain(write)
     @advance()
   }
@@ -93,10 +95,22 @@ pub fn Compaction.write_table<S: Source + Owned, E>(edit self, write: fn([u8]) f
   @stage = :written
 }
 
+// Steps over the current table's first record again.
+fn Compaction.go_back(edit self) fails StackError<S.Failure> {
+  // Once it has met a key that's out of order, it stays there, and every try fails the same way.
+  @cursor.check_order()
+
+  for position, cursor in @cursor.cursors { @marks.note(position, cursor) }
+  @cursor.seek(@first_key)
+  _ = @decide_next()
+  @marks.check(@cursor.cursors)
+}
+
 // Steps over the next record that's to be written, if there is one.
 fn Compaction.advance(edit self) fails StackError<S.Failure> {
-  while @decide_next() {
-    if @older_tables_remain or not @holds_deletion { return }
+  loop {
+    for position in @cursor.waiting { @marks.note(position, @cursor.cursors[position]) }
+    if not @decide_next() or @older_tables_remain or not @holds_deletion { return }
   }
 }
 
@@ -132,38 +146,8 @@ fn Compaction.decide_next(edit self) -> Bool fails StackError<S.Failure> {
     }
   }
 
-  if @is_expired is some(is_expired) {
-    if not @cursor.pass_in_order(edit @last_key) { return false }
-    @holds_deletion = @cursor.is_deletion() or is_expired(@cursor.key(), @cursor.value())
-  } else {
-    if not @cursor.pass(:forward) { return false }
-    @holds_deletion = @cursor.is_deletion()
-  }
-
+  if not @cursor.pass(:forward, checks_order: true) { return false }
+  @holds_deletion = @cursor.is_deletion()
+    or (@is_expired is some(is_expired) and is_expired(@cursor.key(), @cursor.value()))
   true
-}
-
-// Passes the next key, and checks its order, since no writer sees a key that's left out. If that
-// fails, it goes back to the start, so that another try can't carry on past the damage.
-fn StackCursor.pass_in_order(edit self, edit last_key: List<u8>) -> Bool
-    fails StackError<S.Failure> {
-  has_passed_one = @side == :after_key
-  last_key.clear()
-  last_key.extend(@at_key)
-  if not @pass(:forward) { return false }
-
-  if has_passed_one and @key() <= last_key {
-    @seek_to_start()
-    fail @damage()
-  }
-
-  true
-}
-
-// Blames the block that the last record came from. Keys only come out of order if a table's do.
-fn StackCursor.damage(self) -> StackError<S.Failure> {
-  StackError {
-    position: @decider,
-    cause: :refused(:damaged(@cursors[@decider].records.block.offset)),
-  }
 }

@@ -12,4 +12,4 @@
 
 pub module
 
-part writer, source, reader, cursor, stack, stack_cursor, compaction, stack_order
+part writer, source, reader, cursor, stack, stack_cursor, compaction, marks, stack_order

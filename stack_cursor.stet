@@ -191,7 +191,7 @@ fn StackCursor.step(edit self, direction: Direction) -> Bool fails StackError<S.
       }
     }
 
-    if not @pass(direction) { return false }
+    if not @pass(direction, checks_order: false) { return false }
     if not @is_deletion() { return true }
   }
 }
@@ -204,11 +204,16 @@ fn StackCursor.is_deletion(self) -> Bool {
 
 // Steps over the nearest key that any table has, even if it's deleted. It only chooses that key
 // once every table has shown its next record, so no failure can uncover an older value.
-fn StackCursor.pass(edit self, direction: Direction) -> Bool fails StackError<S.Failure> {
+fn StackCursor.pass(edit self, direction: Direction, checks_order: Bool) -> Bool
+    fails StackError<S.Failure> {
   claim if succeeds { @has_record == result } else { not @has_record }
   claim @cut() == if @has_record { past(direction, @at_key) } else { (old self).cut() }
 
   spec before = (old self).cut()
+  claim if checks_order and direction == :forward and @has_record {
+    before.faces(:forward, @at_key)
+  }
+
   claim if (old self).is_sound() and @has_record {
     before.faces(direction, @at_key) and deciding(@layers(), @at_key) == @cursors[@decider].held()
   }
@@ -233,6 +238,7 @@ fn StackCursor.pass(edit self, direction: Direction) -> Bool fails StackError<S.
 
   proof first_is_nearest(@ahead.items(), @held_keys(), direction)
   proof if (old self).is_sound() { nearest_decides(self, direction) }
+  if checks_order { @check_order() }
   @decider = @ahead.peek() else return false
   @side = if direction == :forward { :after_key } else { :before_key }
   @at_key.clear()
@@ -240,6 +246,29 @@ fn StackCursor.pass(edit self, direction: Direction) -> Bool fails StackError<S.
   @pass_key(direction)
   @has_record = true
   true
+}
+
+// In a scan forward, fails if the nearest key that a table has shown is behind the cursor. That's
+// so exactly when that table's own keys have gone out of order.
+fn StackCursor.check_order(self) fails StackError<S.Failure> {
+  claim fails
+    == (@heading == :forward
+      and @ahead.peek() is some(position)
+      and @cut().has_on_left(@cursors[position].records.key))
+
+  if @heading != :forward { return }
+  position = @ahead.peek() else return
+  records = @cursors[position].records
+  is_behind = match @side {
+    :start => false
+    :before_key => records.key < @at_key
+    :after_key => records.key <= @at_key
+    :end => true
+  }
+
+  if is_behind {
+    fail StackError<S.Failure> { position, cause: :refused(:damaged(records.block.offset)) }
+  }
 }
 
 // Brings every table's cursor to where the stack's is.

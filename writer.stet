@@ -152,7 +152,6 @@ inline fn Writer.put(edit self, key: [u8], value: [u8], is_deletion: Bool) fails
 // Whether this record would start a new block, after blocks that have `target` bytes or more.
 fn Writer.reaches_before(self, target: Size, key: [u8], value: [u8], is_deletion: Bool) -> Bool {
   @file.blocks_end + @block.finished_size() >= target
-    and @last_key < key
     and not @block.has_room(key, @last_key.common_prefix(key).size, value, is_deletion)
 }
 

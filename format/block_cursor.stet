@@ -15,7 +15,7 @@ pub type BlockCursor {
   pub readonly block: Block = Block.new(),
   position: Size = 0,
   pub readonly key: List<u8> = [],
-  passed: Entry = Entry {},
+  pub readonly passed: Entry = Entry {},
   trail: Trail = Trail(),
 }
   claim @passed.end <= @block.records_size

@@ -88,6 +88,27 @@ test "nor does it bring back an older table's values" {
   }
 }
 
+// The directory puts d in the last block, and the middle one has it.
+test "another try doesn't leave out a key that's in order, but in the wrong block" {
+  [own, other] = files_of(["a=1 b=1 cc=1", "a=1 d=1 ee=1"], block_size: 1)
+      .map(file => in_version(file, :first))
+    else never
+  tables = open_all([other[..52] + own[52..]])
+  var compaction = Stack.of(tables).compaction(block_size: 1, target_size: 1)
+  for file in files_of(["a=1", "d=1"]) {
+    expect compaction.next_table() and table_bytes(edit compaction) == file
+  }
+
+  for _ in 0..2 {
+    expect table_bytes(edit compaction) fails StackError {
+      position: 0,
+      cause: :refused(:damaged(17)),
+    }
+
+    expect compaction.next_table()
+  }
+}
+
 // Which of a stack's tables has had some keys changed, and which of its records got which key.
 data Disorder { position: u8, changes: List<(u8, u8)> }
 

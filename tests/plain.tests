@@ -66,7 +66,11 @@ pub fn forge(blocks: [StoredBlock], version: Version) -> List<u8> {
   })
 }
 
-fn assemble(blocks: [StoredBlock], version: Version, contents_of: fn(StoredBlock) -> List<u8>) -> List<u8> {
+fn assemble(
+  blocks: [StoredBlock],
+  version: Version,
+  contents_of: fn(StoredBlock) -> List<u8>,
+) -> List<u8> {
   var file = List<u8>(), entries = List<u8>()
   for block in blocks {
     start = file.size
