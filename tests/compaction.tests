@@ -61,7 +61,7 @@ test "a table ends with the first block that brings it to the target" {
   expect outputs(compaction) == files_of(parts.split(',').list(), block_size: 1)
 }
 
-fn numbered(first: Int, end: Int, stride: Int) -> List<u8> {
+pub fn numbered(first: Int, end: Int, stride: Int) -> List<u8> {
   keys =
     List.filled_by((end - first).ceil_div(stride), n => "key{(first + n * stride).zero_pad(6)}")
   file_of(keys.map(key => Record { key: key.bytes, value: "old".bytes }))

@@ -1,0 +1,72 @@
+// Runs a compaction as README.md does, and goes round again after any failure.
+import sstable { Compaction, Stack, StackError }
+import ./compaction { Full, numbered }
+import ./watched { Drive, FakeDrive, Watched, open_all }
+
+with Drive = FakeDrive {}
+
+// Where a save fails: before it asks for any bytes, after some writes, or once it has them all.
+type Fault = at_start | after_writes(u8) | at_end
+
+fn save_next(
+  edit compaction: Compaction<Watched>,
+  fault: Fault?,
+  edit saved: List<List<u8>>,
+) -> Bool {
+  if not compaction.next_table() { return false }
+
+  var file = List<u8>(), writes = 0
+  if fault == :at_start { fail Full {} }
+  compaction.write_table(bytes => {
+    if fault is some(:after_writes(count)) and writes == count % 4 { fail Full {} }
+    writes += 1
+    file.extend(bytes)
+  })
+
+  if fault is not none { fail Full {} }
+  saved.push(file)
+  true
+}
+
+fn two_tables() -> List<List<u8>> { [numbered(0, 4680, 1), numbered(4680, 5000, 1)] }
+
+test "a save that fails at any point is reported, and its table comes again" {
+  tables = open_all([numbered(0, 5000, 1)])
+  var compaction = Stack.of(tables).compaction(target_size: 32_768), saved = List<List<u8>>()
+  failing = each(0, 1)
+  fault = each(Fault.at_end, :at_start, :after_writes(0), :after_writes(1))
+  for number in 0..2 {
+    if number == failing {
+      expect save_next(edit compaction, fault, edit saved) fails Full {}
+    }
+
+    expect save_next(edit compaction, none, edit saved)
+  }
+
+  expect not save_next(edit compaction, none, edit saved) and saved == two_tables()
+}
+
+test "so does one whose read failed" {
+  tables = open_all([numbered(0, 5000, 1)])
+  Drive.failing = [each(0..10)]
+  var compaction = Stack.of(tables).compaction(target_size: 32_768), saved = List<List<u8>>()
+  var failures = 0
+  loop {
+    {
+      if not save_next(edit compaction, none, edit saved) { break }
+    } catch StackError(_) {
+      failures += 1
+    }
+  }
+
+  expect failures == 1 and saved == two_tables()
+}
+
+test "if every save fails, the compaction never ends" {
+  tables = open_all([numbered(0, 5000, 1)])
+  var compaction = Stack.of(tables).compaction(target_size: 32_768), saved = List<List<u8>>()
+  fault = each(Fault.at_end, :at_start, :after_writes(1))
+  for _ in 0..10 {
+    expect save_next(edit compaction, fault, edit saved) fails Full {}
+  }
+}
