@@ -1,6 +1,7 @@
 // Runs a compaction as README.md does, and goes round again after any failure.
 import sstable { Compaction, Stack, StackError }
-import ./compaction { Full, numbered }
+import ./compaction { Full, Settings, numbered }
+import ./layers { Layers }
 import ./watched { Drive, FakeDrive, Watched, open_all }
 
 with Drive = FakeDrive {}
@@ -69,4 +70,32 @@ test "if every save fails, the compaction never ends" {
   for _ in 0..10 {
     expect save_next(edit compaction, fault, edit saved) fails Full {}
   }
+}
+
+test "whichever saves and reads fail, each failure is reported, and each table is saved once" (
+  layers: Layers,
+  settings: Settings,
+  faults: List<Fault?>,
+  failing_reads: List<u8>,
+) {
+  tables = open_all(layers.files())
+  Drive.failing = failing_reads.map(n => n % 32)
+  var compaction = settings.start(Stack.of(tables)), saved = List<List<u8>>()
+  var left = faults.reversed()
+  loop {
+    fault = left.pop() else none
+    has_saved = save_next(edit compaction, fault, edit saved) catch e {
+      match e {
+        StackError(error) => expect error.cause is :source(_)
+        else => expect e is Full(_) and fault is not none
+      }
+
+      continue
+    }
+
+    if not has_saved { break }
+    expect fault is none
+  }
+
+  expect saved == settings.expected(layers.records())
 }
