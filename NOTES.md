@@ -35,6 +35,8 @@ None.
 17. No new table has a value that my compaction's test calls expired.
 18. If any table's keys are out of order, a compaction fails as damage in that table, and never
     reports that nothing is left, whatever it drops and however I try its calls again.
+19. `save_next` never reports that nothing is left while a table is unsaved. After any failure, it
+    gives the same table again from its first byte.
 
 ## Other rules that a user would notice
 - Keys sort byte by byte, and a prefix sorts before a longer key. A key, a value and a whole table
@@ -73,5 +75,5 @@ None.
   compaction copies that key. If it has to write that new table again, it may fail with `:damaged`
   for the table that it read, and never gives other records.
 - A deletion that takes an expired value's place counts toward the target, like any other.
-- Either of a compaction's calls may read many blocks to pass expired values. `write_table` passes
-  those that follow its table too, and asks about the next table's first value.
+- Any of a compaction's calls may read many blocks to pass expired values. Writing a table passes
+  those that follow it too, and asks about the next table's first value.

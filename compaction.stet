@@ -11,11 +11,16 @@ pub type ExpiryTest = fn(key: [u8], value: [u8]) -> Bool
 // Writes each key's deciding record in a stack to new tables, whose keys don't overlap.
 //
 //     var compaction = stack.compaction(target_size: 64 << 20), count = 0
-//     while compaction.next_table() {
-//       count += 1
-//       io.save_with("new-{count}.sbt", write => compaction.write_table(write))
-//     }
+//     while compaction.save_next(next => {
+//       io.save_with("new-{count}.sbt", write => next.write_to(write))
+//     }) { count += 1 }
 pub type Compaction<S: Source + Owned> {
+  current: NewTable<S>,
+  pub readonly has_table: Bool = false,  // whether `next_table` last returned true
+}
+
+// The table that a compaction has got to. A save is given just this, so that it can't move on.
+pub type NewTable<S: Source + Owned> {
   cursor: StackCursor<S>,
   block_size: BlockSize,
   restart_interval: RestartInterval,
@@ -24,9 +29,17 @@ pub type Compaction<S: Source + Owned> {
   is_expired: ExpiryTest?,
   marks: Marks,  // from when the cursor held the current table's first record
   stage: Stage = :not_started,
-  holds_deletion: Bool = false,          // whether the cursor's record is one, or has expired
-  first_key: List<u8> = [],              // of the current table
-  pub readonly has_table: Bool = false,  // whether `next_table` last returned true
+  holds_deletion: Bool = false,  // whether the cursor's record is one, or has expired
+  first_key: List<u8> = [],      // of the current table
+}
+
+// A save returned as if it had succeeded, but its last `write_to` failed, or it never called that.
+pub data TableNotWritten {}
+
+TableNotWritten is Shown {
+  fn text(self) -> LogLine {
+    "a compaction's save returned without writing its whole table"
+  }
 }
 
 // Starts a compaction, and reads nothing yet.
@@ -44,7 +57,7 @@ pub fn Stack.compaction(
   older_tables_remain: Bool = true,
   take is_expired: ExpiryTest? = none,
 ) -> Compaction<S> {
-  Compaction {
+  current = NewTable {
     cursor: @cursor(),
     block_size,
     restart_interval,
@@ -53,29 +66,62 @@ pub fn Stack.compaction(
     is_expired,
     marks: Marks(@tables.size),
   }
+
+  Compaction { current }
+}
+
+// Passes the next table to `save`, or returns false if nothing is left to write. It only moves on
+// once `save` has written the whole table and succeeded, so after any failure, the next call gives
+// the same table.
+pub fn Compaction.save_next<S: Source + Owned, E>(
+  edit self,
+  save: fn(edit NewTable<S>) fails E,
+) -> Bool fails StackError<S.Failure> | TableNotWritten | E {
+  claim if fails { @current.stage != :written }
+  claim if succeeds and result { @current.stage == :written }
+
+  if not @next_table() { return false }
+  save(edit @current) catch failure {
+    if @current.stage == :written { @current.stage = :unfinished }
+    fail failure
+  }
+
+  if @current.stage != :written { fail TableNotWritten {} }
+  true
 }
 
 // Moves on to the next table, or returns false if nothing is left to write. It stays at a table
-// until `write_table` has succeeded, so that a failure can't leave one out.
+// until `write_table` has succeeded, but can't tell if a save fails after that. `save_next` can.
 pub fn Compaction.next_table(edit self) -> Bool fails StackError<S.Failure> {
-  if @stage is :found | :unfinished { return true }
-  if @stage == :not_started { @advance() }
+  claim if old @current.stage is :found | :unfinished {
+    succeeds and result and identical(self, old self)
+  }
 
-  @has_table = @cursor.has_record
+  edit current = @current
+  if current.stage is :found | :unfinished { return true }
+  if current.stage == :not_started { current.advance() }
+
+  @has_table = current.cursor.has_record
   if @has_table {
-    (@stage, @first_key) = (:found, @cursor.key())
-    @marks.clear()
+    (current.stage, current.first_key) = (:found, current.cursor.key())
+    current.marks.clear()
   }
 
   @has_table
 }
 
-// Passes the current table's bytes to `write`, a block at a time. If a read or a write fails, those
-// bytes never get their end. Each call starts from the table's first byte, so give it a new file.
+// Does what `NewTable.write_to` does, for the table that `next_table` moved on to.
 pub fn Compaction.write_table<S: Source + Owned, E>(edit self, write: fn([u8]) fails E)
     fails StackError<S.Failure> | E {
   require @has_table
 
+  @current.write_to(write)
+}
+
+// Passes the table's bytes to `write`, a block at a time. If a read or a write fails, those bytes
+// never get their end. Each call starts from the table's first byte, so give it a new file.
+pub fn NewTable.write_to<S: Source + Owned, E>(edit self, write: fn([u8]) fails E)
+    fails StackError<S.Failure> | E {
   if replace(edit @stage, :unfinished) != :found { @go_back() }
 
   var writer = Writer(@block_size, @restart_interval)
@@ -96,7 +142,7 @@ pub fn Compaction.write_table<S: Source + Owned, E>(edit self, write: fn([u8]) f
 }
 
 // Steps over the current table's first record again.
-fn Compaction.go_back(edit self) fails StackError<S.Failure> {
+fn NewTable.go_back(edit self) fails StackError<S.Failure> {
   // Once it has met a key that's out of order, it stays there, and every try fails the same way.
   @cursor.check_order()
 
@@ -107,7 +153,7 @@ fn Compaction.go_back(edit self) fails StackError<S.Failure> {
 }
 
 // Steps over the next record that's to be written, if there is one.
-fn Compaction.advance(edit self) fails StackError<S.Failure> {
+fn NewTable.advance(edit self) fails StackError<S.Failure> {
   loop {
     for position in @cursor.waiting { @marks.note(position, @cursor.cursors[position]) }
     if not @decide_next() or @older_tables_remain or not @holds_deletion { return }
@@ -115,7 +161,7 @@ fn Compaction.advance(edit self) fails StackError<S.Failure> {
 }
 
 // Steps over the next key that any table has, and asks the test about its value, if it has one.
-fn Compaction.decide_next(edit self) -> Bool fails StackError<S.Failure> {
+fn NewTable.decide_next(edit self) -> Bool fails StackError<S.Failure> {
   spec before = (old @cursor).cut()
   spec layers = (old @cursor).layers()
   claim if succeeds { @cursor.has_record == result }

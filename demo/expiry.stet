@@ -15,9 +15,9 @@ fn main() {
 
   stack = Stack<InMemory>([sessions])
   var compaction = stack.compaction(older_tables_remain: false, is_expired: expired_by(_, _, now))
-  while compaction.next_table() {
+  loop {
     var file = List<u8>()
-    compaction.write_table(bytes => file.extend(bytes))
+    if not compaction.save_next(next => next.write_to(bytes => file.extend(bytes))) { break }
 
     compacted = Table.open(InMemory { bytes: file })
     var cursor = compacted.cursor()

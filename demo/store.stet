@@ -35,11 +35,11 @@ fn run_store(folder: Path) {
   // These are all of the store's tables, so the deletions can go.
   var compaction = stack.compaction(target_size: 64 << 20, older_tables_remain: false)
   var compacted = List<Table<io.File>>()
-  while compaction.next_table() {
+  while compaction.save_next(next => {
     path: Path = "{folder}/{3 + compacted.size}.sbt"
-    io.save_with(path, write => compaction.write_table(write))
+    io.save_with(path, write => next.write_to(write))
     compacted.push(Table.open(io.open(path)))
-  }
+  }) {}
 
   // The oldest goes first, so that a crash can't leave a value without its deletion.
   for number in 1..=2 { io.remove("{folder}/{number}.sbt") }

@@ -1,5 +1,5 @@
 import io
-import sstable { ExpiryTest, InMemory, Source, Stack, StackError, Table, Writer }
+import sstable { Compaction, ExpiryTest, InMemory, Source, Stack, StackError, Table, Writer }
 import system { FakeDisk }
 import tasks
 import ./layers { files_of, middle, newest, oldest, scan }
@@ -291,5 +291,28 @@ test "each of a compaction's files is whole or missing, on a disk that fails now
   expect has_failed or saved == expected.size
   for n, file in expected {
     if n < saved or io.exists("new-{n}.sbt") { expect io.read("new-{n}.sbt") == file }
+  }
+}
+
+test "a compaction that goes round again on that disk only ends with every table saved" {
+  tables = saved_tables()
+  expected = files_of(["a=2 -b -c", "d=3 e= -f", "g=1"], block_size: 1)
+  var compaction = Stack.of(tables).compaction(block_size: 1, target_size: 40), saved = 0
+  simulate(
+    () => for _ in 0..5 {
+      save_rest(edit compaction, edit saved) catch _ {}
+    }
+  )
+
+  save_rest(edit compaction, edit saved)
+  expect saved == expected.size
+  for n, file in expected { expect io.read("new-{n}.sbt") == file }
+}
+
+fn save_rest(edit compaction: Compaction<io.File>, edit saved: Int) {
+  while compaction.save_next(
+    next => io.save_with("new-{saved}.sbt", write => next.write_to(write))
+  ) {
+    saved += 1
   }
 }

@@ -1,5 +1,5 @@
 // Runs a compaction as README.md does, and goes round again after any failure.
-import sstable { Compaction, Stack, StackError }
+import sstable { Compaction, Stack, StackError, TableNotWritten }
 import ./compaction { Full, Settings, numbered }
 import ./layers { Layers }
 import ./watched { Drive, FakeDrive, Watched, open_all }
@@ -14,19 +14,18 @@ fn save_next(
   fault: Fault?,
   edit saved: List<List<u8>>,
 ) -> Bool {
-  if not compaction.next_table() { return false }
+  compaction.save_next(next => {
+    var file = List<u8>(), writes = 0
+    if fault == :at_start { fail Full {} }
+    next.write_to(bytes => {
+      if fault is some(:after_writes(count)) and writes == count % 4 { fail Full {} }
+      writes += 1
+      file.extend(bytes)
+    })
 
-  var file = List<u8>(), writes = 0
-  if fault == :at_start { fail Full {} }
-  compaction.write_table(bytes => {
-    if fault is some(:after_writes(count)) and writes == count % 4 { fail Full {} }
-    writes += 1
-    file.extend(bytes)
+    if fault is not none { fail Full {} }
+    saved.push(file)
   })
-
-  if fault is not none { fail Full {} }
-  saved.push(file)
-  true
 }
 
 fn two_tables() -> List<List<u8>> { [numbered(0, 4680, 1), numbered(4680, 5000, 1)] }
@@ -70,6 +69,21 @@ test "if every save fails, the compaction never ends" {
   for _ in 0..10 {
     expect save_next(edit compaction, fault, edit saved) fails Full {}
   }
+}
+
+test "a save that hides a failure, or writes nothing, doesn't move it on" {
+  tables = open_all([numbered(0, 5000, 1)])
+  var compaction = Stack.of(tables).compaction(target_size: 32_768), saved = List<List<u8>>()
+  for _ in 0..2 {
+    expect compaction.save_next(_ => {}) fails TableNotWritten {}
+    expect compaction.save_next(
+      next => next.write_to(_ => fail Full {}) catch _ {}
+    ) fails TableNotWritten {}
+    expect save_next(edit compaction, none, edit saved)
+  }
+
+  expect not save_next(edit compaction, none, edit saved) and saved == two_tables()
+  expect "{TableNotWritten {}}" == "a compaction's save returned without writing its whole table"
 }
 
 test "whichever saves and reads fail, each failure is reported, and each table is saved once" (
