@@ -75,7 +75,7 @@ pub fn Stack.compaction(
 // the same table.
 pub fn Compaction.save_next<S: Source + Owned, E>(
   edit self,
-  save: fn(edit NewTable<S>) fails E,
+  save: fn(edit NewTable<S>) fails StackError<S.Failure> | E,
 ) -> Bool fails StackError<S.Failure> | TableNotWritten | E {
   claim if fails { @current.stage != :written }
   claim if succeeds and result { @current.stage == :written }

@@ -298,21 +298,26 @@ test "a compaction that goes round again on that disk only ends with every table
   tables = saved_tables()
   expected = files_of(["a=2 -b -c", "d=3 e= -f", "g=1"], block_size: 1)
   var compaction = Stack.of(tables).compaction(block_size: 1, target_size: 40), saved = 0
-  simulate(
-    () => for _ in 0..5 {
-      save_rest(edit compaction, edit saved) catch _ {}
-    }
-  )
-
+  simulate(() => save_rest(edit compaction, edit saved))
   save_rest(edit compaction, edit saved)
   expect saved == expected.size
   for n, file in expected { expect io.read("new-{n}.sbt") == file }
 }
 
+// It goes round again after a failure, up to five times.
 fn save_rest(edit compaction: Compaction<io.File>, edit saved: Int) {
-  while compaction.save_next(
-    next => io.save_with("new-{saved}.sbt", write => next.write_to(write))
-  ) {
+  var failures = 0
+  loop {
+    path: Path = "new-{saved}.sbt"
+    has_saved = compaction.save_next(
+      next => io.save_with(path, write => next.write_to(write))
+    ) catch e {
+      expect e is io.Error(_) or (e is StackError(error) and error.cause is :source(_))
+      failures += 1
+      if failures < 5 { continue } else { return }
+    }
+
+    if not has_saved { return }
     saved += 1
   }
 }
