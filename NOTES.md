@@ -57,8 +57,6 @@ None.
   `get` keeps nothing.
 - A step back just after a seek or a step forward parses the records from the restart before it. So
   a long `restart_interval` slows a cursor that keeps turning around, as it does a lookup.
-- If `drain`'s `write` fails, the same bytes are offered again by the next `drain` or `finish`. A
-  caller whose write may have been partly done has to undo that part, or start the file again.
 - The estimate for a range whose `high` isn't after its `low` is 0.
 - A deletion of a key that no table has is a record like any other. It counts in estimates, and a
   compaction keeps it while older tables remain.

@@ -156,7 +156,8 @@ fn Writer.reaches_before(self, target: Size, key: [u8], value: [u8], is_deletion
 }
 
 // Passes the bytes of the finished blocks to `write`, if there are any, and then forgets them. Call
-// it after each record to write a table that doesn't fit in memory. If `write` fails, they're kept.
+// it after each record to write a table that doesn't fit in memory. If `write` fails, they're kept,
+// and all offered again. So undo any part of it that was done, or start the file again.
 pub fn Writer.drain<E>(edit self, write: fn([u8]) fails E) fails E {
   claim @records() == (old self).records() and @block_size() == (old self).block_size()
   claim @version() == (old self).version()
