@@ -83,7 +83,6 @@ pub proof fn block_is_there(file: [u8], n: Int) {
   claim block_layout.is_block(blocks[n].section)
   claim checksum.is_sealed(blocks[n].section, offset_of(blocks, n), algorithm)
 
-  unfold is_table(file)
   block_is_in_order(blocks, n)
   file_layout.block_is_sealed(blocks, algorithm, n)
 }
