@@ -183,10 +183,20 @@ fn land(patches: [Patch], other: [u8], edges: [Int], path: Path) {
   }
 }
 
+// The weakness that the second and third versions keep: a block has changed, and its CRC hasn't.
+fn fools_a_crc(written: [u8], now: [u8], start: Int, end: Int) -> Bool {
+  not written.ends_with("xxhashv4")
+    and now[start..end] != written[start..end]
+    and now[end - 4..end] == written[end - 4..end]
+    and now.load_le32(end - 4) == plain.checksum(now[start..end - 4], start, :second)
+}
+
 // A block that's still as it is in `written` gives its records, and any other is damaged.
 fn check_answers(opened: Table<io.File>, written: [u8], now: [u8]) {
   for block in plain.decode(written) {
     (start, end) = (block.offset, block.offset + block.size)
+    if fools_a_crc(written, now, start, end) { continue }
+
     var cursor = opened.cursor()
     for stored in block.records {
       (key, value) = (stored.record.key, stored.record.value)
@@ -244,6 +254,17 @@ test "a new table gives its own records or an error, whatever checks its keys an
 ) {
   (own, other) = (no_change.file(sample, wrappings), twin.file(sample, wrappings))
   check_mix(own, other, before_opening, after_opening)
+}
+
+test "a block that's torn just after a key's own CRC only passes in an earlier version" {
+  [own, other] = ["old", "new"].map(word => file_of([
+    Record { key: Wrapping.crc32c.around(word), value: [] },
+  ])) else never
+  expect Table.open(overlaid(own, other, 0, 10)).get("") fails :damaged(0)
+
+  torn = overlaid(in_version(own, :second), other, 0, 10)
+  expect fools_a_crc(in_version(own, :second), torn.bytes, 0, 22)
+  expect Table.open(torn).get(Wrapping.crc32c.around("new")) is not none
 }
 
 // A separator holds a part of a key, so a key's own check can be in the directory.
