@@ -109,6 +109,33 @@ test "another try doesn't leave out a key that's in order, but in the wrong bloc
   }
 }
 
+// A forged table, whose one block has b, c, a and d. Each is a restart, so a seek for b lands on d.
+fn shuffled_block() -> List<u8> {
+  sections = [
+    "0001016231000101633100010161310001016431",
+    "00000000050000000a0000000f0000000400000016a8ae28",
+    "2c0416a8ae283f09538c",
+    "2c00000000000000aa451dd87878686173687634",
+  ]
+
+  codec.from_hex(sections.join("")) else never
+}
+
+test "another try fails if its seek lands on the wrong record of the right block" {
+  tables = open_all([shuffled_block()])
+  var compaction = Stack.of(tables).compaction(block_size: 1)
+  expect compaction.save_next(next => next.write_to(_ => fail Full {})) fails Full {}
+
+  var written = List<u8>()
+  for _ in 0..10 {
+    expect compaction.save_next(
+      next => next.write_to(bytes => written.extend(bytes))
+    ) fails StackError { position: 0, cause: :refused(:damaged(0)) }
+  }
+
+  expect written.is_empty()
+}
+
 // Which of a stack's tables has had some keys changed, and which of its records got which key.
 data Disorder { position: u8, changes: List<(u8, u8)> }
 

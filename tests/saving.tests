@@ -1,7 +1,7 @@
 // Runs a compaction as README.md does, and goes round again after any failure.
 import sstable { Compaction, Stack, StackError, TableNotWritten }
-import ./compaction { Full, Settings, numbered }
-import ./layers { Layers }
+import ./compaction { Full, Settings, numbered, table_bytes }
+import ./layers { Layers, files_of }
 import ./watched { Drive, FakeDrive, Watched, open_all }
 
 with Drive = FakeDrive {}
@@ -84,6 +84,49 @@ test "a save that hides a failure, or writes nothing, doesn't move it on" {
 
   expect not save_next(edit compaction, none, edit saved) and saved == two_tables()
   expect "{TableNotWritten {}}" == "a compaction's save returned without writing its whole table"
+}
+
+test "save_next can be mixed with next_table and write_table" {
+  tables = open_all(files_of(["a=1 b=1 c=1"]))
+  [a, b, c] = files_of(["a=1", "b=1", "c=1"]) else never
+  var compaction = Stack.of(tables).compaction(block_size: 1, target_size: 1)
+  var saved = List<List<u8>>()
+  expect compaction.next_table()
+  expect save_next(edit compaction, none, edit saved) and saved == [a] and compaction.has_table
+  expect table_bytes(edit compaction) == a
+
+  var taken = List<u8>()
+  expect compaction.save_next(next => {
+    next.write_to(bytes => taken.extend(bytes))
+    fail Full {}
+  }) fails Full {}
+
+  expect taken == b
+  expect compaction.next_table() and table_bytes(edit compaction) == b
+  expect save_next(edit compaction, none, edit saved) and saved == [a, c]
+
+  // This save would fail if it were called.
+  for _ in 0..2 { expect not save_next(edit compaction, :at_start, edit saved) }
+  expect not compaction.has_table
+}
+
+test "a save may write its table twice, and only its last write counts" {
+  tables = open_all(files_of(["a=1 b=1 c=1"]))
+  [a, b] = files_of(["a=1", "b=1"]) else never
+  var compaction = Stack.of(tables).compaction(block_size: 1, target_size: 1), taken = List<u8>()
+  expect compaction.save_next(next => for _ in 0..2 { next.write_to(bytes => taken.extend(bytes)) })
+  expect taken == a + a
+
+  taken.clear()
+  expect compaction.save_next(next => {
+    next.write_to(bytes => taken.extend(bytes))
+    next.write_to(_ => fail Full {}) catch _ {}
+  }) fails TableNotWritten {}
+
+  expect taken == b
+
+  var saved = List<List<u8>>()
+  expect save_next(edit compaction, none, edit saved) and saved == [b]
 }
 
 test "whichever saves and reads fail, each failure is reported, and each table is saved once" (

@@ -127,3 +127,7 @@ test "a whole file, byte for byte" {
 
   expect codec.hex(writer.finish()) == sections.join("")
 }
+
+test "a table of no records, byte for byte" {
+  expect codec.hex(Writer().finish()) == "99e9d851" + "0000000000000000e73035ad7878686173687634"
+}
