@@ -21,16 +21,14 @@ pub type Compaction<S: Source + Owned> {
 
 // The table that a compaction has got to. A save is given just this, so that it can't move on.
 pub type NewTable<S: Source + Owned> {
-  cursor: StackCursor<S>,
+  scan: CheckedScan<S>,  // whose bookmark is at the current table's first record
   block_size: BlockSize,
   restart_interval: RestartInterval,
   target_size: Size?,
   older_tables_remain: Bool,
   is_expired: ExpiryTest?,
-  marks: Marks,  // from when the cursor held the current table's first record
   stage: Stage = :not_started,
   holds_deletion: Bool = false,  // whether the cursor's record is one, or has expired
-  first_key: List<u8> = [],      // of the current table
 }
 
 // A save returned as if it had succeeded, but its last `write_to` failed, or it never called that.
@@ -58,13 +56,12 @@ pub fn Stack.compaction(
   take is_expired: ExpiryTest? = none,
 ) -> Compaction<S> {
   current = NewTable {
-    cursor: @cursor(),
+    scan: @checked_scan(),
     block_size,
     restart_interval,
     target_size,
     older_tables_remain,
     is_expired,
-    marks: Marks(@tables.size),
   }
 
   Compaction { current }
@@ -101,10 +98,10 @@ pub fn Compaction.next_table(edit self) -> Bool fails StackError<S.Failure> {
   if current.stage is :found | :unfinished { return true }
   if current.stage == :not_started { current.advance() }
 
-  @has_table = current.cursor.has_record
+  @has_table = current.scan.cursor.has_record
   if @has_table {
-    (current.stage, current.first_key) = (:found, current.cursor.key())
-    current.marks.clear()
+    current.stage = :found
+    current.scan.set_bookmark()
   }
 
   @has_table
@@ -125,13 +122,14 @@ pub fn NewTable.write_to<S: Source + Owned, E>(edit self, write: fn([u8]) fails 
   if replace(edit @stage, :unfinished) != :found { @go_back() }
 
   var writer = Writer(@block_size, @restart_interval)
-  while @cursor.has_record {
-    (key, is_deletion) = (@cursor.key(), @holds_deletion)
-    value: [u8] = if is_deletion { [] } else { @cursor.value() }
+  while @scan.cursor.has_record {
+    (key, is_deletion) = (@scan.cursor.key(), @holds_deletion)
+    value: [u8] = if is_deletion { [] } else { @scan.cursor.value() }
     if @target_size is some(target) and writer.reaches_before(target, key, value, is_deletion) {
       break
     }
 
+    // The scan fails at any key that doesn't sort after its last, so the writer refuses none.
     writer.put(key, value, is_deletion) catch OutOfOrder(_) { panic("a key wasn't checked") }
     writer.drain(write)
     @advance()
@@ -143,47 +141,36 @@ pub fn NewTable.write_to<S: Source + Owned, E>(edit self, write: fn([u8]) fails 
 
 // Steps over the current table's first record again.
 fn NewTable.go_back(edit self) fails StackError<S.Failure> {
-  // Once it has met a key that's out of order, it stays there, and every try fails the same way.
-  @cursor.check_order()
-
-  for position, cursor in @cursor.cursors { @marks.note(position, cursor) }
-  @cursor.seek(@first_key)
+  @scan.seek_bookmark()
   _ = @decide_next()
-  @marks.check(@cursor.cursors)
+  @scan.check_is_back()
 }
 
 // Steps over the next record that's to be written, if there is one.
 fn NewTable.advance(edit self) fails StackError<S.Failure> {
-  loop {
-    for position in @cursor.waiting { @marks.note(position, @cursor.cursors[position]) }
-    if not @decide_next() or @older_tables_remain or not @holds_deletion { return }
-  }
+  while @decide_next() and @holds_deletion and not @older_tables_remain {}
 }
 
 // Steps over the next key that any table has, and asks the test about its value, if it has one.
 fn NewTable.decide_next(edit self) -> Bool fails StackError<S.Failure> {
-  spec before = (old @cursor).cut()
-  spec layers = (old @cursor).layers()
-  claim if succeeds { @cursor.has_record == result }
-  claim if (old @cursor).is_sound() { succeeds and @cursor.is_sound() }
-
-  // Whatever the tables hold, each key sorts after the last, even one that won't be written.
-  claim if @cursor.has_record {
-    before.faces(:forward, @cursor.key()) and @cursor.cut() == past(:forward, @cursor.key())
-  }
+  spec before = (old @scan.cursor).cut()
+  spec layers = (old @scan.cursor).layers()
+  claim if succeeds { @scan.cursor.has_record == result }
+  claim if (old @scan.cursor).is_sound() { succeeds and @scan.cursor.is_sound() }
 
   // No key is missed.
-  claim if (old @cursor).is_sound() {
+  claim if (old @scan.cursor).is_sound() {
     every other: List<u8> {
-      if before.faces(:forward, other) and (if @cursor.has_record { other.less(@cursor.key()) }) {
+      if before.faces(:forward, other)
+          and (if @scan.cursor.has_record { other.less(@scan.cursor.key()) }) {
         deciding(layers, other) is none
       }
     }
   }
 
   // A key keeps its answer unless that has expired, and it never gets another.
-  claim if (old @cursor).is_sound() and @cursor.has_record {
-    (key, value) = (@cursor.key(), @cursor.value())
+  claim if (old @scan.cursor).is_sound() and @scan.cursor.has_record {
+    (key, value) = (@scan.cursor.key(), @scan.cursor.value())
     if answer_of(layers, key) is none {
       @holds_deletion
     } else {
@@ -192,8 +179,8 @@ fn NewTable.decide_next(edit self) -> Bool fails StackError<S.Failure> {
     }
   }
 
-  if not @cursor.pass(:forward, checks_order: true) { return false }
-  @holds_deletion = @cursor.is_deletion()
-    or (@is_expired is some(is_expired) and is_expired(@cursor.key(), @cursor.value()))
+  if not @scan.next() { return false }
+  @holds_deletion = @scan.cursor.is_deletion()
+    or (@is_expired is some(is_expired) and is_expired(@scan.cursor.key(), @scan.cursor.value()))
   true
 }

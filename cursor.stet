@@ -192,6 +192,17 @@ pub fn Cursor.seek_to_end(edit self) {
   (@place, @has_record) = (:end, false)
 }
 
+// The offset of a cursor's block, and where in it the record that it holds starts, if it has one.
+// Unlike a key, it tells two records apart even in a table that's out of order.
+data Mark { block: Size, record: Size? }
+
+fn Cursor.mark(self) -> Mark {
+  Mark {
+    block: @records.block.offset,
+    record: if @has_record { @records.passed.start } else { none },
+  }
+}
+
 fn Cursor.block_after(self) -> Size? {
   number = match @place {
     :start => 0

@@ -12,4 +12,5 @@
 
 pub module
 
-part writer, source, reader, cursor, stack, stack_cursor, compaction, marks, stack_order
+part writer, source, reader, cursor, stack, stack_cursor, stack_cursor_proofs
+part compaction, checked_scan

@@ -191,7 +191,8 @@ fn StackCursor.step(edit self, direction: Direction) -> Bool fails StackError<S.
       }
     }
 
-    if not @pass(direction, checks_order: false) { return false }
+    @line_up(direction)
+    if not @pass(direction) { return false }
     if not @is_deletion() { return true }
   }
 }
@@ -202,18 +203,55 @@ fn StackCursor.is_deletion(self) -> Bool {
   @cursors[@decider].is_deletion()
 }
 
-// Steps over the nearest key that any table has, even if it's deleted. It only chooses that key
-// once every table has shown its next record, so no failure can uncover an older value.
-fn StackCursor.pass(edit self, direction: Direction, checks_order: Bool) -> Bool
-    fails StackError<S.Failure> {
-  claim if succeeds { @has_record == result } else { not @has_record }
-  claim @cut() == if @has_record { past(direction, @at_key) } else { (old self).cut() }
+// The cursor of the table at `position`.
+fn StackCursor.of_table(self, position: Size) -> read Cursor<S> { @cursors[position] }
 
-  spec before = (old self).cut()
-  claim if checks_order and direction == :forward and @has_record {
-    before.faces(:forward, @at_key)
+// The tables whose cursors will move in its next step, unless it turns around.
+fn StackCursor.next_to_move(self) -> [Size] { @waiting }
+
+// The table with the nearest of the records that have been shown in that direction.
+fn StackCursor.nearest(self, direction: Direction) -> Size? {
+  if @heading == direction { @ahead.peek() } else { none }
+}
+
+fn StackCursor.has_on_left(self, key: [u8]) -> Bool {
+  claim result == @cut().has_on_left(key)
+
+  match @side {
+    :start => false
+    :before_key => key < @at_key
+    :after_key => key <= @at_key
+    :end => true
+  }
+}
+
+// The first half of a step, which does all of its reading: has every table show its next record.
+fn StackCursor.line_up(edit self, direction: Direction) fails StackError<S.Failure> {
+  claim @cut() == (old self).cut() and not @has_record
+  claim if succeeds { @heading == direction and @waiting.is_empty() }
+
+  @has_record = false
+  if @heading != direction { @turn(direction) }
+  while not @waiting.is_empty() {
+    invariant @cut() == (old self).cut() and @heading == direction and not @has_record
+    invariant @layers() == (old self).layers() and if (old self).is_sound() { @is_sound() }
+
+    @look_ahead(direction)
+  }
+}
+
+// The second half: steps over the nearest key that any table has, even if it's deleted. Every table
+// has to be lined up before that key is chosen, so no failure can uncover an older value.
+inline fn StackCursor.pass(edit self, direction: Direction) -> Bool {
+  proved require @heading == direction and @waiting.is_empty() and not @has_record
+
+  claim @has_record == result
+  claim @cut() == if @has_record { past(direction, @at_key) } else { (old self).cut() }
+  claim if @has_record {
+    (old self).nearest(direction) is some(first) and @at_key == (old @cursors)[first].records.key
   }
 
+  spec before = (old self).cut()
   claim if (old self).is_sound() and @has_record {
     before.faces(direction, @at_key) and deciding(@layers(), @at_key) == @cursors[@decider].held()
   }
@@ -227,18 +265,8 @@ fn StackCursor.pass(edit self, direction: Direction, checks_order: Bool) -> Bool
     }
   }
 
-  @has_record = false
-  if @heading != direction { @turn(direction) }
-  while not @waiting.is_empty() {
-    invariant @cut() == before and @heading == direction and not @has_record
-    invariant @layers() == (old self).layers() and if (old self).is_sound() { @is_sound() }
-
-    @look_ahead(direction)
-  }
-
   proof first_is_nearest(@ahead.items(), @held_keys(), direction)
   proof if (old self).is_sound() { nearest_decides(self, direction) }
-  if checks_order { @check_order() }
   @decider = @ahead.peek() else return false
   @side = if direction == :forward { :after_key } else { :before_key }
   @at_key.clear()
@@ -246,29 +274,6 @@ fn StackCursor.pass(edit self, direction: Direction, checks_order: Bool) -> Bool
   @pass_key(direction)
   @has_record = true
   true
-}
-
-// In a scan forward, fails if the nearest key that a table has shown is behind the cursor. That's
-// so exactly when that table's own keys have gone out of order.
-fn StackCursor.check_order(self) fails StackError<S.Failure> {
-  claim fails
-    == (@heading == :forward
-      and @ahead.peek() is some(position)
-      and @cut().has_on_left(@cursors[position].records.key))
-
-  if @heading != :forward { return }
-  position = @ahead.peek() else return
-  records = @cursors[position].records
-  is_behind = match @side {
-    :start => false
-    :before_key => records.key < @at_key
-    :after_key => records.key <= @at_key
-    :end => true
-  }
-
-  if is_behind {
-    fail StackError<S.Failure> { position, cause: :refused(:damaged(records.block.offset)) }
-  }
 }
 
 // Brings every table's cursor to where the stack's is.
@@ -340,7 +345,7 @@ fn StackCursor.look_ahead(edit self, direction: Direction) fails StackError<S.Fa
 }
 
 // Moves each table that has `at_key`, which is the nearest, from `ahead` to `waiting`.
-fn StackCursor.pass_key(edit self, direction: Direction) {
+inline fn StackCursor.pass_key(edit self, direction: Direction) {
   proved require @heading == direction
   proved require every n in @ahead.items() {
     not precedes(direction, @cursors[n].held().key, @at_key)
