@@ -1,12 +1,31 @@
 part of sstable
 
-// How far a compaction has got with its current table. `found` means that its cursor holds that
-// table's first record, and `written` that it holds the next table's, if there is one.
-type Stage = not_started | found | unfinished | written
+// How far a compaction has got. `has_table` says whether there's a table to write.
+// - `not_started`: its merge has yet to reach the first record.
+// - `found`: the merge holds the table's first record.
+// - `unfinished`: a write or a save began, and hasn't succeeded. The merge may be anywhere.
+// - `written`: the whole table was handed over. The merge holds the record after it, if any.
+// - `ended`: nothing is left to write.
+table Stage   | has_table: Bool {
+  not_started | false
+  found       | true
+  unfinished  | true
+  written     | true
+  ended       | false
+}
 
-// Says whether a key's value has expired. It's a named function, which may be stored with data of
-// your own, as in `is_before(_, _, cutoff)`.
-pub type ExpiryTest = fn(key: [u8], value: [u8]) -> Bool
+type Event = found_record | found_nothing | write_began | write_ended | save_failed
+
+// Every move between the stages. The only way on from a table is through `written`.
+table Stage.after(self, event: Event) -> Stage {
+  :not_started or :written | :found_record  => :found
+  :not_started or :written | :found_nothing => :ended
+  :found or :written       | :write_began   => :unfinished
+  :unfinished              | :write_ended   => :written
+  :found                   | :save_failed   => :found  // It wrote nothing, so it needn't go back.
+  _                        | :save_failed   => :unfinished
+  _                        | _              => self
+}
 
 // Writes each key's deciding record in a stack to new tables, whose keys don't overlap.
 //
@@ -18,18 +37,21 @@ pub type Compaction<S: Source + Owned> {
   current: NewTable<S>,
   pub readonly has_table: Bool = false,  // whether `next_table` last returned true
 }
+  // The field is only the stage's public face.
+  claim @has_table == @current.stage.has_table
 
-// The table that a compaction has got to. A save is given just this, so that it can't move on.
+// The table that a compaction has got to: where its records come from, how they're laid out, and
+// how far it's written. A save is given just this, so that it can't move on.
 pub type NewTable<S: Source + Owned> {
-  scan: CheckedScan<S>,  // whose bookmark is at the current table's first record
+  merge: Merge<S>,  // whose bookmark is at the table's first record
   block_size: BlockSize,
   restart_interval: RestartInterval,
   target_size: Size?,
-  older_tables_remain: Bool,
-  is_expired: ExpiryTest?,
   stage: Stage = :not_started,
-  holds_deletion: Bool = false,  // whether the cursor's record is one, or has expired
 }
+
+// Nothing else changes the stage.
+fn NewTable.note(edit self, event: Event) { @stage = @stage.after(event) }
 
 // A save returned as if it had succeeded, but its last `write_to` failed, or it never called that.
 pub data TableNotWritten {}
@@ -55,16 +77,8 @@ pub fn Stack.compaction(
   older_tables_remain: Bool = true,
   take is_expired: ExpiryTest? = none,
 ) -> Compaction<S> {
-  current = NewTable {
-    scan: @checked_scan(),
-    block_size,
-    restart_interval,
-    target_size,
-    older_tables_remain,
-    is_expired,
-  }
-
-  Compaction { current }
+  merge = Merge { scan: @checked_scan(), older_tables_remain, is_expired }
+  Compaction { current: NewTable { merge, block_size, restart_interval, target_size } }
 }
 
 // Passes the next table to `save`, or returns false if nothing is left to write. It only moves on
@@ -74,16 +88,20 @@ pub fn Compaction.save_next<S: Source + Owned, E>(
   edit self,
   save: fn(edit NewTable<S>) fails StackError<S.Failure> | E,
 ) -> Bool fails StackError<S.Failure> | TableNotWritten | E {
-  claim if fails { @current.stage != :written }
+  claim if fails { @current.stage is not :written | :ended }
   claim if succeeds and result { @current.stage == :written }
 
   if not @next_table() { return false }
   save(edit @current) catch failure {
-    if @current.stage == :written { @current.stage = :unfinished }
+    @current.note(:save_failed)
     fail failure
   }
 
-  if @current.stage != :written { fail TableNotWritten {} }
+  if @current.stage != :written {
+    @current.note(:save_failed)
+    fail TableNotWritten {}
+  }
+
   true
 }
 
@@ -94,16 +112,20 @@ pub fn Compaction.next_table(edit self) -> Bool fails StackError<S.Failure> {
     succeeds and result and identical(self, old self)
   }
 
-  edit current = @current
-  if current.stage is :found | :unfinished { return true }
-  if current.stage == :not_started { current.advance() }
-
-  @has_table = current.scan.cursor.has_record
-  if @has_table {
-    current.stage = :found
-    current.scan.set_bookmark()
+  match @current.stage {
+    :found | :unfinished | :ended => return @has_table
+    :not_started => @current.merge.advance()
+    :written => {}
   }
 
+  if @current.merge.has_record() {
+    @current.merge.set_bookmark()
+    @current.note(:found_record)
+  } else {
+    @current.note(:found_nothing)
+  }
+
+  @has_table = @current.stage.has_table
   @has_table
 }
 
@@ -119,68 +141,24 @@ pub fn Compaction.write_table<S: Source + Owned, E>(edit self, write: fn([u8]) f
 // never get their end. Each call starts from the table's first byte, so give it a new file.
 pub fn NewTable.write_to<S: Source + Owned, E>(edit self, write: fn([u8]) fails E)
     fails StackError<S.Failure> | E {
-  if replace(edit @stage, :unfinished) != :found { @go_back() }
+  is_at_first_record = @stage == :found
+  @note(:write_began)
+  if not is_at_first_record { @merge.go_back() }
 
   var writer = Writer(@block_size, @restart_interval)
-  while @scan.cursor.has_record {
-    (key, is_deletion) = (@scan.cursor.key(), @holds_deletion)
-    value: [u8] = if is_deletion { [] } else { @scan.cursor.value() }
+  while @merge.has_record() {
+    (key, value, is_deletion) = (@merge.key(), @merge.value(), @merge.holds_deletion)
     if @target_size is some(target) and writer.reaches_before(target, key, value, is_deletion) {
       break
     }
 
-    // The scan fails at any key that doesn't sort after its last, so the writer refuses none.
+    // This writer is new, and the merge only steps forward from here. `CheckedScan.next` fails at
+    // any key that doesn't sort after the last, so none reaches the writer.
     writer.put(key, value, is_deletion) catch OutOfOrder(_) { panic("a key wasn't checked") }
     writer.drain(write)
-    @advance()
+    @merge.advance()
   }
 
   write(writer.finish())
-  @stage = :written
-}
-
-// Steps over the current table's first record again.
-fn NewTable.go_back(edit self) fails StackError<S.Failure> {
-  @scan.seek_bookmark()
-  _ = @decide_next()
-  @scan.check_is_back()
-}
-
-// Steps over the next record that's to be written, if there is one.
-fn NewTable.advance(edit self) fails StackError<S.Failure> {
-  while @decide_next() and @holds_deletion and not @older_tables_remain {}
-}
-
-// Steps over the next key that any table has, and asks the test about its value, if it has one.
-fn NewTable.decide_next(edit self) -> Bool fails StackError<S.Failure> {
-  spec before = (old @scan.cursor).cut()
-  spec layers = (old @scan.cursor).layers()
-  claim if succeeds { @scan.cursor.has_record == result }
-  claim if (old @scan.cursor).is_sound() { succeeds and @scan.cursor.is_sound() }
-
-  // No key is missed.
-  claim if (old @scan.cursor).is_sound() {
-    every other: List<u8> {
-      if before.faces(:forward, other)
-          and (if @scan.cursor.has_record { other.less(@scan.cursor.key()) }) {
-        deciding(layers, other) is none
-      }
-    }
-  }
-
-  // A key keeps its answer unless that has expired, and it never gets another.
-  claim if (old @scan.cursor).is_sound() and @scan.cursor.has_record {
-    (key, value) = (@scan.cursor.key(), @scan.cursor.value())
-    if answer_of(layers, key) is none {
-      @holds_deletion
-    } else {
-      answer_of(layers, key) == value
-        and @holds_deletion == (@is_expired is some(is_expired) and is_expired(key, value))
-    }
-  }
-
-  if not @scan.next() { return false }
-  @holds_deletion = @scan.cursor.is_deletion()
-    or (@is_expired is some(is_expired) and is_expired(@scan.cursor.key(), @scan.cursor.value()))
-  true
+  @note(:write_ended)
 }

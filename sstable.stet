@@ -13,4 +13,4 @@
 pub module
 
 part writer, source, reader, cursor, stack, stack_cursor, stack_cursor_proofs
-part compaction, checked_scan
+part compaction, merge, checked_scan
