@@ -9,12 +9,13 @@ import ./format/file_order {
   block_is_there, one_block_decides, position_is_in_block, position_of, table_is_sound,
 }
 import ./format/footer { Footer, footer_size, read_footer }
+import ./format/read_error
 import ./format/record { record_is_at_gap, record_of, value_of }
 
 // Why a table's bytes were refused: `:not_a_table` if they don't end as a table does, as when one
 // was cut short, `:damaged(offset)` with the start of the section that's wrong, or
 // `:too_large(offset)` with the start of one that's over the limit that `Table.open` was given.
-pub type ReadError = checksum.ReadError
+pub type ReadError = read_error.ReadError
 
 // An open table. It holds only the directory in memory, and reading it never changes it.
 pub type Table<S: Source + Owned> { source: S, directory: Directory }

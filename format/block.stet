@@ -7,7 +7,8 @@ import ./block_layout {
   Stored, can_begin_at, count_before, is_block, is_gap, key_before, past_varint, records_of,
   start_of, stored_in,
 }
-import ./checksum { Algorithm, ReadError, is_sealed, unseal }
+import ./checksum { Algorithm, is_sealed, unseal }
+import ./read_error { ReadError }
 import ./record { belongs_at, has_key_at }
 
 // A block whose checksum has matched. That doesn't show that a Writer made it, so each record is

@@ -3,7 +3,8 @@ must only panic explicitly
 
 import ./block { Block, Entry }
 import ./block_layout { gap_is_known, is_block, is_gap, key_before, record_follows, records_of }
-import ./checksum { Algorithm, ReadError, is_sealed }
+import ./checksum { Algorithm, is_sealed }
+import ./read_error { ReadError }
 import ./record { Record, belongs_at, has_key_at }
 import ./trail { Trail }
 

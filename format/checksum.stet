@@ -3,28 +3,13 @@ must only panic explicitly
 
 import crc
 import xxh
+import ./read_error { ReadError }
 
 pub const checksum_size = 4
 
 // A CRC is linear, so bytes that end in their own CRC add the same to it whatever they are. That
 // makes it unfit to tell apart sections that hold a user's keys and values. XXH64 isn't linear.
 pub type Algorithm = crc32c | xxh64
-
-// Why a table's bytes were refused.
-// - `not_a_table`: they don't end as a table does. That includes a table that was cut short.
-// - `damaged`: the section that starts at this offset isn't what a Writer wrote there.
-// - `too_large`: the section that starts at this offset has more bytes than the reader's limit.
-pub type ReadError = not_a_table | damaged(Size) | too_large(Size)
-
-ReadError is Shown {
-  fn text(self) -> LogLine {
-    match self {
-      :not_a_table => "this isn't a sorted block table, or its end is missing"
-      :damaged(offset) => "the table is damaged in the section that starts at byte {offset}"
-      :too_large(offset) => "the section that starts at byte {offset} is too large for the limit"
-    }
-  }
-}
 
 // Whether a section ends with the checksum that it should have at `offset` in the file.
 pub spec fn is_sealed(section: [u8], offset: Int, algorithm: Algorithm) -> Bool {

@@ -47,10 +47,3 @@ test "a section of zeros is refused, even one that's too short for a checksum" {
   zeros = List.filled(each(0, 3, 4, 100), u8(0))
   expect unseal(zeros, 4096, each(Algorithm.all)) fails :damaged(4096)
 }
-
-test "an error says what's wrong, and where" {
-  expect "{ReadError.not_a_table}" == "this isn't a sorted block table, or its end is missing"
-  expect "{ReadError.damaged(17)}" == "the table is damaged in the section that starts at byte 17"
-  expect "{ReadError.too_large(9)}"
-    == "the section that starts at byte 9 is too large for the limit"
-}

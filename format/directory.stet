@@ -13,11 +13,12 @@
 must only panic explicitly
 
 import leb128
-import ./checksum { ReadError, checksum_in, checksum_size, is_sealed, unseal }
+import ./checksum { checksum_in, checksum_size, is_sealed, unseal }
 import ./file_layout {
   DataBlock, are_in_order, entries_of, is_directory_of, offset_of, sections_of,
 }
 import ./rank { lower_rank_sorts_first, rank, rank_of }
+import ./read_error { ReadError }
 import ./version { Version }
 
 // Appends a block's entry. The directory is finished by sealing it.

@@ -6,7 +6,8 @@
 // footer holds none of a user's bytes, so its checksum is a CRC in every version.
 must only panic explicitly
 
-import ./checksum { ReadError, checksum_size, is_sealed, seal, unseal }
+import ./checksum { checksum_size, is_sealed, seal, unseal }
+import ./read_error { ReadError }
 import ./version { Version }
 
 // They differ in every byte, so that damage doesn't turn one into another.

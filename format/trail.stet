@@ -4,7 +4,7 @@ must only panic explicitly
 
 import ./block { Block, Entry }
 import ./block_layout { gap_is_known, is_gap, key_before, record_follows }
-import ./checksum { ReadError }
+import ./read_error { ReadError }
 
 // A record's tail is the part of its key that the next key doesn't share. Tails are kept end to
 // end, so each runs up to the next step's `tail_start`.
