@@ -229,7 +229,7 @@ fn Cursor.enter(edit self, number: Size) {
 
   if @loaded != number {
     @of_table.read_block(number, edit @spare)
-    algorithm = @of_table.directory.version.algorithm()
+    algorithm = @of_table.directory.version.algorithm
     @records.load(edit @spare, @of_table.directory.offset(number), algorithm)
   }
 

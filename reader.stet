@@ -116,7 +116,7 @@ fn Table.look_up(self, key: [u8]) -> Found fails ReadError | S.Failure {
   number = @directory.block_for(key) else return :no_record
   var section = List<u8>(), block = Block()
   @read_block(number, edit section)
-  block.load(edit section, @directory.offset(number), @directory.version.algorithm())
+  block.load(edit section, @directory.offset(number), @directory.version.algorithm)
 
   place = block.find(key)
   proof if @is_sound() {
@@ -156,7 +156,7 @@ fn Table.read_block(self, number: Size, edit section: List<u8>) {
     succeeds
       and section == @blocks()[number].section
       and is_block(section)
-      and is_sealed(section, @directory.offset(number), @directory.version.algorithm())
+      and is_sealed(section, @directory.offset(number), @directory.version.algorithm)
   }
 
   proof if @is_sound() { block_is_there(@file(), number) }

@@ -49,7 +49,7 @@ pub type Directory {
     every earlier in 0..n { @offsets[earlier] <= @offsets[n] }
   }
   claim every n in 1..@bounds.size { @bounds[n - 1] <= @bounds[n] <= @separators.size }
-  claim @checksums.size == if @version == :first { 0 } else { @offsets.size - 1 }
+  claim @checksums.size == if @version.lists_checksums { @offsets.size - 1 } else { 0 }
   claim @ranks.size == @offsets.size - 1
   claim every n in 0..@ranks.size {
     @ranks[n] == rank_of(@separators[@bounds[n]..@bounds[n + 1]], @prefix)
@@ -78,12 +78,12 @@ pub fn Directory.decode(
     and offset == sections_of(blocks).size
   claim if is_theirs { succeeds and result.lists(blocks) }
   claim if succeeds {
-    is_sealed(section, offset, version.algorithm()) and result.version == version
+    is_sealed(section, offset, version.algorithm) and result.version == version
   }
 
   // The blocks start at 0, and end where the directory starts.
   proof file_layout.ends_are_known(blocks)
-  contents = unseal(section, offset, version.algorithm())
+  contents = unseal(section, offset, version.algorithm)
   var offsets: List<Size> = [0], bounds: List<Size> = [0], separators = List<u8>()
   var checksums = List<u32>()
   var at = 0, blocks_end: Size = 0, before = contents[..0]
@@ -93,7 +93,7 @@ pub fn Directory.decode(
       and bounds.size == offsets.size
       and bounds[bounds.size - 1] == separators.size
       and 0 <= at <= contents.size
-    invariant checksums.size == if version == :first { 0 } else { offsets.size - 1 }
+    invariant checksums.size == if version.lists_checksums { offsets.size - 1 } else { 0 }
 
     // The first `done` blocks are listed, and the entries of the others are left.
     spec done = offsets.size - 1
@@ -142,7 +142,7 @@ pub fn Directory.decode(
     blocks_end += Int(block_size)
     before = separator
     offsets.push(blocks_end)
-    if version != :first { checksums.push(label.load_le32(0)) }
+    if version.lists_checksums { checksums.push(label.load_le32(0)) }
     separators.extend(separator)
     bounds.push(separators.size)
   }
@@ -196,11 +196,11 @@ pub fn Directory.separator(self, block: Size) -> [u8] {
   @separators[@bounds[block]..@bounds[block + 1]]
 }
 
-// The checksum that a block was written with, or none in the first version.
+// The checksum that a block was written with, or none if this version doesn't list it.
 pub fn Directory.checksum(self, block: Size) -> u32? {
   require block < @block_count()
 
-  if @version == :first { none } else { @checksums[block] }
+  if @version.lists_checksums { @checksums[block] } else { none }
 }
 
 // Returns the only block that can hold `key`, or none if there are no blocks.

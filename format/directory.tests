@@ -14,7 +14,7 @@ fn directory_of(separators: [Str], blocks_end: Size) -> Directory {
     put_entry(edit section, 100, some_checksum(version), separator)
   }
 
-  seal(edit section, 0, blocks_end, version.algorithm())
+  seal(edit section, 0, blocks_end, version.algorithm)
   decoded(section, blocks_end, version)
 }
 
@@ -42,7 +42,7 @@ test "an entry that's cut short is refused" {
   entries: List<List<u8>> = [[0x80], [100], [100, 1], [50, 0, 50, 2, 'a']]
   var section = copy each(entries)
   version = each(Version.all)
-  seal(edit section, 0, 100, version.algorithm())
+  seal(edit section, 0, 100, version.algorithm)
   expect decoded(section, 100, version) fails :damaged(100)
 }
 
@@ -51,7 +51,7 @@ test "a label needs all of its checksum and its separator" {
   var section: List<u8> = [50, 4, 7, 7, 7, 7, 50]
   section.extend(each(endings))
   version = each(Version.second, Version.fourth)
-  seal(edit section, 0, 100, version.algorithm())
+  seal(edit section, 0, 100, version.algorithm)
   expect decoded(section, 100, version) fails :damaged(100)
 }
 
@@ -61,7 +61,7 @@ test "a directory isn't taken for another version's" {
   asked = each(versions.filter(version => version != written))
   var section = List<u8>()
   put_entry(edit section, 100, some_checksum(written), "")
-  seal(edit section, 0, 100, written.algorithm())
+  seal(edit section, 0, 100, written.algorithm)
   expect decoded(section, 100, written).block_count() == 1
   expect decoded(section, 100, asked) fails :damaged(100)
 }
@@ -71,7 +71,7 @@ test "blocks may be larger than 4 GiB, and start beyond it" {
   var section = List<u8>()
   put_entry(edit section, 5 << 30, some_checksum(version), "")
   put_entry(edit section, 1 << 50, some_checksum(version), "m")
-  seal(edit section, 0, (5 << 30) + (1 << 50), version.algorithm())
+  seal(edit section, 0, (5 << 30) + (1 << 50), version.algorithm)
   directory = decoded(section, (5 << 30) + (1 << 50), version)
   expect directory.offset(1) == 5 << 30 and directory.size_of_blocks(1, 2) == 1 << 50
 }

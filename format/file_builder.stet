@@ -18,7 +18,7 @@ pub type FileBuilder {
   pub readonly handed_over: ProofOnly<List<u8>> = proof_only([]),
   pub readonly blocks: ProofOnly<List<DataBlock>> = proof_only([]),
 }
-  claim are_in_order(@blocks) and are_sealed(@blocks, @version.algorithm())
+  claim are_in_order(@blocks) and are_sealed(@blocks, @version.algorithm)
   claim @directory == entries_of(@blocks, @version)
   claim @handed_over + @ready == sections_of(@blocks) and @blocks_end == sections_of(@blocks).size
 
@@ -40,7 +40,7 @@ pub fn FileBuilder.add(edit self, separator: [u8], edit block: BlockBuilder) {
   claim @blocks[count].fits(block.block_size) and @version == old @version
 
   start = @ready.size
-  block.finish(edit @ready, @blocks_end, @version.algorithm())
+  block.finish(edit @ready, @blocks_end, @version.algorithm)
   size = @ready.size - start
   put_entry(edit @directory, size, @ready.last_items(@version.listed_size()), separator)
   @blocks_end += size
@@ -75,7 +75,7 @@ pub fn FileBuilder.finish(take self) -> List<u8> {
   var out = take ready
   start = out.size
   out.extend(entries)
-  seal(edit out, start, directory_offset, version.algorithm())
+  seal(edit out, start, directory_offset, version.algorithm)
   put_footer(edit out, version, directory_offset, directory_offset + out.size - start)
   proof file_layout.blocks_read_back(before + out, blocks)
   out

@@ -77,7 +77,7 @@ pub spec fn are_sealed(blocks: [DataBlock], algorithm: Algorithm) -> Bool {
 }
 
 pub spec fn is_directory_of(section: [u8], blocks: [DataBlock], version: Version) -> Bool {
-  is_sealed(section, sections_of(blocks).size, version.algorithm())
+  is_sealed(section, sections_of(blocks).size, version.algorithm)
     and section[..section.size - 4] == entries_of(blocks, version)
 }
 
@@ -89,7 +89,7 @@ pub spec fn is_file_of(file: [u8], blocks: [DataBlock]) -> Bool {
   directory_offset <= footer_offset
     and file[..directory_offset] == sections_of(blocks)
     and are_in_order(blocks)
-    and are_sealed(blocks, version_of(file).algorithm())
+    and are_sealed(blocks, version_of(file).algorithm)
     and is_directory_of(file[directory_offset..footer_offset], blocks, version_of(file))
     and is_footer(file[footer_offset..], footer_offset)
     and directory_offset_in(file[footer_offset..]) == directory_offset

@@ -77,7 +77,7 @@ pub proof fn block_is_there(file: [u8], n: Int) {
   require is_table(file), 0 <= n < blocks_in(file).size
 
   spec blocks = blocks_in(file)
-  spec algorithm = file_layout.version_of(file).algorithm()
+  spec algorithm = file_layout.version_of(file).algorithm
   claim offset_of(blocks, n) < offset_of(blocks, n + 1) <= file.size
   claim file[offset_of(blocks, n)..offset_of(blocks, n + 1)] == blocks[n].section
   claim block_layout.is_block(blocks[n].section)

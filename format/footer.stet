@@ -8,16 +8,10 @@ must only panic explicitly
 
 import ./checksum { checksum_size, is_sealed, seal, unseal }
 import ./read_error { ReadError }
-import ./version { Version }
-
-// They differ in every byte, so that damage doesn't turn one into another.
-const first_magic = "SBTABLE1"
-const second_magic = "sbtable2"
-const third_magic = "DELETES3"
-const fourth_magic = "xxhashv4"
+import ./version { Version, magic_size }
 
 const sealed_size = 8 + checksum_size
-pub const footer_size = sealed_size + first_magic.size
+pub const footer_size = sealed_size + magic_size
 
 pub data Footer { version: Version, directory_offset: Size }
 
@@ -61,12 +55,7 @@ pub fn put_footer(edit out: List<u8>, version: Version, directory_offset: Size, 
   start = out.size
   out.put_le64(u64(directory_offset))
   seal(edit out, start, offset, :crc32c)
-  out.extend(match version {
-    :first => first_magic
-    :second => second_magic
-    :third => third_magic
-    :fourth => fourth_magic
-  })
+  out.extend(version.magic)
 }
 
 // Reads the footer at `offset` in the file.
@@ -78,19 +67,7 @@ pub fn read_footer(footer: [u8], offset: Size) -> Footer fails ReadError {
   claim if succeeds { result.directory_offset == directory_offset_in(footer) }
   claim if succeeds { result.version == version_in(footer) }
 
-  magic = footer[sealed_size..]
-  version: Version = if magic == first_magic.bytes {
-    :first
-  } else if magic == second_magic.bytes {
-    :second
-  } else if magic == third_magic.bytes {
-    :third
-  } else if magic == fourth_magic.bytes {
-    :fourth
-  } else {
-    fail :not_a_table
-  }
-
+  version = Version.of_magic(footer[sealed_size..]) else fail :not_a_table
   directory_offset = unseal(footer[..sealed_size], offset, :crc32c).load_le64(0)
   if directory_offset > u64(offset) { fail :damaged(offset) }
   Footer { version, directory_offset: Int(directory_offset) }

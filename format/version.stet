@@ -9,16 +9,28 @@ must only panic explicitly
 
 import ./checksum { Algorithm, checksum_size }
 
-pub type Version = first | second | third | fourth
-
-// How many bytes of a block's checksum its entry in the directory has.
-pub table Version.listed_size(self) -> Size {
-  :first                       => 0
-  :second or :third or :fourth => checksum_size
+// - `magic`: the file's last bytes. They differ in every byte, so that damage doesn't turn one
+//   version into another.
+// - `lists_checksums`: whether a block's entry in the directory repeats its checksum.
+// - `algorithm`: how the data blocks and the directory are sealed.
+pub table Version | magic: Str | lists_checksums: Bool | algorithm: Algorithm {
+  first           | "SBTABLE1" | false                 | :crc32c
+  second          | "sbtable2" | true                  | :crc32c
+  third           | "DELETES3" | true                  | :crc32c
+  fourth          | "xxhashv4" | true                  | :xxh64
 }
 
-// How its data blocks and its directory are sealed.
-pub table Version.algorithm(self) -> Algorithm {
-  :first or :second or :third => :crc32c
-  :fourth                     => :xxh64
+pub const magic_size = 8
+
+// How many bytes of a block's checksum its entry in the directory has.
+pub fn Version.listed_size(self) -> Size {
+  if @lists_checksums { checksum_size } else { 0 }
+}
+
+pub fn Version.of_magic(magic: [u8]) -> Version? {
+  for version in Version.all {
+    if magic == version.magic.bytes { return version }
+  }
+
+  none
 }
