@@ -228,9 +228,8 @@ fn Cursor.enter(edit self, number: Size) {
   claim @has_record == old @has_record and if succeeds { @place == :in_block(number) }
 
   if @loaded != number {
-    @of_table.read_block(number, edit @spare)
-    algorithm = @of_table.directory.version.algorithm
-    @records.load(edit @spare, @of_table.directory.offset(number), algorithm)
+    block = @of_table.read_block(number, edit @spare)
+    @spare = @records.load(block).into_buffer()
   }
 
   (@loaded, @place) = (number, :in_block(number))

@@ -212,7 +212,7 @@ pub fn call_on_file(opened: Table<io.File>, edit cursor: Cursor<io.File>, call: 
   claim never uses files except [io.File.read_at]
 
   // Records only come from a block that the directory vouches for, whatever the file now holds.
-  claim before Block.load(_, section, at, _) {
+  claim before Block.decode(section, at, _) {
     opened.vouches_for(section, at) or (old cursor).table().vouches_for(section, at)
   }
 

@@ -1,7 +1,6 @@
 part of sstable
 
 import ./format/block { Block }
-import ./format/block_layout { is_block }
 import ./format/checksum { checksum_in, checksum_size, is_sealed }
 import ./format/directory { Directory }
 import ./format/file_layout { DataBlock, is_within, records_before }
@@ -114,9 +113,8 @@ fn Table.look_up(self, key: [u8]) -> Found fails ReadError | S.Failure {
   }
 
   number = @directory.block_for(key) else return :no_record
-  var section = List<u8>(), block = Block()
-  @read_block(number, edit section)
-  block.load(edit section, @directory.offset(number), @directory.version.algorithm)
+  var buffer = List<u8>()
+  block = @read_block(number, edit buffer)
 
   place = block.find(key)
   proof if @is_sound() {
@@ -146,27 +144,29 @@ internal spec fn Table.vouches_for(self, section: [u8], at: Int) -> Bool {
   }
 }
 
-// Reads a block, and refuses one whose checksum isn't the directory's. Loading it then checks that
-// its bytes match that checksum.
-fn Table.read_block(self, number: Size, edit section: List<u8>) {
+// Reads a block into `buffer`, which the block then takes. It's refused unless it ends with any
+// checksum that the directory lists for it, and its bytes match the checksum that it ends with.
+inline fn Table.read_block(self, number: Size, edit buffer: List<u8>) -> Block {
   require number < @directory.block_count()
 
-  claim if succeeds { @vouches_for(section, @directory.offset(number)) }
+  claim if succeeds { @vouches_for(result.bytes, @directory.offset(number)) }
   claim if @is_sound() {
     succeeds
-      and section == @blocks()[number].section
-      and is_block(section)
-      and is_sealed(section, @directory.offset(number), @directory.version.algorithm)
+      and result.bytes == @blocks()[number].section
+      and result.is_sound()
+      and is_sealed(result.bytes, @directory.offset(number), @directory.version.algorithm)
   }
 
   proof if @is_sound() { block_is_there(@file(), number) }
 
   // These are fetched together, so that their cache misses overlap.
   (offset, listed) = (@directory.offset(number), @directory.checksum(number))
-  read_section(@source, offset, @directory.offset(number + 1), edit section)
-  if listed is not none and section.le32(section.size - checksum_size) != listed {
+  read_section(@source, offset, @directory.offset(number + 1), edit buffer)
+  if listed is not none and buffer.le32(buffer.size - checksum_size) != listed {
     fail ReadError.damaged(offset)
   }
+
+  Block.decode(edit buffer, offset, @directory.version.algorithm)
 }
 
 // Bounds on a number of bytes.

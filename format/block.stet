@@ -60,12 +60,14 @@ pub data Entry {
 
 pub fn Block.new() -> Block { Block {} }
 
-// Becomes the block in `section`, and leaves its old buffer there for the next read.
-pub fn Block.load(edit self, edit section: List<u8>, offset: Size, algorithm: Algorithm)
+// Checks the block that was read from `offset` in the file, and takes its bytes out of `section`.
+// If it's refused, they stay there.
+pub fn Block.decode(edit section: List<u8>, offset: Size, algorithm: Algorithm) -> Block
     fails ReadError {
-  claim if succeeds { @records_size > 0 } else { identical(self, old self) }
   claim if succeeds {
-    @bytes == old section and is_sealed(@bytes, offset, algorithm)
+    result.records_size > 0
+      and result.bytes == old section
+      and is_sealed(result.bytes, offset, algorithm)
   }
 
   claim if is_block(old section) and is_sealed(old section, offset, algorithm) { succeeds }
@@ -77,10 +79,11 @@ pub fn Block.load(edit self, edit section: List<u8>, offset: Size, algorithm: Al
     fail :damaged(offset)
   }
 
-  var replaced =
-    replace(edit self, Block { bytes: section.take(), offset, records_size, restart_count })
-  section = take replaced.bytes
+  Block { bytes: section.take(), offset, records_size, restart_count }
 }
+
+// Gives up its bytes, so that their room can be used for another read.
+pub fn Block.into_buffer(take self) -> List<u8> { take @bytes }
 
 // Returns the record that starts at `start`.
 pub inline fn Block.entry_at(self, start: Size) -> Entry fails ReadError {

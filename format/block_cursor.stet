@@ -2,8 +2,7 @@
 must only panic explicitly
 
 import ./block { Block, Entry }
-import ./block_layout { gap_is_known, is_block, is_gap, key_before, record_follows, records_of }
-import ./checksum { Algorithm, is_sealed }
+import ./block_layout { gap_is_known, is_gap, key_before, record_follows, records_of }
 import ./read_error { ReadError }
 import ./record { Record, belongs_at, has_key_at }
 import ./trail { Trail }
@@ -45,21 +44,18 @@ pub spec fn BlockCursor.is_holding(self, n: Int) -> Bool {
 
 pub fn BlockCursor.new() -> BlockCursor { BlockCursor {} }
 
-// Moves to the start of the block in `section`, and leaves a spare buffer there. If the block is
-// refused, the cursor stays where it was.
-pub fn BlockCursor.load(edit self, edit section: List<u8>, offset: Size, algorithm: Algorithm)
-    fails ReadError {
-  claim if fails { identical(self, old self) }
-  claim if succeeds { @block.bytes == old section }
-  claim if is_block(old section) and is_sealed(old section, offset, algorithm) { succeeds }
+// Moves to the start of another block, and returns the one that it was in.
+pub fn BlockCursor.load(edit self, take block: Block) -> ignorable Block {
+  claim identical(@block, old block)
 
-  @block.load(edit section, offset, algorithm)
+  before = replace(edit @block, block)
   proof if @block.is_sound() { gap_is_known(@block.bytes, 0) }
 
   @position = 0
   @key.clear()
   @passed = Entry {}
   @trail.clear()
+  before
 }
 
 pub fn BlockCursor.is_at_start(self) -> Bool {

@@ -13,7 +13,7 @@ fn cursor_on_words(restart_interval: Int) -> BlockCursor {
 
   builder.finish(edit section, 0, :xxh64)
   var cursor = BlockCursor()
-  cursor.load(edit section, 0, :xxh64)
+  cursor.load(Block.decode(edit section, 0, :xxh64))
   cursor
 }
 
@@ -23,7 +23,7 @@ fn cursor_on_forged(records: [u8], restarts: [u32]) -> BlockCursor {
   for restart in restarts { section.put_le32(restart) }
   section.put_le32(u32(restarts.size))
   seal(edit section, 0, 0, :xxh64)
-  cursor.load(edit section, 0, :xxh64)
+  cursor.load(Block.decode(edit section, 0, :xxh64))
   cursor
 }
 
@@ -59,7 +59,7 @@ test "stepping back over a long run of shrinking keys is quick" {
 
   var section = List<u8>(), cursor = BlockCursor()
   builder.finish(edit section, 0, :xxh64)
-  cursor.load(edit section, 0, :xxh64)
+  cursor.load(Block.decode(edit section, 0, :xxh64))
   cursor.seek_to_end()
   for size in 1..=count {
     expect cursor.previous() and cursor.key.size == size
@@ -94,7 +94,7 @@ test "a scan in either direction is quick, however the keys grow and shrink" {
 
   var section = List<u8>(), cursor = BlockCursor()
   builder.finish(edit section, 0, :xxh64)
-  cursor.load(edit section, 0, :xxh64)
+  cursor.load(Block.decode(edit section, 0, :xxh64))
   for (size, byte) in endings {
     expect cursor.next() and cursor.key.size == size and cursor.key[size - 1] == byte
   }
