@@ -37,11 +37,6 @@ spec fn as_records(pairs: [Pair]) -> [Record] {
   })
 }
 
-// The version of a table that was begun in `version`, and has these records.
-spec fn version_with(version: Version, pairs: [Pair]) -> Version {
-  if version == :second and pairs.any(pair => pair.value is none) { :third } else { version }
-}
-
 // Any records that are in order are taken, and make a table of just those records.
 pub fn write_file(plan: Plan) -> List<u8> fails OutOfOrder {
   claim never panics
@@ -54,14 +49,14 @@ pub fn write_file(plan: Plan) -> List<u8> fails OutOfOrder {
     every block in blocks_in(result) { block.fits(plan.block_size) }
   }
 
-  claim if succeeds { version_of(result) == version_with(plan.version, plan.pairs) }
+  claim if succeeds { version_of(result) == plan.version }
 
   var writer = Writer.of_version(plan.version, plan.block_size, plan.restart_interval)
   var file = List<u8>()
   for n, pair in plan.pairs {
     invariant writer.records() == as_records(plan.pairs[..n]) and is_sorted(writer.records())
     invariant writer.handed_over() == file and writer.block_size() == plan.block_size
-    invariant writer.version() == version_with(plan.version, plan.pairs[..n])
+    invariant writer.version() == plan.version
 
     if pair.value is some(value) { writer.add(pair.key, value) } else { writer.delete(pair.key) }
     if plan.failed_drains.has(n) {

@@ -65,7 +65,7 @@ pub fn Writer.new(block_size: BlockSize = 4096, restart_interval: RestartInterva
 }
 
 // Users no longer write the earlier versions. This lets proved.stet cover the tables that they
-// wrote in those too.
+// wrote in those too. It's up to the caller to choose a version that can have its deletions.
 internal fn Writer.of_version(
   version: Version,
   block_size: BlockSize,
@@ -108,12 +108,7 @@ inline fn Writer.put(edit self, key: [u8], value: [u8], is_deletion: Bool) fails
   }
 
   claim @handed_over() == (old self).handed_over() and @block_size() == (old self).block_size()
-  claim @version()
-    == if succeeds and is_deletion and (old self).version() == :second {
-      :third
-    } else {
-      (old self).version()
-    }
+  claim @version() == (old self).version()
 
   // A block is only finished when it's too full for the record.
   claim if @file.blocks_end != old @file.blocks_end {
@@ -144,7 +139,6 @@ inline fn Writer.put(edit self, key: [u8], value: [u8], is_deletion: Bool) fails
     _ = @block.add(key, shared, value, is_deletion)  // An empty block takes any record.
   }
 
-  if is_deletion { @file.note_deletion() }
   @last_key.truncate(shared)
   @last_key.extend(key[shared..])
 }

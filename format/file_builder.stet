@@ -50,13 +50,6 @@ pub fn FileBuilder.add(edit self, separator: [u8], edit block: BlockBuilder) {
   @blocks = proof_only(@blocks + [added])
 }
 
-// Moves on from the second version, which has no deletions, to the third. What has been written so
-// far is the same in that one.
-pub fn FileBuilder.note_deletion(edit self) {
-  proof file_layout.later_entries_are_same(@blocks)
-  if @version == :second { @version = :third }
-}
-
 // Passes the finished blocks to `write`, if there are any, and forgets them unless that fails.
 pub fn FileBuilder.drain<E>(edit self, write: fn([u8]) fails E) fails E {
   if @ready.is_empty() { return }

@@ -135,14 +135,6 @@ spec fn parse(entries: [u8], sections: [u8], version: Version) -> [DataBlock] {
     + parse(rest[label_size..], sections[size..], version)
 }
 
-pub proof fn later_entries_are_same(blocks: [DataBlock]) {
-  decreases blocks.size
-
-  claim entries_of(blocks, :second) == entries_of(blocks, :third)
-
-  if blocks.last() is some(last) { later_entries_are_same(blocks[..blocks.size - 1]) }
-}
-
 // The two numbers at the start of an entry read back, and its label follows them.
 pub proof fn entry_reads_back(blocks: [DataBlock], version: Version, n: Int) {
   require 0 <= n < blocks.size
