@@ -5,7 +5,7 @@ import ./format/block_layout { records_of }
 import ./format/file_builder { FileBuilder }
 import ./format/file_layout { all_records, blocks_in, is_table, records_in, separates, version_of }
 import ./format/record { Record }
-import ./format/separator { shortest_separator }
+import ./format/separator { is_shortest_separator, shortest_separator }
 import ./format/version { Version }
 
 // The most bytes in a data block, unless it has just one record. A lookup reads a whole block, and
@@ -100,9 +100,8 @@ pub fn Writer.delete(edit self, key: [u8]) fails OutOfOrder {
 inline fn Writer.put(edit self, key: [u8], value: [u8], is_deletion: Bool) fails OutOfOrder {
   proved require value.is_empty() or not is_deletion
 
-  claim fails == (not (old self).is_empty() and key <= old @last_key)
+  claim (old self).takes(key) == succeeds
   claim if succeeds { not @is_empty() and @last_key == key } else { identical(self, old self) }
-  claim fails == ((old self).records().last() is some(last) and not last.key.less(key))
   claim if succeeds {
     @records() == (old self).records() + [Record { key, value, is_deletion }]
   }
@@ -120,9 +119,7 @@ inline fn Writer.put(edit self, key: [u8], value: [u8], is_deletion: Bool) fails
   claim if @file.blocks_end == old @file.blocks_end {
     @separator == old @separator
   } else {
-    old @last_key < @separator and @separator <= key and every other: List<u8> {
-      if old @last_key < other and other <= key { other.size >= @separator.size }
-    }
+    is_shortest_separator(old @last_key, @separator, key)
   }
 
   shared = @last_key.common_prefix(key).size

@@ -16,11 +16,6 @@ pub fn shortest_separator(left: [u8], right: [u8]) -> [u8] {
   from right
   require left < right
 
-  claim left < result and result <= right
-  claim every other: List<u8> {
-    if left < other and other <= right { other.size >= result.size }
-  }
-
   claim is_shortest_separator(left, result, right)
 
   shared = left.common_prefix(right).size
