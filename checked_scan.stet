@@ -23,12 +23,6 @@ fn Stack.checked_scan(self) -> CheckedScan<S> {
 
 // Steps over the next key that any table has, or returns false if there's none.
 fn CheckedScan.next(edit self) -> Bool fails StackError<S.Failure> {
-  // Whatever the tables hold, each key sorts after the last, even one that won't be written.
-  claim if @cursor.has_record {
-    (old @cursor).cut().faces(:forward, @cursor.key())
-      and @cursor.cut() == past(:forward, @cursor.key())
-  }
-
   for position in @cursor.next_to_move() { @marks.note(position, @cursor.of_table(position)) }
   @cursor.line_up(:forward)
   @check_order()

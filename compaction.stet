@@ -152,8 +152,8 @@ pub fn NewTable.write_to<S: Source + Owned, E>(edit self, write: fn([u8]) fails 
       break
     }
 
-    // This writer is new, and the merge only steps forward from here. `CheckedScan.next` fails at
-    // any key that doesn't sort after the last, so none reaches the writer.
+    // The writer can't refuse a key: it's new, the merge only steps forward from here, and
+    // `Merge.decide_next` claims that each key sorts after the last. Its scan fails otherwise.
     writer.put(key, value, is_deletion) catch OutOfOrder(_) { panic("a key wasn't checked") }
     writer.drain(write)
     @merge.advance()

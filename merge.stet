@@ -51,22 +51,26 @@ fn Merge.go_back(edit self) fails StackError<S.Failure> {
 fn Merge.decide_next(edit self) -> Bool fails StackError<S.Failure> {
   spec before = (old @scan.cursor).cut()
   spec layers = (old @scan.cursor).layers()
-  claim if succeeds { @scan.cursor.has_record == result }
+  claim if succeeds { @has_record() == result }
   claim if (old @scan.cursor).is_sound() { succeeds and @scan.cursor.is_sound() }
+
+  // Whatever the tables hold, each key sorts after the last, even one that won't be written.
+  claim if @has_record() {
+    before.faces(:forward, @key()) and @scan.cursor.cut() == past(:forward, @key())
+  }
 
   // No key is missed.
   claim if (old @scan.cursor).is_sound() {
     every other: List<u8> {
-      if before.faces(:forward, other)
-          and (if @scan.cursor.has_record { other.less(@scan.cursor.key()) }) {
+      if before.faces(:forward, other) and (if @has_record() { other.less(@key()) }) {
         deciding(layers, other) is none
       }
     }
   }
 
   // A key keeps its answer unless that has expired, and it never gets another.
-  claim if (old @scan.cursor).is_sound() and @scan.cursor.has_record {
-    (key, value) = (@scan.cursor.key(), @scan.cursor.value())
+  claim if (old @scan.cursor).is_sound() and @has_record() {
+    (key, value) = (@key(), @scan.cursor.value())
     if answer_of(layers, key) is none {
       @holds_deletion
     } else {
@@ -77,6 +81,6 @@ fn Merge.decide_next(edit self) -> Bool fails StackError<S.Failure> {
 
   if not @scan.next() { return false }
   @holds_deletion = @scan.cursor.is_deletion()
-    or (@is_expired is some(is_expired) and is_expired(@scan.cursor.key(), @scan.cursor.value()))
+    or (@is_expired is some(is_expired) and is_expired(@key(), @scan.cursor.value()))
   true
 }
