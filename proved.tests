@@ -1,4 +1,4 @@
-import ./tests/samples { Sample }
+import ./tests/helpers/samples { Sample }
 
 test "the proofs and the tests are about the same bytes, in each version" (sample: Sample) {
   plan = Plan {

@@ -4,10 +4,10 @@ import runtime
 import sim
 import sstable { ExpiryTest, InMemory, Stack, Table }
 import tasks
-import ./expiry { is_before, is_one_of, new_and_old, seven_keys }
-import ./layers { files_of }
-import ./plain { Record }
-import ./samples { records_of }
+import ./helpers/compacting { is_before, is_one_of }
+import ./helpers/layers { files_of, new_and_old, seven_keys }
+import ./helpers/plain { Record }
+import ./helpers/samples { records_of }
 
 // More than all else that one of these compactions allocates.
 const toll = 1 << 20

@@ -1,25 +1,13 @@
 import io
-import sstable { Compaction, ExpiryTest, InMemory, Source, Stack, StackError, Table }
+import sstable { InMemory, Stack, StackError, Table }
 import system { FakeDisk }
-import ./layers { Layers, deciding, files_of, middle, newest, oldest, scan, top_and_base }
-import ./plain { Record, in_version }
-import ./samples { file_of, old_cars, records_of }
-import ./watched { Drive, FakeDrive, Unplugged, Watched, open_all }
+import ./helpers/compacting { Settings, outputs, table_bytes }
+import ./helpers/layers { Layers, deciding, files_of, middle, newest, oldest, scan, top_and_base }
+import ./helpers/plain
+import ./helpers/samples { numbered, old_cars, records_of }
+import ./helpers/watched { Drive, FakeDrive, Full, open_all }
 
 with Drive = FakeDrive {}, Fs, Disk, FileInfo, FileControl = FakeDisk.new()
-
-pub fn table_bytes(edit compaction: Compaction<Watched>) -> List<u8> {
-  var file = List<u8>()
-  compaction.write_table(bytes => file.extend(bytes))
-  file
-}
-
-pub fn outputs(take compaction: Compaction<Watched>) -> List<List<u8>> {
-  var running = take compaction, files = List<List<u8>>()
-  while running.next_table() { files.push(table_bytes(edit running)) }
-  expect not running.next_table() and not running.has_table
-  files
-}
 
 test "a compaction keeps deletions, so its table still hides an older one's keys" {
   files = files_of([newest, middle, oldest])
@@ -61,14 +49,8 @@ test "a table ends with the first block that brings it to the target" {
   expect outputs(compaction) == files_of(parts.split(',').list(), block_size: 1)
 }
 
-pub fn numbered(first: Int, end: Int, stride: Int) -> List<u8> {
-  keys =
-    List.filled_by((end - first).ceil_div(stride), n => "key{(first + n * stride).zero_pad(6)}")
-  file_of(keys.map(key => Record { key: key.bytes, value: "old".bytes }))
-}
-
 test "each table is saved to its own file" {
-  tables = open_all([numbered(0, 10_000, 2), numbered(1, 10_000, 2)])
+  tables = open_all([numbered(0, 10_000, stride: 2), numbered(1, 10_000, stride: 2)])
   var compaction = Stack.of(tables).compaction(target_size: 32_768), files = List<List<u8>>()
   while compaction.next_table() {
     io.save_with("new-{files.size}.sbt", write => compaction.write_table(write))
@@ -76,63 +58,7 @@ test "each table is saved to its own file" {
   }
 
   expect files.map(file => file.size) == [36_987, 36_986, 5094]
-  expect files == [numbered(0, 4680, 1), numbered(4680, 9360, 1), numbered(9360, 10_000, 1)]
-}
-
-pub data Settings {
-  block_size: u8,
-  restart_interval: u8,
-  target_size: u8?,
-  older_tables_remain: Bool,
-  expired: u8?,
-}
-
-// Each bit of `expired` stands for about an eighth of the records, by both their keys and values.
-fn is_picked(key: [u8], value: [u8], expired: u8) -> Bool {
-  ((expired >> (concat([key, value]).sum(byte => Int(byte) + 1) % 8)) & 1) == 1
-}
-
-fn Settings.test(self) -> ExpiryTest? { is_picked(_, _, try @expired) }
-
-fn Settings.calls_expired(self, record: Record) -> Bool {
-  not record.is_deletion and is_picked(record.key, record.value, @expired else 0)
-}
-
-pub fn Settings.start(self, stack: Stack<Watched>) -> Compaction<Watched> {
-  stack.compaction(
-    @block_size % 100 + 1,
-    Int(@restart_interval) + 1,
-    @target_size.map(n => Int(n)),
-    @older_tables_remain,
-    @test(),
-  )
-}
-
-// The model writes all that's left as one table, and keeps its blocks up to the target.
-pub fn Settings.expected(self, tables: [List<Record>]) -> List<List<u8>> {
-  (block_size, interval) = (@block_size % 100 + 1, Int(@restart_interval) + 1)
-  var left = deciding(tables).map(record => {
-    if @calls_expired(record) {
-      Record { key: record.key, value: [], is_deletion: true }
-    } else {
-      record
-    }
-  })
-
-  left.retain(record => @older_tables_remain or not record.is_deletion)
-  var files = List<List<u8>>()
-  while not left.is_empty() {
-    var count = 0
-    for block in plain.decode(file_of(left, block_size, interval)) {
-      count += block.records.size
-      if @target_size is some(target) and block.offset + block.size >= target { break }
-    }
-
-    files.push(file_of(left[..count], block_size, interval))
-    left.remove_range(0, count)
-  }
-
-  files
+  expect files == [numbered(0, 4680), numbered(4680, 9360), numbered(9360, 10_000)]
 }
 
 test "its tables have a writer's bytes for the deciding records, and no block is read twice" (
@@ -187,8 +113,6 @@ test "damage is reported, however often it's tried, and no table is finished" {
   }
 }
 
-pub data Full {}
-
 test "after a failed read or write, the table has no end, and is written again in full" (
   layers: Layers,
   settings: Settings,
@@ -232,18 +156,4 @@ test "a table can be written again after it was finished" {
   }
 
   expect not compaction.next_table()
-}
-
-// A table of b, then a. In the first version, another table's block passes for the table's own.
-pub fn out_of_order() -> List<u8> {
-  [own, other] =
-    files_of(["b=1 c=1", "0=1 a=1"], block_size: 1).map(file => in_version(file, :first)) else never
-  concat([own[..17], other[17..34], own[34..]])
-}
-
-test "a table whose keys are out of order is damaged" {
-  tables = open_all(files_of(["z=2"]) + [out_of_order()])
-  expect outputs(
-    Stack.of(tables).compaction(block_size: 1, target_size: each(none, 1))
-  ) fails StackError { position: 1, cause: :refused(:damaged(17)) }
 }

@@ -1,7 +1,7 @@
 import sstable { Cursor, InMemory, Table, Writer }
-import ./plain { Record }
-import ./samples { Sample, current, in_each_version }
-import ./watched { Drive, FakeDrive, Unplugged, Watched, open_watched }
+import ./helpers/plain { Record }
+import ./helpers/samples { Sample, current, in_each_version }
+import ./helpers/watched { Drive, FakeDrive, Unplugged, Watched, open_watched }
 
 with Drive = FakeDrive {}
 

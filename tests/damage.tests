@@ -2,9 +2,9 @@ import io
 import sstable { Compaction, ExpiryTest, InMemory, Source, Stack, StackError, Table, Writer }
 import system { FakeDisk }
 import tasks
-import ./layers { files_of, middle, newest, oldest, scan }
-import ./plain { Record, Version }
-import ./samples { Sample, current, in_each_version, records_of }
+import ./helpers/layers { files_of, middle, newest, oldest, scan }
+import ./helpers/plain { Record, Version }
+import ./helpers/samples { Sample, current, in_each_version, records_of }
 
 with Fs, Disk, FileInfo, FileControl = FakeDisk.new()
 

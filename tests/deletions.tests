@@ -1,8 +1,8 @@
 // Deletions in one table. The tests that take a `Sample` cover them too.
 import codec
 import sstable { InMemory, OutOfOrder, Table, Writer }
-import ./plain
-import ./samples { current, file_of, in_later_versions, records_of }
+import ./helpers/plain
+import ./helpers/samples { current, file_of, in_later_versions, records_of }
 
 test "a deletion is a record, under the same rules of order" {
   block_size = each(1, 4096)

@@ -1,26 +1,53 @@
 // Compacts tables whose keys are out of order, as a mixed or a forged table's may be.
-import codec
 import sstable { Compaction, ExpiryTest, Stack, StackError }
-import ./compaction { Full, Settings, table_bytes }
-import ./expiry { is_before }
-import ./layers { Layers, files_of }
-import ./plain { Record, in_version }
-import ./samples { file_of }
-import ./watched { Drive, FakeDrive, Watched, open_all }
+import ./helpers/compacting { Settings, is_before, is_one_of, outputs, table_bytes }
+import ./helpers/layers { Layers, files_of }
+import ./helpers/plain { in_version }
+import ./helpers/samples { from_hex, numbered }
+import ./helpers/watched { Drive, FakeDrive, Full, Watched, open_all }
 
 with Drive = FakeDrive {}
 
+// A table of b, then a. In the first version, another table's block passes for the table's own.
+fn out_of_order() -> List<u8> {
+  [own, other] =
+    files_of(["b=1 c=1", "0=1 a=1"], block_size: 1).map(file => in_version(file, :first)) else never
+  concat([own[..17], other[17..34], own[34..]])
+}
+
+test "a table whose keys are out of order is damaged" {
+  tables = open_all(files_of(["z=2"]) + [out_of_order()])
+  expect outputs(
+    Stack.of(tables).compaction(block_size: 1, target_size: each(none, 1))
+  ) fails StackError { position: 1, cause: :refused(:damaged(17)) }
+}
+
+fn write_next(edit compaction: Compaction<Watched>) {
+  if compaction.next_table() { _ = table_bytes(edit compaction) }
+}
+
+// No writer sees the keys that are left out.
+test "keys that are out of order are damage even if they've expired, however often it's tried" {
+  tables = open_all([out_of_order()] + files_of([each("", "a=0")]))
+  is_expired = is_one_of(_, _, each("a", "b", "ab"))
+  var compaction = Stack.of(tables).compaction(1, 16, none, each(false, true), is_expired)
+  for _ in 0..3 {
+    expect write_next(edit compaction) fails StackError {
+      position: 0,
+      cause: :refused(:damaged(17)),
+    }
+  }
+}
+
 // A first-version table of a, b and c, whose first block was overwritten by that of a table of z.
 fn mixed() -> List<u8> {
-  sections = [
+  from_hex([
     "0001017a310000000001000000769d9bd7",
     "000101623100000000010000004285312f",
     "000101633100000000010000008d9128b0",
     "11001101621101632e664e73",
     "33000000000000003d340eef53425441424c4531",
-  ]
-
-  codec.from_hex(sections.join("")) else never
+  ])
 }
 
 fn write_all(edit compaction: Compaction<Watched>) {
@@ -51,17 +78,11 @@ test "deletions that are dropped don't hide keys that are out of order" {
   }
 }
 
-fn ten_thousand_keys(first: Int, value: Str) -> List<u8> {
-  records = List.filled_by(10_000, n => Record {
-    key: "key{(first + n).zero_pad(6)}".bytes,
-    value: value.bytes,
-  })
-
-  in_version(file_of(records), :first)
-}
-
+// A first-version table of 10,000 keys, whose first block is that of a table of later ones.
 fn partly_overwritten() -> List<u8> {
-  ten_thousand_keys(100_000, "new")[..4096] + ten_thousand_keys(0, "old")[4096..]
+  own = in_version(numbered(0, 10_000), :first)
+  other = in_version(numbered(100_000, 110_000, "new"), :first)
+  other[..4096] + own[4096..]
 }
 
 test "trying again after a failed write doesn't step over them" {
@@ -78,7 +99,7 @@ test "trying again after a failed write doesn't step over them" {
 }
 
 test "nor does it bring back an older table's values" {
-  tables = open_all([partly_overwritten(), ten_thousand_keys(0, "was")])
+  tables = open_all([partly_overwritten(), in_version(numbered(0, 10_000, "was"), :first)])
   var compaction = Stack.of(tables).compaction(target_size: 32_768)
   for _ in 0..10 {
     expect write_all(edit compaction) fails StackError {
@@ -111,14 +132,12 @@ test "another try doesn't leave out a key that's in order, but in the wrong bloc
 
 // A forged table, whose one block has b, c, a and d. Each is a restart, so a seek for b lands on d.
 fn shuffled_block() -> List<u8> {
-  sections = [
+  from_hex([
     "0001016231000101633100010161310001016431",
     "00000000050000000a0000000f0000000400000016a8ae28",
     "2c0416a8ae283f09538c",
     "2c00000000000000aa451dd87878686173687634",
-  ]
-
-  codec.from_hex(sections.join("")) else never
+  ])
 }
 
 test "another try fails if its seek lands on the wrong record of the right block" {

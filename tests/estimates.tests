@@ -1,7 +1,7 @@
 import sstable { Estimate, InMemory, Table, Writer }
-import ./plain { StoredBlock }
-import ./samples { Sample, in_each_version }
-import ./watched { Drive, FakeDrive, open_watched }
+import ./helpers/plain { StoredBlock }
+import ./helpers/samples { Sample, in_each_version }
+import ./helpers/watched { Drive, FakeDrive, open_watched }
 
 with Drive = FakeDrive {}
 

@@ -1,17 +1,12 @@
-import sstable { Compaction, Stack, StackError }
-import ./compaction { Full, out_of_order, outputs, table_bytes }
-import ./layers { files_of, scan }
-import ./samples { records_of }
-import ./watched { Drive, FakeDrive, Watched, open_all }
+import sstable { Stack }
+import ./helpers/compacting { is_before, is_one_of, outputs, table_bytes }
+import ./helpers/layers { files_of, new_and_old, scan, seven_keys }
+import ./helpers/samples { records_of }
+import ./helpers/watched { Drive, FakeDrive, Full, open_all }
 
 with Drive = FakeDrive {}
 
-pub const new_and_old: [Str; 2] = ["a=40 -b d=", "a=10 b=10 c=20 e=30"]
-pub const seven_keys = "a=1 b=1 c=1 d=1 e=1 f=1 g=1"
-
-pub fn is_before(_key: [u8], value: [u8], cutoff: Str) -> Bool { value < cutoff.bytes }
 fn has_prefix(key: [u8], _value: [u8], prefix: Str) -> Bool { key.starts_with(prefix) }
-pub fn is_one_of(key: [u8], _value: [u8], letters: Str) -> Bool { letters.has(key[0]) }
 
 test "a compaction leaves out expired values, and the stack still has them" {
   tables = open_all(files_of(["a=10 b=30 c=20 d=40"]))
@@ -109,21 +104,4 @@ test "a table that's written a second time leaves out the same values" {
   }
 
   expect not compaction.next_table()
-}
-
-fn write_next(edit compaction: Compaction<Watched>) {
-  if compaction.next_table() { _ = table_bytes(edit compaction) }
-}
-
-// No writer sees the keys that are left out.
-test "keys that are out of order are damage even if they've expired, however often it's tried" {
-  tables = open_all([out_of_order()] + files_of([each("", "a=0")]))
-  is_expired = is_one_of(_, _, each("a", "b", "ab"))
-  var compaction = Stack.of(tables).compaction(1, 16, none, each(false, true), is_expired)
-  for _ in 0..3 {
-    expect write_next(edit compaction) fails StackError {
-      position: 0,
-      cause: :refused(:damaged(17)),
-    }
-  }
 }

@@ -1,9 +1,9 @@
 import crc
 import sim
 import sstable { InMemory, Source, Table, Writer }
-import ./plain
-import ./samples { Sample, check_cars, in_each_version, old_cars }
-import ./watched { Drive, FakeDrive, open_watched }
+import ./helpers/plain
+import ./helpers/samples { Sample, check_cars, in_each_version, old_cars }
+import ./helpers/watched { Drive, FakeDrive, open_watched }
 
 with Drive = FakeDrive {}
 

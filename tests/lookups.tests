@@ -1,9 +1,9 @@
 import io
 import sstable { InMemory, Table, Writer }
 import system { FakeDisk }
-import ./plain
-import ./samples { Sample, in_each_version }
-import ./watched { Drive, FakeDrive, open_watched }
+import ./helpers/plain
+import ./helpers/samples { Sample, in_each_version }
+import ./helpers/watched { Drive, FakeDrive, open_watched }
 
 with Drive = FakeDrive {}
 

@@ -3,9 +3,9 @@
 // tests count all that's asked for, even if it's freed, which is up to four times.
 import sim
 import sstable { InMemory, Stack, Table, Writer }
-import ./expiry { is_before }
-import ./plain { Version, add_section, varint_of }
-import ./samples { in_each_version }
+import ./helpers/compacting { is_before }
+import ./helpers/plain { Version, add_section, varint_of }
+import ./helpers/samples { in_each_version }
 
 // A table of one block, and then `empty_count` more that have no bytes at all.
 fn forged(block: [u8], empty_count: Int) -> List<u8> {

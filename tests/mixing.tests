@@ -5,16 +5,10 @@ import io
 import sstable { InMemory, Stack, StackError, Table, Writer }
 import system { FakeDisk }
 import xxh
-import ./plain { Record, Version, in_version }
-import ./samples { Sample, file_of, in_later_versions }
+import ./helpers/plain { Record, Version, in_version }
+import ./helpers/samples { Sample, file_of, in_later_versions, numbered }
 
 with Fs, Disk, FileInfo, FileControl = FakeDisk.new()
-
-fn ten_thousand_keys(first: Int, value: Str) -> List<u8> {
-  var writer = Writer()
-  for n in first..first + 10_000 { writer.add("key{n.zero_pad(6)}", value) }
-  in_later_versions(writer.finish())
-}
 
 // Each of its blocks has 17 bytes.
 fn three_keys(value: Str) -> List<u8> {
@@ -28,7 +22,9 @@ fn overlaid(file: [u8], other: [u8], start: Size, end: Size) -> InMemory {
 }
 
 test "a block with another table's values is refused, and the others can still be read" {
-  opened = Table.open(overlaid(ten_thousand_keys(0, "old"), ten_thousand_keys(0, "new"), 0, 4096))
+  own = in_later_versions(numbered(0, 10_000, "old"))
+  other = in_later_versions(numbered(0, 10_000, "new"))
+  opened = Table.open(overlaid(own, other, 0, 4096))
   for n in 0..520 { expect opened.get("key{n.zero_pad(6)}") fails :damaged(0) }
   for n in 520..10_000 {
     expect opened.get("key{n.zero_pad(6)}")?.utf8_lossy() == "old"
@@ -36,8 +32,9 @@ test "a block with another table's values is refused, and the others can still b
 }
 
 test "a block with another table's keys is refused" {
-  other = ten_thousand_keys(100_000, "new")
-  opened = Table.open(overlaid(ten_thousand_keys(0, "old"), other, 0, 4096))
+  own = in_later_versions(numbered(0, 10_000, "old"))
+  other = in_later_versions(numbered(100_000, 110_000, "new"))
+  opened = Table.open(overlaid(own, other, 0, 4096))
   var seeker = opened.cursor(), stepper = opened.cursor()
   expect opened.get("key000000") fails :damaged(0)
   expect seeker.seek("key000000") fails :damaged(0)

@@ -1,8 +1,9 @@
 // Runs a compaction as README.md does, and goes round again after any failure.
 import sstable { Compaction, Stack, StackError, TableNotWritten }
-import ./compaction { Full, Settings, numbered, table_bytes }
-import ./layers { Layers, files_of }
-import ./watched { Drive, FakeDrive, Watched, open_all }
+import ./helpers/compacting { Settings, table_bytes }
+import ./helpers/layers { Layers, files_of }
+import ./helpers/samples { numbered }
+import ./helpers/watched { Drive, FakeDrive, Full, Watched, open_all }
 
 with Drive = FakeDrive {}
 
@@ -28,10 +29,10 @@ fn save_next(
   })
 }
 
-fn two_tables() -> List<List<u8>> { [numbered(0, 4680, 1), numbered(4680, 5000, 1)] }
+fn two_tables() -> List<List<u8>> { [numbered(0, 4680), numbered(4680, 5000)] }
 
 test "a save that fails at any point is reported, and its table comes again" {
-  tables = open_all([numbered(0, 5000, 1)])
+  tables = open_all([numbered(0, 5000)])
   var compaction = Stack.of(tables).compaction(target_size: 32_768), saved = List<List<u8>>()
   failing = each(0, 1)
   fault = each(Fault.at_end, :at_start, :after_writes(0), :after_writes(1))
@@ -47,7 +48,7 @@ test "a save that fails at any point is reported, and its table comes again" {
 }
 
 test "so does one whose read failed" {
-  tables = open_all([numbered(0, 5000, 1)])
+  tables = open_all([numbered(0, 5000)])
   Drive.failing = [each(0..10)]
   var compaction = Stack.of(tables).compaction(target_size: 32_768), saved = List<List<u8>>()
   var failures = 0
@@ -63,7 +64,7 @@ test "so does one whose read failed" {
 }
 
 test "if every save fails, the compaction never ends" {
-  tables = open_all([numbered(0, 5000, 1)])
+  tables = open_all([numbered(0, 5000)])
   var compaction = Stack.of(tables).compaction(target_size: 32_768), saved = List<List<u8>>()
   fault = each(Fault.at_end, :at_start, :after_writes(1))
   for _ in 0..10 {
@@ -72,7 +73,7 @@ test "if every save fails, the compaction never ends" {
 }
 
 test "a save that hides a failure, or writes nothing, doesn't move it on" {
-  tables = open_all([numbered(0, 5000, 1)])
+  tables = open_all([numbered(0, 5000)])
   var compaction = Stack.of(tables).compaction(target_size: 32_768), saved = List<List<u8>>()
   for _ in 0..2 {
     expect compaction.save_next(_ => {}) fails TableNotWritten {}

@@ -1,6 +1,6 @@
 // A source's own failures reach the caller as they are.
 import sstable { InMemory, ReadError, Source, Stack, StackError, Table }
-import ./samples { file_of, records_of }
+import ./helpers/samples { file_of, records_of }
 
 // Its block is at 0, its directory at 17 and its footer at 27.
 fn one_record() -> InMemory { InMemory { bytes: file_of(records_of("a=1")) } }

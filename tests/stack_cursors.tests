@@ -1,8 +1,8 @@
-import sstable { InMemory, Source, Stack, StackCursor, StackError, Table }
-import ./layers { Layers, files_of, middle, newest, oldest, scan, top_and_base, visible }
-import ./plain { Record }
-import ./samples { file_of, old_cars, records_of }
-import ./watched { Drive, FakeDrive, Unplugged, Watched, open_all }
+import sstable { InMemory, Stack, StackCursor, StackError, Table }
+import ./helpers/layers { Layers, files_of, middle, newest, oldest, scan, top_and_base, visible }
+import ./helpers/plain { Record }
+import ./helpers/samples { file_of, old_cars, records_of }
+import ./helpers/watched { Drive, FakeDrive, Watched, open_all }
 
 with Drive = FakeDrive {}
 

@@ -1,8 +1,7 @@
-import codec
-import sstable { InMemory, Stack, StackError, Table }
-import ./layers { Layers, files_of, middle, newest, oldest, top_and_base, visible }
-import ./samples { old_cars, records_of }
-import ./watched { Drive, FakeDrive, Unplugged, Watched, open_all }
+import sstable { InMemory, Stack, StackError }
+import ./helpers/layers { Layers, files_of, middle, newest, oldest, top_and_base, visible }
+import ./helpers/samples { old_cars, records_of }
+import ./helpers/watched { Drive, FakeDrive, Unplugged, Watched, open_all }
 
 with Drive = FakeDrive {}
 

@@ -1,8 +1,7 @@
 // Tables in the first three versions of the format, which users no longer write.
-import codec
 import sstable { InMemory, Stack, Table, Writer }
-import ./plain
-import ./samples { check_cars, file_of, old_cars, records_of }
+import ./helpers/plain
+import ./helpers/samples { check_cars, file_of, from_hex, old_cars, records_of }
 
 test "a table that an earlier release wrote still reads" {
   check_cars(Table.open(InMemory { bytes: old_cars() }))
@@ -13,8 +12,6 @@ test "the other tests' tables in the first version are those that an earlier rel
   for n, key in ["car", "cart", "cattle"] { writer.add(key, "{n + 1}") }
   expect plain.in_version(writer.finish(), :first) == old_cars()
 }
-
-fn from_hex(sections: [Str]) -> List<u8> { codec.from_hex(sections.join("")) else never }
 
 test "so are those in the second, which still read" {
   file = from_hex([

@@ -1,7 +1,8 @@
 import codec
 import sstable { OutOfOrder, Writer }
-import ./plain
-import ./samples { Sample, put }
+import ./helpers/plain
+import ./helpers/samples { Sample, put }
+import ./helpers/watched { Full }
 
 test "a file holds the records that were added" (sample: Sample) {
   records =
@@ -55,8 +56,6 @@ test "draining gives the same bytes, even if a write fails" (sample: Sample, ref
 
   expect file + writer.finish() == sample.written()
 }
-
-data Full {}
 
 test "draining hands over each block as soon as the next one begins" (sample: Sample) {
   var writer = Writer(sample.max_block_size(), sample.interval()), handed_over = 0

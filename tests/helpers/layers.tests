@@ -7,6 +7,9 @@ pub const newest = "-b d=3 e="
 pub const middle = "a=2 -c -d -f"
 pub const oldest = "a=1 b=1 c=1 d=1 g=1"
 
+pub const new_and_old: [Str; 2] = ["a=40 -b d=", "a=10 b=10 c=20 e=30"]
+pub const seven_keys = "a=1 b=1 c=1 d=1 e=1 f=1 g=1"
+
 pub fn files_of(tables: [Str], block_size: Int = 4096) -> List<List<u8>> {
   tables.map(text => file_of(records_of(text), block_size))
 }

@@ -1,7 +1,9 @@
 // A source that reports each read, so that a test can count them or make one fail.
 import sstable { InMemory, Source, Table }
 
+// What a read fails with, and what a write does.
 pub data Unplugged {}
+pub data Full {}
 
 pub port Drive {
   // Returns false if the read fails.

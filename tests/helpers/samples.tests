@@ -52,6 +52,13 @@ pub fn file_of(records: [Record], block_size: Int = 4096, restart_interval: Int 
   writer.finish()
 }
 
+// A table of key000000, key000001 and so on, with the numbers from `first` up to `end`.
+pub fn numbered(first: Int, end: Int, value: Str = "old", stride: Int = 1) -> List<u8> {
+  var writer = Writer()
+  for n in first..end by stride { writer.add("key{n.zero_pad(6)}", value) }
+  writer.finish()
+}
+
 pub fn put(edit writer: Writer, record: Record) {
   if record.is_deletion { writer.delete(record.key) } else { writer.add(record.key, record.value) }
 }
@@ -76,16 +83,16 @@ pub fn in_each_version(file: [u8]) -> List<u8> { in_version(file, each(Version.a
 // The same, for those that list each block's checksum, and may have a deletion.
 pub fn in_later_versions(file: [u8]) -> List<u8> { in_version(file, each(Version.second, :fourth)) }
 
+pub fn from_hex(sections: [Str]) -> List<u8> { codec.from_hex(sections.join("")) else never }
+
 // An earlier release wrote this table, in the first version of the format.
 pub fn old_cars() -> List<u8> {
-  sections = [
+  from_hex([
     "0003016361723103010174320000000001000000c2f1b0fa",  // car, cart
     "000601636174746c65330000000001000000ce6bebda",      // cattle
     "18001603636174e8c38cfb",                            // the directory, with the separator "cat"
     "2e000000000000003abe07f253425441424c4531",          // the footer
-  ]
-
-  codec.from_hex(sections.join("")) else never
+  ])
 }
 
 // Expects the records of `old_cars`, by `get` and by a scan in each direction.
