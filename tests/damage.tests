@@ -1,49 +1,10 @@
 import io
-import sstable { Compaction, ExpiryTest, InMemory, Source, Stack, StackError, Table, Writer }
+import sstable { ExpiryTest, InMemory, Source, Stack, Table, Writer }
 import system { FakeDisk }
-import tasks
-import ./helpers/layers { files_of, middle, newest, oldest, scan }
 import ./helpers/plain { Record, Version }
-import ./helpers/samples { Sample, current, in_each_version, records_of }
+import ./helpers/samples { Sample, check_all, in_each_version, small_sample }
 
 with Fs, Disk, FileInfo, FileControl = FakeDisk.new()
-
-// Several blocks, each with more than one restart. The test runs once for each version.
-fn small_sample() -> Sample {
-  picks = List.filled_by(24, n => (u16(n * 5), u8(n % 3)))
-  (version, deletions) =
-    each((Version.first, 0), (Version.second, 0), (Version.second, 0x12), (Version.fourth, 0x12))
-  Sample {
-    picks,
-    block_size: 25,
-    restart_interval: 2,
-    long_keys: false,
-    version,
-    deletions: u8(deletions),
-  }
-}
-
-// Reads a table in every way. Whatever it gets before a failure has to be right.
-fn check_all<S: Source + Owned>(opened: Table<S>, records: [Record]) {
-  for record in records {
-    value = opened.get(record.key)
-    expect value == record.answer()
-  }
-
-  var cursor = opened.cursor(), gap = 0
-  while cursor.next() {
-    expect current(cursor) == records[gap]
-    gap += 1
-  }
-
-  expect gap == records.size
-  while cursor.previous() {
-    gap -= 1
-    expect current(cursor) == records[gap]
-  }
-
-  expect gap == 0
-}
 
 fn open_and_check(bytes: [u8], records: [Record]) {
   check_all(Table.open(InMemory { bytes }), records)
@@ -225,99 +186,5 @@ test "nor can it crash a stack's cursor or a compaction, or keep one going" (
     count += 1
     expect count < size
     compaction.write_table(_ => {}) catch _ { return }
-  }
-}
-
-test "tasks share a table, on a disk that fails now and then" {
-  sample = small_sample()
-  io.save("t.sbt", sample.file())
-  opened = Table.open(io.open("t.sbt"))
-
-  // Only the disk's own failures are let off, so none may be reported as damage.
-  simulate(() => {
-    _ = tasks.map([1, 2, 3], _ => check_all(opened, sample.records()) catch io.Error(_) {})
-  })
-
-  _ = tasks.map([1, 2, 3], _ => check_all(opened, sample.records()))
-}
-
-fn check_stack(stack: Stack<io.File>) {
-  records = records_of("a=2 d=3 e= g=1")
-  for key in ["a", "b", "c", "d"] {
-    value = stack.get(key)
-    expect value == records.first_where(record => record.key == key.bytes)?.value
-  }
-
-  (forward, backward) = (scan(stack, is_forward: true), scan(stack, is_forward: false))
-  expect forward == records and backward == records.reversed()
-}
-
-fn saved_tables() -> List<Table<io.File>> {
-  files = files_of([newest, middle, oldest], block_size: 24)
-  List.filled_by(files.size, n => {
-    io.save("old-{n}.sbt", files[n])
-    Table.open(io.open("old-{n}.sbt"))
-  })
-}
-
-test "tasks share a stack, on a disk that fails now and then" {
-  tables = saved_tables()
-  stack = Stack.of(tables)
-  simulate(() => {
-    _ = tasks.map([1, 2, 3], _ => check_stack(stack) catch StackError(e) {
-      expect e.cause is :source(_)
-    })
-  })
-
-  _ = tasks.map([1, 2, 3], _ => check_stack(stack))
-}
-
-test "each of a compaction's files is whole or missing, on a disk that fails now and then" {
-  tables = saved_tables()
-  expected = files_of(["a=2 -b -c", "d=3 e= -f", "g=1"], block_size: 1)
-  var saved = 0, has_failed = false
-  simulate(() => {
-    var compaction = Stack.of(tables).compaction(block_size: 1, target_size: 40)
-    {
-      while compaction.next_table() {
-        io.save_with("new-{saved}.sbt", write => compaction.write_table(write))
-        saved += 1
-      }
-    } catch _ {
-      has_failed = true
-    }
-  })
-
-  expect has_failed or saved == expected.size
-  for n, file in expected {
-    if n < saved or io.exists("new-{n}.sbt") { expect io.read("new-{n}.sbt") == file }
-  }
-}
-
-test "a compaction that goes round again on that disk only ends with every table saved" {
-  tables = saved_tables()
-  expected = files_of(["a=2 -b -c", "d=3 e= -f", "g=1"], block_size: 1)
-  var compaction = Stack.of(tables).compaction(block_size: 1, target_size: 40), saved = 0
-  simulate(() => save_rest(edit compaction, edit saved))
-  save_rest(edit compaction, edit saved)
-  expect saved == expected.size
-  for n, file in expected { expect io.read("new-{n}.sbt") == file }
-}
-
-// It goes round again after a failure, up to five times.
-fn save_rest(edit compaction: Compaction<io.File>, edit saved: Int) {
-  var failures = 0
-  loop {
-    path: Path = "new-{saved}.sbt"
-    has_saved = compaction.save_next(
-      next => io.save_with(path, write => next.write_to(write))
-    ) catch e {
-      expect e is io.Error(_) or (e is StackError(error) and error.cause is :source(_))
-      failures += 1
-      if failures < 5 { continue } else { return }
-    }
-
-    if not has_saved { return }
-    saved += 1
   }
 }

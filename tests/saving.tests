@@ -1,11 +1,13 @@
-// Runs a compaction as README.md does, and goes round again after any failure.
+// Saves a compaction's tables as README.md does, while reads, writes and saves fail.
+import io
 import sstable { Compaction, Stack, StackError, TableNotWritten }
+import system { FakeDisk }
 import ./helpers/compacting { Settings, table_bytes }
-import ./helpers/layers { Layers, files_of }
+import ./helpers/layers { Layers, files_of, saved_tables }
 import ./helpers/samples { numbered }
 import ./helpers/watched { Drive, FakeDrive, Full, Watched, open_all }
 
-with Drive = FakeDrive {}
+with Drive = FakeDrive {}, Fs, Disk, FileInfo, FileControl = FakeDisk.new()
 
 // Where a save fails: before it asks for any bytes, after some writes, or once it has them all.
 type Fault = at_start | after_writes(u8) | at_end
@@ -156,4 +158,54 @@ test "whichever saves and reads fail, each failure is reported, and each table i
   }
 
   expect saved == settings.expected(layers.records())
+}
+
+test "each of a compaction's files is whole or missing, on a disk that fails now and then" {
+  tables = saved_tables()
+  expected = files_of(["a=2 -b -c", "d=3 e= -f", "g=1"], block_size: 1)
+  var saved = 0, has_failed = false
+  simulate(() => {
+    var compaction = Stack.of(tables).compaction(block_size: 1, target_size: 40)
+    {
+      while compaction.next_table() {
+        io.save_with("new-{saved}.sbt", write => compaction.write_table(write))
+        saved += 1
+      }
+    } catch _ {
+      has_failed = true
+    }
+  })
+
+  expect has_failed or saved == expected.size
+  for n, file in expected {
+    if n < saved or io.exists("new-{n}.sbt") { expect io.read("new-{n}.sbt") == file }
+  }
+}
+
+test "a compaction that goes round again on that disk only ends with every table saved" {
+  tables = saved_tables()
+  expected = files_of(["a=2 -b -c", "d=3 e= -f", "g=1"], block_size: 1)
+  var compaction = Stack.of(tables).compaction(block_size: 1, target_size: 40), saved = 0
+  simulate(() => save_rest(edit compaction, edit saved))
+  save_rest(edit compaction, edit saved)
+  expect saved == expected.size
+  for n, file in expected { expect io.read("new-{n}.sbt") == file }
+}
+
+// It goes round again after a failure, up to five times.
+fn save_rest(edit compaction: Compaction<io.File>, edit saved: Int) {
+  var failures = 0
+  loop {
+    path: Path = "new-{saved}.sbt"
+    has_saved = compaction.save_next(
+      next => io.save_with(path, write => next.write_to(write))
+    ) catch e {
+      expect e is io.Error(_) or (e is StackError(error) and error.cause is :source(_))
+      failures += 1
+      if failures < 5 { continue } else { return }
+    }
+
+    if not has_saved { return }
+    saved += 1
+  }
 }

@@ -1,5 +1,6 @@
 // Stacks for tests, and a plain model of what they hold.
-import sstable { Source, Stack }
+import io
+import sstable { Source, Stack, Table }
 import ./plain { Record, in_version }
 import ./samples { Sample, file_of, records_of }
 
@@ -12,6 +13,15 @@ pub const seven_keys = "a=1 b=1 c=1 d=1 e=1 f=1 g=1"
 
 pub fn files_of(tables: [Str], block_size: Int = 4096) -> List<List<u8>> {
   tables.map(text => file_of(records_of(text), block_size))
+}
+
+// Saves `newest`, `middle` and `oldest` on the test's disk, and opens them.
+pub fn saved_tables() -> List<Table<io.File>> {
+  files = files_of([newest, middle, oldest], block_size: 24)
+  List.filled_by(files.size, n => {
+    io.save("old-{n}.sbt", files[n])
+    Table.open(io.open("old-{n}.sbt"))
+  })
 }
 
 // Two tables with the same keys, in blocks of 17 bytes. The middle block of one may be damaged.

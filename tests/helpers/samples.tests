@@ -83,6 +83,43 @@ pub fn in_each_version(file: [u8]) -> List<u8> { in_version(file, each(Version.a
 // The same, for those that list each block's checksum, and may have a deletion.
 pub fn in_later_versions(file: [u8]) -> List<u8> { in_version(file, each(Version.second, :fourth)) }
 
+// Several blocks, each with more than one restart. The test runs once for each version.
+pub fn small_sample() -> Sample {
+  picks = List.filled_by(24, n => (u16(n * 5), u8(n % 3)))
+  (version, deletions) =
+    each((Version.first, 0), (Version.second, 0), (Version.second, 0x12), (Version.fourth, 0x12))
+  Sample {
+    picks,
+    block_size: 25,
+    restart_interval: 2,
+    long_keys: false,
+    version,
+    deletions: u8(deletions),
+  }
+}
+
+// Reads a table in every way. Whatever it gets before a failure has to be right.
+pub fn check_all<S: Source + Owned>(opened: Table<S>, records: [Record]) {
+  for record in records {
+    value = opened.get(record.key)
+    expect value == record.answer()
+  }
+
+  var cursor = opened.cursor(), gap = 0
+  while cursor.next() {
+    expect current(cursor) == records[gap]
+    gap += 1
+  }
+
+  expect gap == records.size
+  while cursor.previous() {
+    gap -= 1
+    expect current(cursor) == records[gap]
+  }
+
+  expect gap == 0
+}
+
 pub fn from_hex(sections: [Str]) -> List<u8> { codec.from_hex(sections.join("")) else never }
 
 // An earlier release wrote this table, in the first version of the format.
