@@ -67,7 +67,7 @@ test "its tables have a writer's bytes for the deciding records, and no block is
 ) {
   tables = open_all(layers.files())
   expect outputs(settings.start(Stack.of(tables))) == settings.expected(layers.records())
-  expect Set.of(Drive.table_reads).size == Drive.table_reads.size
+  expect not Drive.has_read_a_block_twice()
 }
 
 test "putting its tables in place of the neighbors that it read loses only the expired answers" (
@@ -135,7 +135,7 @@ test "after a failed read or write, the table has no end, and is written again i
       files.push(file)
     } catch e {
       match e {
-        StackError(error) => expect error.position == Drive.table_reads.last()?.0
+        StackError(error) => expect error.position == Drive.reads.last()?.position
         Full(_) => expect failing_writes.any(n => n % 32 == writes)
       }
 

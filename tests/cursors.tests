@@ -10,7 +10,7 @@ test "stepping backward gives the forward records in reverse" (sample: Sample) {
   var cursor = opened.cursor(), forward = List<Record>(), backward = List<Record>()
   Drive.reads.clear()
   while cursor.next() { forward.push(current(cursor)) }
-  expect Drive.reads == plain.decode(sample.file()).map(block => (block.offset, block.size))
+  expect Drive.spans() == plain.decode(sample.file()).map(block => (block.offset, block.size))
 
   while cursor.previous() { backward.push(current(cursor)) }
   expect forward == sample.records() and backward == forward.reversed()
@@ -89,11 +89,11 @@ test "a cursor is a gap in a sorted list, and a failed read doesn't move it" (
       :make_unplugged(move) => (move, 1)
     }
 
-    Drive.is_unplugged = step is :make_unplugged(_)
+    Drive.failing = if step is :make_unplugged(_) { [0] } else { [] }
     for _ in 0..times {
       Drive.reads.clear()
       check_move(edit cursor, move, sample, records, edit gap) catch Unplugged(_) {
-        expect Drive.is_unplugged and not cursor.has_record
+        expect step is :make_unplugged(_) and not cursor.has_record
       }
 
       expect Drive.reads.size <= 1

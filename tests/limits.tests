@@ -3,7 +3,7 @@ import sim
 import sstable { InMemory, Source, Table, Writer }
 import ./helpers/plain
 import ./helpers/samples { Sample, check_cars, in_each_version, old_cars }
-import ./helpers/watched { Drive, FakeDrive, open_watched }
+import ./helpers/watched { Drive, FakeDrive, Read, open_watched }
 
 with Drive = FakeDrive {}
 
@@ -19,13 +19,13 @@ test "a table opens unless a section is over the limit, and the directory is bla
     Drive.reads.clear()
     if sections.first_where(((_, size)) => size > limit) is some((offset, _)) {
       expect open_watched(file, limit) fails :too_large(offset)
-      expect Drive.reads.all(((at, _)) => at >= directory)
+      expect Drive.reads.all(read => read.at >= directory)
     } else {
       opened = open_watched(file, limit)
       for record in sample.records() { expect opened.get(record.key) == record.answer() }
     }
 
-    expect Drive.reads.all(((at, size)) => at == footer or size <= limit)
+    expect Drive.reads.all(read => read.at == footer or read.size <= limit)
   }
 }
 
@@ -35,7 +35,7 @@ test "a limit applies to a table that an earlier release wrote" {
 
   Drive.reads.clear()
   expect open_watched(old_cars(), each(10, 0)) fails :too_large(46)
-  expect Drive.reads == [(57, 20)]
+  expect Drive.spans() == [(57, 20)]
 }
 
 test "the first block that's over the limit is blamed, and no block is read" {
@@ -47,7 +47,7 @@ test "the first block that's over the limit is blamed, and no block is read" {
   expect open_watched(file, each(135, 116)) fails :too_large(133)
   expect open_watched(file, 115) fails :too_large(17)
   opened = open_watched(file, 136)
-  expect Drive.reads.all(((at, _)) => at >= 17 + 116 + 136)
+  expect Drive.reads.all(read => read.at >= 17 + 116 + 136)
   for (key, value) in records { expect opened.get(key)?.utf8_lossy() == value }
 }
 
@@ -79,7 +79,7 @@ Sparse is Source {
   fn size(self) -> Size { hole_size + @footer.size }
 
   fn read_at(self, at: Size, edit into: [u8]) -> Size {
-    _ = Drive.allow(at, into.size, 0)
+    _ = Drive.allow(Read { position: 0, at, size: into.size })
     zeros = (hole_size - at).clamp(0, into.size)
     into[..zeros].fill(0)
     zeros + InMemory { bytes: @footer }.read_at(max(at - hole_size, 0), edit into[zeros..])
@@ -95,5 +95,5 @@ test "a forged directory of 2 GB isn't read or given room" {
     expect Table.open(Sparse { footer }, limit: 1_048_576) fails :too_large(0)
   })
 
-  expect Drive.reads == [(hole_size, 20)] and allocated < 10_000
+  expect Drive.spans() == [(hole_size, 20)] and allocated < 10_000
 }

@@ -17,14 +17,14 @@ test "a key finds its own value or nothing, in one block" (sample: Sample, other
     Drive.reads.clear()
     expect opened.get(key) == records.first_where(record => record.key == key)?.answer()
     expect Drive.reads.size <= 1
-    expect Drive.reads.all(read => blocks.any(block => read == (block.offset, block.size)))
+    expect Drive.spans().all(span => blocks.any(block => span == (block.offset, block.size)))
   }
 }
 
 test "opening a table reads no data block" (sample: Sample) {
   blocks_end = plain.decode(sample.file()).sum(block => block.size)
   _ = open_watched(sample.file())
-  expect Drive.reads.size == 2 and Drive.reads.all(((at, _)) => at >= blocks_end)
+  expect Drive.reads.size == 2 and Drive.reads.all(read => read.at >= blocks_end)
 }
 
 test "a table may be empty" {
@@ -46,7 +46,7 @@ test "keys and values may be far larger than a block" {
   // A small record doesn't share a block with a large one.
   Drive.reads.clear()
   expect opened.get("a") == "small".bytes.list() and opened.get("z") == List<u8>()
-  expect Drive.reads.all(((_, size)) => size <= 4096)
+  expect Drive.reads.all(read => read.size <= 4096)
 }
 
 test "a table is saved to a file and read back"

@@ -48,8 +48,8 @@ test "a scan reads each block once" (layers: Layers, is_forward: Bool) {
   tables = open_all(files)
   expect scan(Stack.of(tables), is_forward)
     == if is_forward { expected } else { expected.reversed() }
-  expect Set.of(Drive.table_reads).size == Drive.table_reads.size
-  expect Drive.table_reads.size == files.sum(file => plain.decode(file).size)
+  expect not Drive.has_read_a_block_twice()
+  expect Drive.reads.size == files.sum(file => plain.decode(file).size)
 }
 
 test "a seek and the scan after it read no block twice" (layers: Layers, number: u8) {
@@ -63,7 +63,7 @@ test "a seek and the scan after it read no block twice" (layers: Layers, number:
 
   step = each(">", "<")
   while walk(edit cursor, step) != "." {}
-  expect Set.of(Drive.table_reads).size == Drive.table_reads.size
+  expect not Drive.has_read_a_block_twice()
 }
 
 type Move = next | previous | seek(u8) | seek_after(u8) | to_start | to_end
@@ -121,16 +121,14 @@ test "a stack's cursor is a gap in a sorted list, and a failed read doesn't move
   var cursor = Stack.of(tables).cursor(), gap = 0
   for step in steps {
     for _ in 0..=step.repeats % 4 {
-      Drive.table_reads.clear()
+      Drive.reads.clear()
       Drive.failing = if step.failing_read is some(n) { [n % 4] } else { [] }
       check_move(edit cursor, step.move, layers, records, edit gap) catch StackError(e) {
-        expect Drive.failing == [Drive.table_reads.size - 1] and not cursor.has_record
-        expect e.position == Drive.table_reads.last()?.0 and e.cause is :source(_)
+        expect Drive.failing == [Drive.reads.size - 1] and not cursor.has_record
+        expect e.position == Drive.reads.last()?.position and e.cause is :source(_)
       }
 
-      if step.move is not :next | :previous {
-        expect Set.of(Drive.table_reads.map(read => read.0)).size == Drive.table_reads.size
-      }
+      if step.move is not :next | :previous { expect not Drive.has_read_a_table_twice() }
     }
   }
 }
@@ -164,7 +162,7 @@ test "a scan that tries a failed step again misses nothing, and repeats only the
   }
 
   expect given == records_of(if is_forward { "a=2 m=2 z=2" } else { "z=2 m=2 a=2" })
-  expect Drive.table_reads.size == 7
+  expect Drive.reads.size == 7
 }
 
 // A scan that looks at every table for each key passes the limit on a test's work.

@@ -15,7 +15,7 @@ test "the newest table that has a key decides it, and the same tables stack in a
   tables = open_all(files_of([newest, middle, oldest]))
   stack = Stack.of(tables)
   upside_down = Stack<Watched>([tables[2], tables[1], tables[0]])
-  expect Drive.table_reads.is_empty()
+  expect Drive.reads.is_empty()
 
   check_lookups(stack, "a=2 d=3 e= g=1")
   check_lookups(upside_down, "a=1 b=1 c=1 d=1 e= g=1")
@@ -25,7 +25,8 @@ test "a lookup reads nothing from the tables that are older than the one that de
   tables = open_all(files_of([newest, middle, oldest]))
   (key, count) = each(("b", 1), ("d", 1), ("a", 2), ("c", 2))
   _ = Stack.of(tables).get(key)
-  expect Drive.table_reads == List.filled_by(count, position => (position, 0))
+  expect Drive.reads.map(read => (read.position, read.at))
+    == List.filled_by(count, position => (position, 0))
 }
 
 test "a stack's lookups agree with a plain list, in a block from each table at most" (
@@ -34,12 +35,11 @@ test "a stack's lookups agree with a plain list, in a block from each table at m
   (records, tables) = (layers.records(), open_all(layers.files()))
   expected = visible(records)
   for key in layers.keys() {
-    Drive.table_reads.clear()
+    Drive.reads.clear()
     expect Stack.of(tables).get(key) == expected.first_where(record => record.key == key)?.value
 
     decider = records.find_where(each => each.any(record => record.key == key)) else tables.size
-    positions = Drive.table_reads.map(((position, _)) => position)
-    expect Set.of(positions).size == positions.size and positions.all(n => n <= decider)
+    expect not Drive.has_read_a_table_twice() and Drive.reads.all(read => read.position <= decider)
   }
 }
 
@@ -57,7 +57,7 @@ test "a table of the first version can be in a stack" {
 test "an estimate counts hidden records" {
   tables = open_all(top_and_base())
   estimate = Stack.of(tables).bytes_between("a", "z")
-  expect estimate.at_least == 34 and estimate.at_most == 102 and Drive.table_reads.is_empty()
+  expect estimate.at_least == 34 and estimate.at_most == 102 and Drive.reads.is_empty()
 }
 
 test "an estimate's bounds are the sums of its tables'" (layers: Layers, low: u8, high: u8) {

@@ -5,37 +5,45 @@ import sstable { InMemory, Source, Table }
 pub data Unplugged {}
 pub data Full {}
 
+// `position` is its table's in a stack, or 0.
+pub data Read { position: Int, at: Int, size: Int }
+
 pub port Drive {
   // Returns false if the read fails.
-  allow(at: Size, size: Size, label: Int) -> Bool
-  forget_table_reads()
+  allow(request: Read) -> Bool
+  forget_reads()
 }
 
-// `table_reads` has each read's table and offset, and `failing` says which of those fail, from 0.
-pub type FakeDrive {
-  pub reads: List<(Int, Int)> = [],
-  pub table_reads: List<(Int, Int)> = [],
-  pub is_unplugged: Bool = false,
-  pub failing: List<Int> = [],
-}
+// `failing` says which of the `reads` fail, counting from 0.
+pub type FakeDrive { pub reads: List<Read> = [], pub failing: List<Int> = [] }
 
 pub FakeDrive is Drive {
-  fn allow(edit self, at: Size, size: Size, label: Int) -> Bool {
-    @reads.push((at, size))
-    @table_reads.push((label, at))
-    not @is_unplugged and not @failing.has(@table_reads.size - 1)
+  fn allow(edit self, request: Read) -> Bool {
+    @reads.push(request)
+    not @failing.has(@reads.size - 1)
   }
 
-  fn forget_table_reads(edit self) { @table_reads.clear() }
+  fn forget_reads(edit self) { @reads.clear() }
 }
 
-pub type Watched { inner: InMemory, label: Int = 0 }
+// The offset and the size of each read.
+pub fn FakeDrive.spans(self) -> List<(Int, Int)> { @reads.map(read => (read.at, read.size)) }
+
+pub fn FakeDrive.has_read_a_block_twice(self) -> Bool {
+  Set.of(@reads.map(read => (read.position, read.at))).size < @reads.size
+}
+
+pub fn FakeDrive.has_read_a_table_twice(self) -> Bool {
+  Set.of(@reads.map(read => read.position)).size < @reads.size
+}
+
+pub type Watched { inner: InMemory, position: Int = 0 }
 
 pub Watched is Source {
   fn size(self) -> Size { @inner.size() }
 
   fn read_at(self, at: Size, edit into: [u8]) -> Size fails Unplugged {
-    if not Drive.allow(at, into.size, @label) {
+    if not Drive.allow(Read { position: @position, at, size: into.size }) {
       into.fill(0xee)
       fail Unplugged {}
     }
@@ -48,13 +56,13 @@ pub fn open_watched(take bytes: List<u8>, limit: Size? = none) -> Table<Watched>
   Table.open(Watched { inner: InMemory { bytes } }, limit)
 }
 
-// Opens the tables of a stack, each labeled with its position, and forgets the reads so far.
+// Opens the tables of a stack, and forgets the reads so far.
 pub fn open_all(files: [List<u8>]) -> List<Table<Watched>> {
-  tables = List.filled_by(files.size, label => Table.open(Watched {
-    inner: InMemory { bytes: files[label] },
-    label,
+  tables = List.filled_by(files.size, position => Table.open(Watched {
+    inner: InMemory { bytes: files[position] },
+    position,
   }))
 
-  Drive.forget_table_reads()
+  Drive.forget_reads()
   tables
 }
