@@ -1,11 +1,11 @@
 import io
-import sstable { InMemory, Stack, StackError, Table }
+import sstable { Stack, StackError }
 import system { FakeDisk }
-import ./helpers/compacting { Settings, outputs, table_bytes }
+import ./helpers/compacting { Settings, Try, outputs, table_bytes, write_with_retries }
 import ./helpers/layers { Layers, deciding, files_of, middle, newest, oldest, scan, top_and_base }
 import ./helpers/plain
 import ./helpers/samples { numbered, old_cars, records_of }
-import ./helpers/watched { Drive, FakeDrive, Full, open_all }
+import ./helpers/watched { Drive, FakeDrive, open_all }
 
 with Drive = FakeDrive {}, Fs, Disk, FileInfo, FileControl = FakeDisk.new()
 
@@ -117,33 +117,15 @@ test "after a failed read or write, the table has no end, and is written again i
   layers: Layers,
   settings: Settings,
   failing_reads: List<u8>,
-  failing_writes: List<u8>,
+  tries: List<Try>,
 ) {
   tables = open_all(layers.files())
   Drive.failing = failing_reads.map(n => n % 32)
-  var compaction = settings.start(Stack.of(tables)), files = List<List<u8>>(), writes = 0
-  loop {
-    var file = List<u8>()
-    {
-      if not compaction.next_table() { break }
-      compaction.write_table(bytes => {
-        writes += 1
-        if failing_writes.any(n => n % 32 == writes) { fail Full {} }
-        file.extend(bytes)
-      })
-
-      files.push(file)
-    } catch e {
-      match e {
-        StackError(error) => expect error.position == Drive.reads.last()?.position
-        Full(_) => expect failing_writes.any(n => n % 32 == writes)
-      }
-
-      expect Table.open(InMemory { bytes: file }) fails :not_a_table
-    }
-  }
-
-  expect files == settings.expected(layers.records())
+  writes = each(u8(4), 32)
+  outcome =
+    write_with_retries(settings.start(Stack.of(tables)), tries.map(one => one.within(writes)))
+  expect outcome.refusals.is_empty() and outcome.failed_reads == Drive.failed_reads()
+  expect outcome.kept == settings.expected(layers.records())
 }
 
 // `io.save_with` can fail after all the bytes were passed to it.

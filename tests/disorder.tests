@@ -1,6 +1,8 @@
 // Compacts tables whose keys are out of order, as a mixed or a forged table's may be.
 import sstable { Compaction, ExpiryTest, Stack, StackError }
-import ./helpers/compacting { Settings, is_before, is_one_of, outputs, table_bytes }
+import ./helpers/compacting {
+  Settings, Try, is_before, is_one_of, most_refusals, outputs, table_bytes, write_with_retries,
+}
 import ./helpers/layers { Layers, files_of }
 import ./helpers/plain { in_version }
 import ./helpers/samples { from_hex, numbered }
@@ -158,10 +160,6 @@ test "another try fails if its seek lands on the wrong record of the right block
 // Which of a stack's tables has had some keys changed, and which of its records got which key.
 data Disorder { position: u8, changes: List<(u8, u8)> }
 
-// How a caller tries a table: with a write that fails after some others, in full but to no use, or
-// for good.
-type Try = fail_after(u8) | discard | keep
-
 test "no compaction ends over keys out of order, or with other tables, however it's tried" (
   layers: Layers,
   disorder: Disorder,
@@ -187,34 +185,17 @@ test "no compaction ends over keys out of order, or with other tables, however i
 
   tables = open_all(files)
   Drive.failing = failing_reads.first_items(4).map(n => n % 32)
-  var compaction = settings.start(Stack.of(tables)), kept = List<List<u8>>()
-  var left = tries.first_items(12).reversed(), is_kept = true, refusals = 0
-  while refusals < 5 {
-    {
-      if is_kept and not compaction.next_table() { break }
-      is_kept = false
-      this_try = left.pop() else :keep
-      var file = List<u8>(), writes = 0
-      compaction.write_table(bytes => {
-        if this_try is :fail_after(count) and writes == count % 4 { fail Full {} }
-        writes += 1
-        file.extend(bytes)
-      })
-
-      if this_try == :keep { (is_kept, kept) = (true, kept + [file]) }
-    } catch e {
-      if e is StackError(error) and error.cause is :refused(refusal) {
-        expect error.position == position and refusal is :damaged(_)
-        refusals += 1
-      }
-    }
+  compaction = settings.start(Stack.of(tables))
+  outcome = write_with_retries(compaction, tries.first_items(12).map(one => one.within(4)))
+  for error in outcome.refusals {
+    expect error.position == position and error.cause is :refused(:damaged(_))
   }
 
   // Keys that are in order may still be in blocks where another try's seek can't find them.
-  if refusals == 0 {
-    expect is_in_order and kept == settings.expected(records)
+  if outcome.refusals.is_empty() {
+    expect is_in_order and outcome.kept == settings.expected(records)
   } else {
-    expect refusals == 5
+    expect outcome.refusals.size == most_refusals
     is_tried_again = not failing_reads.is_empty() or tries.any(each => each != :keep)
     expect not is_in_order or (is_tried_again and not disorder.changes.is_empty())
   }

@@ -1,8 +1,8 @@
 import sstable { Stack }
-import ./helpers/compacting { is_before, is_one_of, outputs, table_bytes }
+import ./helpers/compacting { Try, is_before, is_one_of, outputs, table_bytes, write_with_retries }
 import ./helpers/layers { files_of, new_and_old, scan, seven_keys }
 import ./helpers/samples { records_of }
-import ./helpers/watched { Drive, FakeDrive, Full, open_all }
+import ./helpers/watched { Drive, FakeDrive, open_all }
 
 with Drive = FakeDrive {}
 
@@ -64,33 +64,24 @@ test "while older tables remain, an expired value becomes a deletion, and still 
   expect scan(Stack.of(replaced), is_forward: true) == records_of("b=30 c=10")
 }
 
-// It makes seven reads and four writes. With the second test, `next_table` does some of the
-// reading.
+// It makes seven reads, and two writes for each table. With the second test, `next_table` does some
+// of the reading.
 test "a failed read or write can be tried again, and the tables are the same" {
   tables = open_all(files_of([seven_keys], block_size: 1))
   (expired, parts) = each(("bfg", "a=1 c=1, d=1 e=1"), ("abg", "c=1 d=1, e=1 f=1"))
   failing = each(0..11)
-  if failing < 7 { Drive.failing = [failing] }
-
-  var compaction = Stack.of(tables).compaction(1, 16, 34, false, is_one_of(_, _, expired))
-  var files = List<List<u8>>(), writes = 0, failures = 0
-  loop {
-    var file = List<u8>()
-    {
-      if not compaction.next_table() { break }
-      compaction.write_table(bytes => {
-        writes += 1
-        if 6 + writes == failing { fail Full {} }
-        file.extend(bytes)
-      })
-
-      files.push(file)
-    } catch _ {
-      failures += 1
-    }
+  var tries = List<Try>()
+  if failing < 7 {
+    Drive.failing = [failing]
+  } else {
+    (kept, written) = ((failing - 7) / 2, (failing - 7) % 2)
+    tries = List.filled(kept, Try.keep) + [Try.fail_after(u8(written))]
   }
 
-  expect failures == 1 and files == files_of(parts.split(',').list(), block_size: 1)
+  compaction = Stack.of(tables).compaction(1, 16, 34, false, is_one_of(_, _, expired))
+  outcome = write_with_retries(compaction, tries)
+  expect outcome.failed_reads.size + outcome.failed_writes == 1 and outcome.refusals.is_empty()
+  expect outcome.kept == files_of(parts.split(',').list(), block_size: 1)
 }
 
 test "a table that's written a second time leaves out the same values" {

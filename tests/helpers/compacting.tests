@@ -1,9 +1,9 @@
 // Ways to run a compaction, and a plain model of what it writes.
-import sstable { Compaction, ExpiryTest, Stack }
+import sstable { Compaction, ExpiryTest, InMemory, Stack, StackError, Table }
 import ./layers { deciding }
 import ./plain { Record }
 import ./samples { file_of }
-import ./watched { Watched }
+import ./watched { Full, Unplugged, Watched }
 
 // Tests of expiry.
 pub fn is_before(_key: [u8], value: [u8], cutoff: Str) -> Bool { value < cutoff.bytes }
@@ -20,6 +20,62 @@ pub fn outputs(take compaction: Compaction<Watched>) -> List<List<u8>> {
   while running.next_table() { files.push(table_bytes(edit running)) }
   expect not running.next_table() and not running.has_table
   files
+}
+
+// How a caller tries a table: with a write that fails after some others, in full but to no use, or
+// for good.
+pub type Try = fail_after(u8) | discard | keep
+
+// The same try, with a failure that comes within this many writes.
+pub fn Try.within(self, writes: u8) -> Try {
+  if self is :fail_after(count) { :fail_after(count % writes) } else { self }
+}
+
+// The tables that a run kept, and the failures that it met.
+pub data Outcome {
+  kept: List<List<u8>> = [],
+  failed_writes: Int = 0,
+  failed_reads: List<Int> = [],  // the position that each one blamed
+  refusals: List<StackError<Unplugged>> = [],
+}
+
+pub const most_refusals = 5
+
+// Makes each try in turn, and then keeps every table, until the compaction ends or has been refused
+// `most_refusals` times. After a failure, a caller may or may not call `next_table` again, so the
+// test runs once each way.
+pub fn write_with_retries(take compaction: Compaction<Watched>, tries: [Try]) -> Outcome {
+  asks_after_failure = each(false, true)
+  var running = take compaction, outcome = Outcome {}, left = tries.reversed(), should_ask = true
+  while outcome.refusals.size < most_refusals {
+    var file = List<u8>(), writes = 0
+    {
+      if should_ask and not running.next_table() { break }
+      should_ask = false
+      this_try = left.pop() else :keep
+      running.write_table(bytes => {
+        if this_try is :fail_after(count) and writes == count { fail Full {} }
+        writes += 1
+        file.extend(bytes)
+      })
+
+      if this_try == :keep {
+        outcome.kept.push(file)
+        should_ask = true
+      }
+    } catch e {
+      // What was handed over before a failure never has its end.
+      expect Table.open(InMemory { bytes: file }) fails :not_a_table
+      if asks_after_failure { should_ask = true }
+      match e {
+        Full(_) => outcome.failed_writes += 1
+        StackError(error) if error.cause is :source(_) => outcome.failed_reads.push(error.position)
+        StackError(error) => outcome.refusals.push(error)
+      }
+    }
+  }
+
+  outcome
 }
 
 pub data Settings {

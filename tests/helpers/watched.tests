@@ -29,6 +29,11 @@ pub FakeDrive is Drive {
 // The offset and the size of each read.
 pub fn FakeDrive.spans(self) -> List<(Int, Int)> { @reads.map(read => (read.at, read.size)) }
 
+// The position of each read that failed.
+pub fn FakeDrive.failed_reads(self) -> List<Int> {
+  Set.of(@failing).keys().sorted().filter_map(n => @reads.get(n)?.position)
+}
+
 pub fn FakeDrive.has_read_a_block_twice(self) -> Bool {
   Set.of(@reads.map(read => (read.position, read.at))).size < @reads.size
 }
