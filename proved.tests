@@ -4,7 +4,8 @@ test "the proofs and the tests are about the same bytes, in each version" (sampl
   plan = Plan {
     version: match sample.version {
       :first => :first
-      :second => if sample.records().any(record => record.is_deletion) { :third } else { :second }
+      :second => :second
+      :third => :third
       :fourth => :fourth
     },
     pairs: sample.records().map(record => Pair { key: record.key, value: record.answer() }),

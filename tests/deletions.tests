@@ -72,7 +72,7 @@ test "no value is taken for a deletion, whatever bytes are near its size" {
 }
 
 test "a deletion is still one under the footer of a table that has none" {
-  file = plain.in_version(file_of(records_of("-a")), :second)
+  file = plain.in_version(file_of(records_of("-a")), :third)
   opened = Table.open(InMemory { bytes: concat([file[..file.size - 8], "sbtable2"]) })
   expect opened.get("a") is none
 }

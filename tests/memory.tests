@@ -9,11 +9,8 @@ import ./helpers/samples { in_each_version }
 
 // A table of one block, and then `empty_count` more that have no bytes at all.
 fn forged(block: [u8], empty_count: Int) -> List<u8> {
-  (version, listed_size, magic) = each(
-    (Version.first, 0, "SBTABLE1"),
-    (Version.second, 4, "sbtable2"),
-    (Version.fourth, 4, "xxhashv4"),
-  )
+  version = each(Version.all)
+  listed_size = version.listed_size
   var file = List<u8>()
   add_section(edit file, block, version)
   (size, checksum) = (file.size, file.last_items(listed_size).list())
@@ -22,7 +19,7 @@ fn forged(block: [u8], empty_count: Int) -> List<u8> {
   for n in 0..empty_count { entries += [0, u8(listed_size + 1)] + checksum + [u8(n)] }
   add_section(edit file, entries, version)
   add_section(edit file, u64(size).le_bytes(), :first)
-  file.extend(magic)
+  file.extend(version.magic)
   file
 }
 

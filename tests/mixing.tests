@@ -128,7 +128,7 @@ test "nor does that copy give its values, if they're tables or end in another ch
 }
 
 test "a table in an earlier version doesn't take a new table's block either" {
-  own = in_version(file_of(wrapped_records("old", :crc32c)), each(Version.first, :second))
+  own = in_version(file_of(wrapped_records("old", :crc32c)), each(Version.first, :second, :third))
   opened = Table.open(overlaid(own, file_of(wrapped_records("new", :crc32c)), 0, 4096))
   expect opened.get("key000000") fails :damaged(0)
 }
@@ -158,7 +158,7 @@ fn Twin.file(self, sample: Sample, wrappings: Wrappings) -> List<u8> {
   has_deletion = records.any(record => record.is_deletion)
   in_version(
     file_of(records, sample.max_block_size(), sample.interval()),
-    if has_deletion and @version == :first { :second } else { @version },
+    if has_deletion and not @version.allows_deletions { :third } else { @version },
   )
 }
 
@@ -208,6 +208,18 @@ fn check_answers(opened: Table<io.File>, written: [u8], now: [u8]) {
   }
 }
 
+// The tables that a mix of two may end as. The second and third versions differ only in their
+// magic, so in a mix of those, either table is whole under the other's.
+fn tables_within(own: [u8], other: [u8]) -> List<List<u8>> {
+  var tables: List<List<u8>> = [copy own, copy other]
+  versions = tables.map(file => plain.version_of(file))
+  if versions.has(:second) and versions.has(:third) {
+    tables += [in_version(own, versions[1]), in_version(other, versions[0])]
+  }
+
+  tables
+}
+
 fn check_mix(own: [u8], other: [u8], before_opening: [Patch], after_opening: [Patch]) {
   blocks = plain.decode(own)
   (directory, footer) = (blocks.sum(block => block.size), own.size - 20)
@@ -216,7 +228,7 @@ fn check_mix(own: [u8], other: [u8], before_opening: [Patch], after_opening: [Pa
   land(before_opening.first_items(3), other, edges, "t.sbt")
 
   mixed = io.read("t.sbt")
-  tables = [own, other]
+  tables = tables_within(own, other)
   written = tables.first_where(file => file[directory..] == mixed[directory..]) else {
     expect Table.open(io.open("t.sbt")) fails
     return
@@ -251,6 +263,14 @@ test "a new table gives its own records or an error, whatever checks its keys an
 ) {
   (own, other) = (no_change.file(sample, wrappings), twin.file(sample, wrappings))
   check_mix(own, other, before_opening, after_opening)
+}
+
+test "a second-version table under a third-version footer gives the records of its own directory" {
+  [own, other] =
+    ["1", "2"].map(value => file_of([Record { key: [], value: value.bytes }])) else never
+  all_but_footer = Patch { first: 0, count: 1, late_by: none, early_by: none }
+  check_mix(in_version(own, :third), in_version(other, :second), [all_but_footer], [])
+  expect Table.open(io.open("t.sbt")).get("") == "2".bytes.list()
 }
 
 test "a block that's torn just after a key's own CRC only passes in an earlier version" {

@@ -38,7 +38,7 @@ test "tables in the second and third versions are compacted into the fourth" {
     "1a000000000000005ea200f444454c4554455333",
   ])
 
-  expect plain.in_version(file_of(records_of("a=1 -b c=")), :second) == third
+  expect plain.in_version(file_of(records_of("a=1 -b c=")), :third) == third
   tables = [second, third].map(bytes => Table.open(InMemory { bytes }))
   expect tables.map(each => each.get("b")) == [List<u8>(), none]
   expect tables.map(each => each.get("c")?.utf8_lossy() else "none") == ["3", ""]

@@ -3,8 +3,12 @@
 import crc
 import xxh
 
-// A table in the second version is in the third if it has a deletion.
-pub type Version = first | second | fourth
+pub table Version | magic: Str | listed_size: Int | allows_deletions: Bool {
+  first           | "SBTABLE1" | 0                | false
+  second          | "sbtable2" | 4                | false
+  third           | "DELETES3" | 4                | true
+  fourth          | "xxhashv4" | 4                | true
+}
 
 pub data Record { key: List<u8>, value: List<u8>, is_deletion: Bool = false }
 pub data StoredRecord { record: Record, shared: Int, offset: Int, is_restart: Bool }
@@ -15,16 +19,12 @@ pub fn Record.answer(self) -> List<u8>? {
   if @is_deletion { none } else { @value }
 }
 
-pub fn decode(file: [u8]) -> List<StoredBlock> {
-  version = if file.ends_with("xxhashv4") {
-    Version.fourth
-  } else if file.ends_with("SBTABLE1") {
-    :first
-  } else {
-    :second
-  }
+pub fn version_of(file: [u8]) -> Version {
+  Version.all.first_where(known => file.ends_with(known.magic)) else panic("no magic")
+}
 
-  lists_checksums = version != :first
+pub fn decode(file: [u8]) -> List<StoredBlock> {
+  version = version_of(file)
   footer_offset = file.size - 20
   directory_offset = Int(section(file, footer_offset, file.size - 8, :first).load_le64(0))
   entries = section(file, directory_offset, footer_offset, version)
@@ -33,15 +33,14 @@ pub fn decode(file: [u8]) -> List<StoredBlock> {
   while at < entries.size {
     size = varint(entries, edit at)
     label = next_bytes(entries, varint(entries, edit at), edit at)
-    if lists_checksums { expect label[..4] == file[offset + size - 4..offset + size] }
-    separator = label[if lists_checksums { 4 } else { 0 }..]
+    if version.listed_size > 0 { expect label[..4] == file[offset + size - 4..offset + size] }
+    separator = label[version.listed_size..]
     records = decode_block(section(file, offset, offset + size, version))
     blocks.push(StoredBlock { separator, offset, size, records })
     offset += size
   }
 
-  expect offset == directory_offset and file.ends_with(magic(version, blocks))
-  expect version != :first or not has_deletion(blocks)
+  expect offset == directory_offset and version.can_hold(blocks)
   blocks
 }
 
@@ -71,31 +70,25 @@ fn assemble(
   version: Version,
   contents_of: fn(StoredBlock) -> List<u8>,
 ) -> List<u8> {
+  expect version.can_hold(blocks)
   var file = List<u8>(), entries = List<u8>()
   for block in blocks {
     start = file.size
     add_section(edit file, contents_of(block), version)
-    label = file.last_items(if version == :first { 0 } else { 4 }) + block.separator
+    label = file.last_items(version.listed_size) + block.separator
     entries += varint_of(file.size - start) + varint_of(label.size) + label
   }
 
   directory_offset = file.size
   add_section(edit file, entries, version)
   add_section(edit file, u64(directory_offset).le_bytes(), :first)
-  file.extend(magic(version, blocks))
+  file.extend(version.magic)
   file
 }
 
-fn magic(version: Version, blocks: [StoredBlock]) -> Str {
-  match version {
-    :first => "SBTABLE1"
-    :second => if has_deletion(blocks) { "DELETES3" } else { "sbtable2" }
-    :fourth => "xxhashv4"
-  }
-}
-
-fn has_deletion(blocks: [StoredBlock]) -> Bool {
-  blocks.any(block => block.records.any(stored => stored.record.is_deletion))
+pub fn Version.can_hold(self, blocks: [StoredBlock]) -> Bool {
+  @allows_deletions
+    or not blocks.any(block => block.records.any(stored => stored.record.is_deletion))
 }
 
 // A footer's checksum is always the first version's.

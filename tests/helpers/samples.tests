@@ -6,7 +6,7 @@ import ./plain { Record, Version, in_version }
 const alphabet: [u8; 4] = [0, 'a', 'b', 0xff]
 
 // A record's number picks its key, and its byte is the size of its value. Each bit of `deletions`
-// turns every eighth pick into a deletion, except in the first version, which had none.
+// turns every eighth pick into a deletion, in the versions that allow them.
 pub data Sample {
   picks: List<(u16, u8)>,
   block_size: u8,
@@ -30,7 +30,7 @@ pub fn Sample.key(self, number: u16) -> List<u8> {
 pub fn Sample.records(self) -> List<Record> {
   var records = List.filled_by(@picks.size, n => {
     (number, size) = @picks[n]
-    is_deletion = @version != :first and ((@deletions >> (n % 8)) & 1) == 1
+    is_deletion = @version.allows_deletions and ((@deletions >> (n % 8)) & 1) == 1
     value = List.filled_by(if is_deletion { 0 } else { size }, i => u8.wrap(Int(number) + i))
     Record { key: @key(number), value, is_deletion }
   })
@@ -80,21 +80,22 @@ pub fn Sample.file(self) -> List<u8> { in_version(@written(), @version) }
 // Runs the test once for each version that a table with no deletion can be in.
 pub fn in_each_version(file: [u8]) -> List<u8> { in_version(file, each(Version.all)) }
 
-// The same, for those that list each block's checksum, and may have a deletion.
-pub fn in_later_versions(file: [u8]) -> List<u8> { in_version(file, each(Version.second, :fourth)) }
+// Runs it once for each version that lists each block's checksum, and can hold this table.
+pub fn in_later_versions(file: [u8]) -> List<u8> {
+  blocks = plain.decode(file)
+  in_version(file, each(Version.all[1..].filter(version => version.can_hold(blocks))))
+}
 
 // Several blocks, each with more than one restart. The test runs once for each version.
 pub fn small_sample() -> Sample {
   picks = List.filled_by(24, n => (u16(n * 5), u8(n % 3)))
-  (version, deletions) =
-    each((Version.first, 0), (Version.second, 0), (Version.second, 0x12), (Version.fourth, 0x12))
   Sample {
     picks,
     block_size: 25,
     restart_interval: 2,
     long_keys: false,
-    version,
-    deletions: u8(deletions),
+    version: each(Version.all),
+    deletions: 0x12,
   }
 }
 
