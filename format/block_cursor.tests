@@ -31,7 +31,7 @@ fn BlockCursor.holds(self, word: Str) -> Bool {
   @key == word.bytes and @value() == word.upper_ascii().bytes
 }
 
-test "it steps through every record and back again" {
+test "a block's cursor steps through every record and back again" {
   var cursor = cursor_on_words(each(1, 2, 3, 16))
   for word in words { expect cursor.next() and cursor.holds(word) }
   expect not cursor.next()
@@ -39,7 +39,7 @@ test "it steps through every record and back again" {
   expect not cursor.previous()
 }
 
-test "it can turn around at any record" {
+test "a block's cursor can turn around at any record" {
   var cursor = cursor_on_words(each(1, 3, 16))
   turn = each(0..words.size)
   cursor.seek_to_end()

@@ -4,18 +4,18 @@ fn sealed(contents: [u8], offset: Size, algorithm: Algorithm) -> List<u8> {
   section
 }
 
-test "the checksum is CRC-32C, lowest byte first" {
+test "the earlier versions' checksum is CRC-32C, lowest byte first" {
   expect sealed("123456789", 0, :crc32c)[9..] == [0x83, 0x92, 0x06, 0xe3]
 }
 
 // Files outlive the code that wrote them. This was worked out bit by bit, by another program.
-test "the seed is the low 32 bits of the offset" {
+test "a CRC's seed is the low 32 bits of the offset" {
   offset = each(0xfedc_ba98, 0x1_fedc_ba98, 0x00ff_ffff_fedc_ba98)
   expect sealed("123456789", offset, :crc32c)[9..] == [0x72, 0x7c, 0xe6, 0x43]
 }
 
 // These came from xxHash's own C library.
-test "or it's the low half of XXH64, whose seed is the whole offset" {
+test "the fourth version's checksum is the low half of XXH64, whose seed is the whole offset" {
   expect sealed("123456789", 0, :xxh64)[9..] == [0x83, 0xae, 0xe6, 0x40]
   expect sealed("123456789".repeat(15), 0x00ff_ffff_fedc_ba98, :xxh64)[135..]
     == [0xd8, 0x2d, 0xe4, 0x0b]

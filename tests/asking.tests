@@ -50,7 +50,7 @@ fn Run.expect_asked(self, take is_expired: ExpiryTest, records: [Record]) {
   expect sim.bytes_allocated(() => @compact(pays_toll(_, _, is_expired))) / toll == records.size
 }
 
-test "the test is asked once about each deciding value, in order, and about nothing else" {
+test "a test of expiry is asked once about each deciding value, in order, and about nothing else" {
   run = Run {
     files: files_of(new_and_old),
     target_size: each(none, 1, 34),
@@ -60,7 +60,7 @@ test "the test is asked once about each deciding value, in order, and about noth
   run.expect_asked(is_before(_, _, each("25", "", "99")), records_of("a=40 c=20 d= e=30"))
 }
 
-test "it isn't asked again where one table ends and the next begins" {
+test "a test of expiry isn't asked again where one table ends and the next begins" {
   run = Run {
     files: files_of([seven_keys]),
     target_size: each(34, 35),
@@ -70,7 +70,7 @@ test "it isn't asked again where one table ends and the next begins" {
   run.expect_asked(is_one_of(_, _, "bfg"), records_of(seven_keys))
 }
 
-test "it's never asked if the stack has no value" {
+test "a test of expiry is never asked if the stack has no value" {
   run = Run {
     files: files_of(["-a", "a=1"])[..each(0..=2)],
     target_size: none,

@@ -19,7 +19,7 @@ test "a compaction keeps deletions, so its table still hides an older one's keys
   expect scan(Stack.of(replaced), is_forward: true) == records_of("a=2 d=3 e= g=1")
 }
 
-test "it drops deletions if no older table remains" {
+test "a compaction drops deletions if no older table remains" {
   (inputs, expected) = each(
     (files_of([newest, middle, oldest]), files_of(["a=2 d=3 e= g=1"])),
     (files_of(["-cart cat=9"]) + [old_cars()], files_of(["car=1 cat=9 cattle=3"])),
@@ -30,7 +30,7 @@ test "it drops deletions if no older table remains" {
   expect outputs(Stack.of(tables).compaction(older_tables_remain: false)) == expected
 }
 
-test "it makes no table of nothing" {
+test "a compaction makes no table of nothing" {
   tables = open_all(files_of(["", ""]))
   expect outputs(Stack.of(tables[..each(0..=2)]).compaction()).is_empty()
 }
@@ -61,7 +61,7 @@ test "each table is saved to its own file" {
   expect files == [numbered(0, 4680), numbered(4680, 9360), numbered(9360, 10_000)]
 }
 
-test "its tables have a writer's bytes for the deciding records, and no block is read twice" (
+test "a compaction gives a writer's bytes for the deciding records, and reads no block twice" (
   layers: Layers,
   settings: Settings,
 ) {
@@ -70,7 +70,7 @@ test "its tables have a writer's bytes for the deciding records, and no block is
   expect not Drive.has_read_a_block_twice()
 }
 
-test "putting its tables in place of the neighbors that it read loses only the expired answers" (
+test "putting new tables in place of the neighbors that were read loses only the expired answers" (
   layers: Layers,
   settings: Settings,
   edges: (u8, u8),

@@ -120,7 +120,7 @@ test "a read of memory stops at its end" {
 }
 
 // Someone who forges a table can make its checksums match. Then it may give any records.
-fn forge(sample: Sample, edits: [(u16, u8)]) -> List<u8> {
+fn edited_and_resealed(sample: Sample, edits: [(u16, u8)]) -> List<u8> {
   var bytes = sample.file()
   blocks = plain.decode(bytes)
   size = bytes.size
@@ -141,7 +141,7 @@ test "a forged table can't crash a reader or keep it going forever" (
   moves: List<u8>,
 ) {
   sample = small_sample()
-  bytes = forge(sample, edits)
+  bytes = edited_and_resealed(sample, edits)
   size = bytes.size
   opened = Table.open(InMemory { bytes }) catch _ { return }
   var cursor = opened.cursor()
@@ -160,12 +160,16 @@ test "a forged table can't crash a reader or keep it going forever" (
 
 fn has_odd_size(key: [u8], value: [u8]) -> Bool { (key.size + value.size) % 2 == 1 }
 
-test "nor can it crash a stack's cursor or a compaction, or keep one going" (
+test "a forged table can't crash a stack's cursor or a compaction, or keep one going" (
   edits: List<(u16, u8)>,
   moves: List<u8>,
 ) {
   sample = small_sample()
-  files = [forge(sample, edits), sample.file(), forge(sample, edits.reversed())]
+  files = [
+    edited_and_resealed(sample, edits),
+    sample.file(),
+    edited_and_resealed(sample, edits.reversed()),
+  ]
   size = files.sum(file => file.size)
   tables = files.map(bytes => Table.open(InMemory { bytes })) catch _ { return }
   var cursor = Stack.of(tables).cursor()

@@ -87,7 +87,7 @@ fn partly_overwritten() -> List<u8> {
   other[..4096] + own[4096..]
 }
 
-test "trying again after a failed write doesn't step over them" {
+test "trying again after a failed write doesn't step over keys out of order" {
   tables = open_all([partly_overwritten()])
   var compaction = Stack.of(tables).compaction(block_size: 256)
   expect compaction.next_table()
@@ -100,7 +100,7 @@ test "trying again after a failed write doesn't step over them" {
   }
 }
 
-test "nor does it bring back an older table's values" {
+test "trying again over keys out of order doesn't bring back an older table's values" {
   tables = open_all([partly_overwritten(), in_version(numbered(0, 10_000, "was"), :first)])
   var compaction = Stack.of(tables).compaction(target_size: 32_768)
   for _ in 0..10 {
@@ -178,7 +178,7 @@ test "no compaction ends over keys out of order, or with other tables, however i
     stored[Int(at) / blocks.size % stored.size].record.key = layers.key(number)
   }
 
-  files[position] = plain.forge(blocks, layers.samples[position].version)
+  files[position] = plain.encode(blocks, layers.samples[position].version)
   records[position] = blocks.flat_map(block => block.records.map(stored => stored.record))
   keys = records[position].map(record => record.key)
   is_in_order = keys.is_sorted() and Set.of(keys).size == keys.size

@@ -8,7 +8,7 @@ import ./helpers/plain { Version, add_section, varint_of }
 import ./helpers/samples { in_each_version }
 
 // A table of one block, and then `empty_count` more that have no bytes at all.
-fn forged(block: [u8], empty_count: Int) -> List<u8> {
+fn table_around(block: [u8], empty_count: Int) -> List<u8> {
   version = each(Version.all)
   listed_size = version.listed_size
   var file = List<u8>()
@@ -26,7 +26,7 @@ fn forged(block: [u8], empty_count: Int) -> List<u8> {
 // An entry of 3 bytes takes an offset, a bound and a byte of separator, in lists that double, and
 // a rank. With the section itself, that's 45 bytes held, and 79 asked for.
 test "opening takes memory in proportion to the limit, however many blocks are listed" {
-  var file = forged([], each(127, 128, 255, 256))
+  var file = table_around([], each(127, 128, 255, 256))
   limit = file.size - 4 - 20
   asked = sim.bytes_allocated(() => { _ = Table.open(InMemory { bytes: file.take() }, limit) })
   expect asked <= 27 * limit
@@ -39,7 +39,7 @@ test "a step back takes memory in proportion to the limit, however many records 
   count = each(4096, 4097, 65_537)
   limit = 3 * count + 12
   block = List.filled(3 * count + 4, u8(0)) + [1, 0, 0, 0]
-  opened = Table.open(InMemory { bytes: forged(block, 0) }, limit)
+  opened = Table.open(InMemory { bytes: table_around(block, 0) }, limit)
 
   var cursor = opened.cursor(), steps = 0
   cursor.seek_to_end()
@@ -60,7 +60,7 @@ test "a stack's cursor takes what its tables' cursors do, and little more" {
   (count, table_count) = (each(1, 4097), each(1, 65))
   limit = 3 * count + 12
   block = List.filled(3 * count + 4, u8(0)) + [1, 0, 0, 0]
-  opened = Table.open(InMemory { bytes: forged(block, 0) }, limit)
+  opened = Table.open(InMemory { bytes: table_around(block, 0) }, limit)
   stack = Stack<InMemory>(List.filled_by(table_count, _ => opened))
 
   asked = sim.bytes_allocated(() => {

@@ -113,7 +113,7 @@ test "a copy that stops after 4,096 bytes spoils the first block, and can't be c
   expect compaction.next_table() fails StackError { position: 0, cause: :refused(:damaged(0)) }
 }
 
-test "nor does that copy give its values, if they're tables or end in another check" {
+test "a copy that stops partway gives none of its values, even tables or ones that end in a check" {
   set_time_limit(120s)
   checks: List<Wrapping> = [:crc32, :crc64, :xxh64, :half_of_xxh64]
   wrapping = each(checks + Version.all.map(version => Wrapping.in_table(version)))
@@ -127,7 +127,7 @@ test "nor does that copy give its values, if they're tables or end in another ch
   }
 }
 
-test "a table in an earlier version doesn't take a new table's block either" {
+test "a table in an earlier version doesn't take a new table's block" {
   own = in_version(file_of(wrapped_records("old", :crc32c)), each(Version.first, :second, :third))
   opened = Table.open(overlaid(own, file_of(wrapped_records("new", :crc32c)), 0, 4096))
   expect opened.get("key000000") fails :damaged(0)

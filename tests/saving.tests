@@ -49,7 +49,7 @@ test "a save that fails at any point is reported, and its table comes again" {
   expect not save_next(edit compaction, none, edit saved) and saved == two_tables()
 }
 
-test "so does one whose read failed" {
+test "a table whose read failed comes again, and each is saved once" {
   tables = open_all([numbered(0, 5000)])
   Drive.failing = [each(0..10)]
   var compaction = Stack.of(tables).compaction(target_size: 32_768), saved = List<List<u8>>()
@@ -74,7 +74,7 @@ test "if every save fails, the compaction never ends" {
   }
 }
 
-test "a save that hides a failure, or writes nothing, doesn't move it on" {
+test "a save that hides a failure, or writes nothing, doesn't move a compaction on" {
   tables = open_all([numbered(0, 5000)])
   var compaction = Stack.of(tables).compaction(target_size: 32_768), saved = List<List<u8>>()
   for _ in 0..2 {
@@ -182,7 +182,7 @@ test "each of a compaction's files is whole or missing, on a disk that fails now
   }
 }
 
-test "a compaction that goes round again on that disk only ends with every table saved" {
+test "a compaction that goes round again on a failing disk only ends with every table saved" {
   tables = saved_tables()
   expected = files_of(["a=2 -b -c", "d=3 e= -f", "g=1"], block_size: 1)
   var compaction = Stack.of(tables).compaction(block_size: 1, target_size: 40), saved = 0

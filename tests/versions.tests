@@ -7,13 +7,13 @@ test "a table that an earlier release wrote still reads" {
   check_cars(Table.open(InMemory { bytes: old_cars() }))
 }
 
-test "the other tests' tables in the first version are those that an earlier release wrote" {
+test "the tests' tables in the first version are those that an earlier release wrote" {
   var writer = Writer(block_size: 24)
   for n, key in ["car", "cart", "cattle"] { writer.add(key, "{n + 1}") }
   expect plain.in_version(writer.finish(), :first) == old_cars()
 }
 
-test "so are those in the second, which still read" {
+test "a second-version table from an earlier release still reads, and matches the tests' own" {
   file = from_hex([
     "0003016361723103010174320000000001000000c2f1b0fa",  // car, cart
     "000601636174746c65330000000001000000ce6bebda",      // cattle

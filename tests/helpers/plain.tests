@@ -51,7 +51,7 @@ pub fn in_version(file: [u8], version: Version) -> List<u8> {
 }
 
 // A table of these blocks' records and separators, in any order. No key is trimmed.
-pub fn forge(blocks: [StoredBlock], version: Version) -> List<u8> {
+pub fn encode(blocks: [StoredBlock], version: Version) -> List<u8> {
   assemble(blocks, version, block => {
     var contents = List<u8>(), restarts = List<u8>()
     for stored in block.records {
