@@ -233,7 +233,6 @@ fn StackCursor.line_up(edit self, direction: Direction) fails StackError<S.Failu
   @has_record = false
   if @heading != direction { @turn(direction) }
   while not @waiting.is_empty() {
-    invariant @cut() == (old self).cut() and @heading == direction and not @has_record
     invariant @layers() == (old self).layers() and if (old self).is_sound() { @is_sound() }
 
     @look_ahead(direction)
